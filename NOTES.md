@@ -1,0 +1,14 @@
+# Notes
+
+## Open questions
+- **Should a skin tone that the table doesn't list be named after its base emoji?** The spec says that unknown sequences pass through, so it isn't: a table lists each toned sequence that it wants converted.
+- **Should `❤` get the name of `❤️`?** They differ by an invisible selector (U+FE0F), and one name can't restore both. So only the table's exact spelling is named.
+- **Should a name inside a word or an address be converted?** The spec protects those only from emoticons, and `a👋b` has to come back from `a:wave:b`. So a name is converted wherever it stands.
+
+## Rules that must always hold
+1. My message comes back exactly as I wrote it after it's stored as names, even if I typed something that looks like a name.
+2. A family, a flag, a keycap or an emoji with a skin tone is never cut in the middle.
+3. An emoji that the table doesn't know, and the text around any emoji, reach the reader untouched.
+4. A word, a time or an address never has an emoticon converted inside it.
+5. An older device is never sent an emoji that the table says is too new for it. It gets a simpler one or a name, and keeps all that it can show.
+6. A name or an emoticon never means two different emoji.
