@@ -1,0 +1,72 @@
+// Finds where emoji sequences begin and end. This goes by Unicode's rules and never by a table, so
+// a sequence that no table lists is still one unit, and the emoji inside it aren't seen.
+import unicode
+
+pub const joiner = "\u{200d}"
+
+// Unicode has reserved the code points of future emoji as pictographs already.
+const pictographs: List<Int> = property_ranges("Extended_Pictographic")
+
+// A range of bytes in a text.
+pub data Span { start: Size, end: Size }
+
+// Returns the place of every sequence in `text`, in order.
+pub fn find_all(text: Str) -> List<Span> {
+  var spans = List<Span>(), rest = text
+  while not rest.is_empty() {
+    size = leading_size(rest)
+    if size == 0 {
+      _ = rest.next_char()
+    } else {
+      start = text.size - rest.size
+      spans.push(Span { start, end: start + size })
+      rest = rest[size..]
+    }
+  }
+
+  spans
+}
+
+// Whether `text` is one whole sequence and nothing else.
+pub fn is_one(text: Str) -> Bool { not text.is_empty() and leading_size(text) == text.size }
+
+// Returns the size of the sequence that `text` begins with, or 0 if it begins with none.
+fn leading_size(text: Str) -> Size {
+  var size: Size = 0
+  while begins_with_emoji(text[size..]) {
+    grapheme = unicode.graphemes(text[size..]).first() else panic("an emoji is in a grapheme")
+    size += grapheme.size
+
+    // A grapheme ends at a joiner beside a flag or a keycap, but an emoji sequence goes on.
+    if not grapheme.ends_with(joiner) { break }
+  }
+
+  size
+}
+
+fn begins_with_emoji(text: Str) -> Bool {
+  var rest = text
+  first = rest.next_char() else return false
+  match first {
+    '0'..='9' | '#' | '*' => rest.next_char() is some('\u{fe0f}' | '\u{20e3}')
+    '\u{0}'..='\u{7f}' => false
+    else => is_in(pictographs, first)
+      or is_flag_letter(first)
+      or is_skin_tone(first)
+      or unicode.category(first) == :private_use
+  }
+}
+
+fn is_flag_letter(char: Char) -> Bool { char is '\u{1f1e6}'..='\u{1f1ff}' }
+
+fn is_skin_tone(char: Char) -> Bool { char is '\u{1f3fb}'..='\u{1f3ff}' }
+
+fn property_ranges(name: Str) -> List<Int> {
+  unicode.property_ranges(name) else panic("Unicode defines this property")
+}
+
+// `ranges` has the first and the last code point of each range, in ascending order.
+fn is_in(ranges: [Int], char: Char) -> Bool {
+  at = ranges.partition_point(bound => bound < Int(char))
+  at % 2 == 1 or ranges.get(at) == Int(char)
+}
