@@ -2,10 +2,12 @@
 // a sequence that no table lists is still one unit, and the emoji inside it aren't seen.
 import unicode
 
-pub const joiner = "\u{200d}"
+const joiner = "\u{200d}"
+const emoji_selector = "\u{fe0f}"
 
 // Unicode has reserved the code points of future emoji as pictographs already.
 const pictographs: List<Int> = property_ranges("Extended_Pictographic")
+const emoji_by_default: List<Int> = property_ranges("Emoji_Presentation")
 
 // A range of bytes in a text.
 pub data Span { start: Size, end: Size }
@@ -29,6 +31,14 @@ pub fn find_all(text: Str) -> List<Span> {
 
 // Whether `text` is one whole sequence and nothing else.
 pub fn is_one(text: Str) -> Bool { not text.is_empty() and leading_size(text) == text.size }
+
+// Returns a key that all spellings of an emoji share, since keyboards differ in where they put
+// U+FE0F. A lone sign such as © is the exception: it's text without that, and an emoji with it.
+pub fn key(sequence: Str) -> Text {
+  bare = sequence.replace(emoji_selector, "")
+  is_sign = bare.char_list() is [only] and not is_in(emoji_by_default, only)
+  if is_sign and bare != sequence { bare + emoji_selector } else { bare }
+}
 
 // Returns the size of the sequence that `text` begins with, or 0 if it begins with none.
 fn leading_size(text: Str) -> Size {

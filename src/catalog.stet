@@ -1,0 +1,29 @@
+// Finds a table's entries by their sequences.
+import ./entry { Entry, TableError }
+import ./sequences
+
+pub type Catalog {
+  entries: Map<Text, Entry>,
+
+  // The table's own spelling for each `sequences.key`.
+  spellings: Map<Text, Text>,
+}
+
+pub fn Catalog.new(rows: [Entry]) -> Catalog {
+  var entries = Map<Text, Entry>(), spellings = Map<Text, Text>()
+  for entry in rows {
+    if not sequences.is_one(entry.sequence) { fail TableError.not_one_sequence(entry.sequence) }
+    if entries.has(entry.sequence) { fail TableError.repeated_sequence(entry.sequence) }
+    entries[entry.sequence] = entry
+    _ = spellings.get_or_insert(sequences.key(entry.sequence), entry.sequence)
+  }
+
+  Catalog { entries, spellings }
+}
+
+// Returns the entry with this very spelling, or else the first that spells the same emoji.
+pub fn Catalog.find(self, sequence: Str) -> read Entry? {
+  from self
+
+  @entries.get(sequence) else @entries.get(try @spellings.get(sequences.key(sequence)))
+}

@@ -1,0 +1,25 @@
+// The rows that a user supplies, and what can be wrong with them.
+import ./version { Version }
+
+pub data Entry {
+  // One whole emoji. Each skin tone of an emoji is an entry of its own.
+  sequence: Text,
+
+  // Its names, without colons. All of them are read, and the first is the one that's written.
+  aliases: List<Text>,
+
+  // The version in which it appeared.
+  version: Version,
+}
+
+// Each case holds the sequence or the word that's at fault.
+pub type TableError = not_one_sequence(Text) | repeated_sequence(Text)
+
+pub TableError is Shown {
+  fn text(self) -> Text {
+    match self {
+      :not_one_sequence(text) => "\"{text}\" isn't one whole emoji"
+      :repeated_sequence(sequence) => "{sequence} has more than one entry"
+    }
+  }
+}

@@ -1,0 +1,47 @@
+// The table that the tests share.
+import emoji { Entry, Table, Version }
+
+pub const heart = "❤\u{fe0f}"
+pub const heart_on_fire = "❤\u{fe0f}\u{200d}🔥"
+pub const family = "👨\u{200d}👩\u{200d}👧"
+pub const astronaut = "👩\u{200d}🚀"
+pub const toned_astronaut = "👩🏽\u{200d}🚀"
+pub const keycap_one = "1\u{fe0f}\u{20e3}"
+pub const rainbow_flag = "🏳\u{fe0f}\u{200d}🌈"
+pub const scotland = "🏴\u{e0067}\u{e0062}\u{e0073}\u{e0063}\u{e0074}\u{e007f}"
+
+// `aliases` are separated by spaces.
+pub fn row(sequence: Str, aliases: Str, version: Size = 1) -> Entry {
+  Entry { sequence, aliases: aliases.words().map(alias => "{alias}"), version: Version(version) }
+}
+
+pub fn rows() -> List<Entry> {
+  [
+    row("🙂", "smile"),
+    row("😕", "confused"),
+    row("😃", "grin"),
+    row("👋", "wave hello"),
+    row("👋🏽", "wave_tone3", 2),
+    row("💯", "100"),
+    row("👨", "man"),
+    row("👩", "woman"),
+    row("👩🏽", "woman_tone3", 2),
+    row("🚀", "rocket"),
+    row("🪅", "piñata", 13),
+    row("©\u{fe0f}", "copyright"),
+    row(heart, "heart"),
+    row(heart_on_fire, "heart_on_fire", 13),
+    row(family, "family", 2),
+    row(astronaut, "astronaut", 4),
+    row(toned_astronaut, "astronaut_tone3", 5),
+    row(keycap_one, "one"),
+    row("🇺🇸", "us"),
+    row("🇺🇳", "united_nations", 4),
+    row("🏳\u{fe0f}", "white_flag"),
+    row("🏴", "black_flag"),
+    row(rainbow_flag, "rainbow_flag", 4),
+    row(scotland, "scotland", 5),
+  ]
+}
+
+pub fn emojis() -> Table { Table(rows()) }

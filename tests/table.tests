@@ -1,0 +1,36 @@
+import emoji { Table }
+import ./sample { emojis, family, heart, rainbow_flag, row }
+
+test "a scan finds known and unknown emoji, and says where they are" {
+  known = emojis()
+  text = "hi 👋🏽{family} 👋🏿"
+  found = known.scan(text)
+  expect found.map(each => each.start) == [3, 11, 30]
+  expect found.map(each => each.sequence) == ["👋🏽", family, "👋🏿"]
+  expect found[0].entry?.aliases == ["wave_tone3"] and found[2].entry is none
+}
+
+test "an emoji is found with too few selectors or too many" {
+  known = emojis()
+  expect known.find("🏳\u{200d}🌈")?.sequence == rainbow_flag
+  expect known.find("👋\u{fe0f}")?.sequence == "👋"
+  expect known.find("{heart}\u{fe0f}")?.sequence == heart
+}
+
+test "a sign that's written as text isn't taken for its emoji" {
+  expect emojis().find(each("©", "❤", "❤\u{fe0e}")) is none
+}
+
+test "two spellings can have an entry each" {
+  known = Table([row("👋", "wave"), row("👋\u{fe0f}", "wave_selected")])
+  expect known.find("👋\u{fe0f}")?.aliases == ["wave_selected"]
+}
+
+test "a row has to be one whole emoji" {
+  text = each("", "a", "1", "👋👋", "👋 ", "\u{200d}", "🇺🇸🇺")
+  expect Table([row(text, "name")]) fails :not_one_sequence(_)
+}
+
+test "a sequence can't be listed twice" {
+  expect Table([row("👋", "wave"), row("👋", "hello")]) fails :repeated_sequence("👋")
+}
