@@ -7,6 +7,7 @@ pub module
 
 import ./src/catalog { Catalog }
 import ./src/entry as entries
+import ./src/names { Names }
 import ./src/sequences
 import ./src/version as versions
 
@@ -15,19 +16,28 @@ pub type TableError = entries.TableError
 pub type Version = versions.Version
 
 // A table that has been checked and indexed. Build it once, and use it for every message.
-pub type Table { catalog: Catalog }
+pub type Table { catalog: Catalog, names: Names }
 
 // An emoji in a text. `start` counts bytes, and `entry` is none if the table doesn't know it.
 pub data Found { start: Size, sequence: Str, entry: read Entry? }
 
 // Refuses a table that would make a conversion ambiguous, or has a row that could never be used.
-pub fn Table.new(rows: [Entry]) -> Table fails TableError { Table { catalog: Catalog(rows) } }
+pub fn Table.new(rows: [Entry]) -> Table fails TableError {
+  Table { catalog: Catalog(rows), names: Names(rows) }
+}
 
 // Returns the entry for one whole emoji, even if it has more or fewer U+FE0F than the table's.
 pub fn Table.find(self, sequence: Str) -> read Entry? {
   from self
 
   @catalog.find(sequence)
+}
+
+// Returns the entry that has this alias, which is given without colons.
+pub fn Table.named(self, alias: Str) -> read Entry? {
+  from self
+
+  @find(try @names.sequence_of(alias))
 }
 
 // Returns every emoji in `text`, known or not, in order.
@@ -40,3 +50,12 @@ pub fn Table.scan(self, text: Str) -> List<Found> {
 
   found
 }
+
+// Replaces each emoji that's spelled as in the table with its first alias, as in ":wave:". If the
+// text already has something that would be read as a name, that's escaped, as in ":\wave:". So
+// `to_emoji`, with the same table, always restores the text.
+pub fn Table.to_names(self, text: Str) -> Text { @names.encode(text) }
+
+// Replaces each ":alias:" with its emoji, and each ":\alias:" with ":alias:". A name that isn't in
+// the table is left as it is.
+pub fn Table.to_emoji(self, text: Str) -> Text { @names.decode(text) }

@@ -13,13 +13,21 @@ pub data Entry {
 }
 
 // Each case holds the sequence or the word that's at fault.
-pub type TableError = not_one_sequence(Text) | repeated_sequence(Text)
+pub type TableError =
+  | not_one_sequence(Text)
+  | repeated_sequence(Text)
+  | no_alias(Text)
+  | invalid_alias(Text)
+  | ambiguous_alias(Text)
 
 pub TableError is Shown {
   fn text(self) -> Text {
     match self {
       :not_one_sequence(text) => "\"{text}\" isn't one whole emoji"
       :repeated_sequence(sequence) => "{sequence} has more than one entry"
+      :no_alias(sequence) => "{sequence} has no alias"
+      :invalid_alias(alias) => "the alias \"{alias}\" is empty, or has a colon, backslash or emoji"
+      :ambiguous_alias(alias) => "the alias \"{alias}\" belongs to two emoji"
     }
   }
 }

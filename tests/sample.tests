@@ -45,3 +45,8 @@ pub fn rows() -> List<Entry> {
 }
 
 pub fn emojis() -> Table { Table(rows()) }
+
+// Builds a text from a few parts, so that generated texts are full of near misses.
+pub fn assemble(parts: [Str], picks: [u8]) -> Text {
+  picks.map(pick => parts[Int(pick) % parts.size]).join("")
+}

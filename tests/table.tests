@@ -1,4 +1,4 @@
-import emoji { Table }
+import emoji { Entry, Table }
 import ./sample { emojis, family, heart, rainbow_flag, row }
 
 test "a scan finds known and unknown emoji, and says where they are" {
@@ -26,6 +26,12 @@ test "two spellings can have an entry each" {
   expect known.find("👋\u{fe0f}")?.aliases == ["wave_selected"]
 }
 
+test "an entry is found by any of its aliases" {
+  known = emojis()
+  expect known.named(each("wave", "hello"))?.sequence == "👋"
+  expect known.named(each("", "Wave", ":wave:")) is none
+}
+
 test "a row has to be one whole emoji" {
   text = each("", "a", "1", "👋👋", "👋 ", "\u{200d}", "🇺🇸🇺")
   expect Table([row(text, "name")]) fails :not_one_sequence(_)
@@ -33,4 +39,19 @@ test "a row has to be one whole emoji" {
 
 test "a sequence can't be listed twice" {
   expect Table([row("👋", "wave"), row("👋", "hello")]) fails :repeated_sequence("👋")
+}
+
+test "an entry needs an alias that can be read back" {
+  expect Table([row("👋", "")]) fails :no_alias("👋")
+  entry = Entry {
+    ..row("👋", "wave"),
+    aliases: ["wave", each("", ":wave:", "a:b", `\wave`, "hi👋")],
+  }
+
+  expect Table([entry]) fails :invalid_alias(_)
+}
+
+test "an alias can be repeated, but can't mean two emoji" {
+  expect Table([row("👋", "wave wave")]).to_names("👋") == ":wave:"
+  expect Table([row("👋", "hello wave"), row("🌊", "wave")]) fails :ambiguous_alias("wave")
 }

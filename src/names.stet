@@ -1,0 +1,95 @@
+// Converts between emoji and names such as ":wave:".
+//
+// Text that would be read as a name is escaped by a backslash after its first colon, so ":wave:"
+// becomes ":\wave:", and that becomes ":\\wave:". With the backslash there, and not before the
+// colon, no other backslash in a message ever has to change.
+import ./entry { Entry, TableError }
+import ./sequences
+
+pub type Names { sequence_by_alias: Map<Text, Text>, name_by_sequence: Map<Text, Text> }
+
+pub fn Names.new(rows: [Entry]) -> Names {
+  var names = Names { sequence_by_alias: Map(), name_by_sequence: Map() }
+  for entry in rows {
+    // An older device may need the name, so there has to be one.
+    if entry.aliases.is_empty() { fail TableError.no_alias(entry.sequence) }
+    for alias in entry.aliases { names.add(alias, entry.sequence) }
+  }
+
+  names
+}
+
+// A sequence's first alias becomes its name.
+fn Names.add(edit self, alias: Str, sequence: Str) {
+  if not is_valid_alias(alias) { fail TableError.invalid_alias(alias) }
+  if @sequence_by_alias.get(alias) is some(other) and other != sequence {
+    fail TableError.ambiguous_alias(alias)
+  }
+
+  @sequence_by_alias[alias] = sequence
+  if not @name_by_sequence.has(sequence) { @name_by_sequence[sequence] = alias }
+}
+
+// A colon would end the name, a backslash would escape it, and an emoji would defeat its purpose.
+fn is_valid_alias(alias: Str) -> Bool {
+  not (alias.is_empty() or alias.has(':') or alias.has('\\'))
+    and sequences.find_all(alias).is_empty()
+}
+
+pub fn Names.sequence_of(self, alias: Str) -> read Text? {
+  from self
+
+  @sequence_by_alias.get(alias)
+}
+
+// Replaces each sequence that has a name, and escapes the text between them.
+pub fn Names.encode(self, text: Str) -> Text {
+  var out = "", done: Size = 0
+  for span in sequences.find_all(text) {
+    name = @name_by_sequence.get(text[span.start..span.end]) else continue
+    @add_escaped(edit out, text[done..span.start], is_before_name: true)
+    out.add(":{name}:")
+    done = span.end
+  }
+
+  @add_escaped(edit out, text[done..], is_before_name: false)
+  out
+}
+
+// If a name comes next, its first colon could close a word that `plain` leaves open, as in
+// ":wave👋".
+fn Names.add_escaped(self, edit out: Text, plain: Str, is_before_name: Bool) {
+  var rest = plain
+  loop {
+    (before, after) = rest.cut(':')
+    out.add(before)
+    rest = after else return
+    out.push(':')
+    (word, closed) = rest.cut(':')
+    if (closed is not none or is_before_name) and @resembles_alias(word) { out.push('\\') }
+  }
+}
+
+// Replaces each name with its sequence, and removes one backslash from each escaped name.
+pub fn Names.decode(self, text: Str) -> Text {
+  var out = "", rest = text
+  loop {
+    (before, after) = rest.cut(':')
+    out.add(before)
+    rest = after else return out
+    (word, closed) = rest.cut(':')
+    if closed is some(remainder) and @sequence_of(word) is some(sequence) {
+      out.add(sequence)
+      rest = remainder
+    } else {
+      // The closing colon is left to be read again, since it may open a name.
+      out.push(':')
+      if closed is not none and @resembles_alias(word) { rest = rest[1..] }
+    }
+  }
+}
+
+// Whether `word` is an alias, after any number of backslashes.
+fn Names.resembles_alias(self, word: Str) -> Bool {
+  @sequence_by_alias.has(word.trim_start_chars("\\"))
+}
