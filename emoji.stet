@@ -6,6 +6,7 @@
 pub module
 
 import ./src/catalog { Catalog }
+import ./src/emoticons { Emoticons }
 import ./src/entry as entries
 import ./src/names { Names }
 import ./src/sequences
@@ -16,14 +17,14 @@ pub type TableError = entries.TableError
 pub type Version = versions.Version
 
 // A table that has been checked and indexed. Build it once, and use it for every message.
-pub type Table { catalog: Catalog, names: Names }
+pub type Table { catalog: Catalog, names: Names, emoticons: Emoticons }
 
 // An emoji in a text. `start` counts bytes, and `entry` is none if the table doesn't know it.
 pub data Found { start: Size, sequence: Str, entry: read Entry? }
 
 // Refuses a table that would make a conversion ambiguous, or has a row that could never be used.
 pub fn Table.new(rows: [Entry]) -> Table fails TableError {
-  Table { catalog: Catalog(rows), names: Names(rows) }
+  Table { catalog: Catalog(rows), names: Names(rows), emoticons: Emoticons(rows) }
 }
 
 // Returns the entry for one whole emoji, even if it has more or fewer U+FE0F than the table's.
@@ -59,3 +60,8 @@ pub fn Table.to_names(self, text: Str) -> Text { @names.encode(text) }
 // Replaces each ":alias:" with its emoji, and each ":\alias:" with ":alias:". A name that isn't in
 // the table is left as it is.
 pub fn Table.to_emoji(self, text: Str) -> Text { @names.decode(text) }
+
+// Replaces each emoticon that stands alone with its emoji. It has to follow whitespace or begin the
+// text, and only . , ! ? and ) may come between it and the next whitespace or the end. This can't
+// be undone, which is why `to_emoji` doesn't do it.
+pub fn Table.convert_emoticons(self, text: Str) -> Text { @emoticons.convert(text) }

@@ -10,6 +10,9 @@ pub data Entry {
 
   // The version in which it appeared.
   version: Version,
+
+  // What people type for it in punctuation, such as ":)".
+  emoticons: List<Text> = [],
 }
 
 // Each case holds the sequence or the word that's at fault.
@@ -19,6 +22,8 @@ pub type TableError =
   | no_alias(Text)
   | invalid_alias(Text)
   | ambiguous_alias(Text)
+  | invalid_emoticon(Text)
+  | ambiguous_emoticon(Text)
 
 pub TableError is Shown {
   fn text(self) -> Text {
@@ -28,6 +33,8 @@ pub TableError is Shown {
       :no_alias(sequence) => "{sequence} has no alias"
       :invalid_alias(alias) => "the alias \"{alias}\" is empty, or has a colon, backslash or emoji"
       :ambiguous_alias(alias) => "the alias \"{alias}\" belongs to two emoji"
+      :invalid_emoticon(text) => "the emoticon \"{text}\" is empty, or has outer spaces or an emoji"
+      :ambiguous_emoticon(text) => "the emoticon \"{text}\" belongs to two emoji"
     }
   }
 }

@@ -17,9 +17,9 @@ pub fn row(sequence: Str, aliases: Str, version: Size = 1) -> Entry {
 
 pub fn rows() -> List<Entry> {
   [
-    row("🙂", "smile"),
-    row("😕", "confused"),
-    row("😃", "grin"),
+    Entry { ..row("🙂", "smile"), emoticons: [":)", ":-)", "(^ ^)"] },
+    Entry { ..row("😕", "confused"), emoticons: [":/", `:\`, ":0", `¯\_(ツ)_/¯`] },
+    Entry { ..row("😃", "grin"), emoticons: [":D", ":))", "xD", ":3", "8)", "^)"] },
     row("👋", "wave hello"),
     row("👋🏽", "wave_tone3", 2),
     row("💯", "100"),
@@ -29,7 +29,7 @@ pub fn rows() -> List<Entry> {
     row("🚀", "rocket"),
     row("🪅", "piñata", 13),
     row("©\u{fe0f}", "copyright"),
-    row(heart, "heart"),
+    Entry { ..row(heart, "heart"), emoticons: ["<3"] },
     row(heart_on_fire, "heart_on_fire", 13),
     row(family, "family", 2),
     row(astronaut, "astronaut", 4),

@@ -55,3 +55,15 @@ test "an alias can be repeated, but can't mean two emoji" {
   expect Table([row("👋", "wave wave")]).to_names("👋") == ":wave:"
   expect Table([row("👋", "hello wave"), row("🌊", "wave")]) fails :ambiguous_alias("wave")
 }
+
+test "an emoticon can't be empty, or swallow a space or an emoji" {
+  entry = Entry { ..row("🙂", "smile"), emoticons: [each("", " :)", ":)\u{a0}", "o/👋")] }
+  expect Table([entry]) fails :invalid_emoticon(_)
+}
+
+test "an emoticon can be repeated, but can't mean two emoji" {
+  smile = Entry { ..row("🙂", "smile"), emoticons: [":)", ":)"] }
+  grin = Entry { ..row("😃", "grin"), emoticons: [":D", ":)"] }
+  expect Table([smile]).convert_emoticons(":)") == "🙂"
+  expect Table([smile, grin]) fails :ambiguous_emoticon(":)")
+}

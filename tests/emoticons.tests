@@ -1,0 +1,61 @@
+import ./sample { assemble, emojis, heart, rows }
+
+fn converted(text: Str) -> Text { emojis().convert_emoticons(text) }
+
+test "every emoticon is converted when it stands alone" {
+  for entry in rows() {
+    for emoticon in entry.emoticons {
+      expect converted(emoticon) == entry.sequence
+      expect converted("a {emoticon} b") == "a {entry.sequence} b"
+    }
+  }
+}
+
+test "any whitespace sets an emoticon apart" {
+  space = each(" ", "\t", "\r\n", "\u{a0}", "\u{3000}")
+  expect converted(":){space}<3{space}") == "🙂{space}{heart}{space}"
+}
+
+test "an emoticon may end a sentence" {
+  expect converted("Really :D?! Yes :), soon (I hope :/).")
+    == "Really 😃?! Yes 🙂, soon (I hope 😕)."
+}
+
+test "the longest emoticon wins, and none is found inside it" {
+  expect converted(":)) (^ ^)") == "😃 🙂"
+}
+
+test "words, times and addresses are left alone" {
+  text = each(
+    "boxD xDSL éxD xDé xD\u{301} 日本xD :Done f(8) (18) a<3 <30 great:)",
+    "12:30 9:3 10:00:01 at :30 :3.5 :0,5 8:0)",
+    `http://example.com :// example.com/:) example.com/?a=:D&b C:\ C:\Users`,
+    "xD@example.com a.xD@example.com xD.example.com mailto:Dan@example.com host:3 fe80::3 ::D",
+  )
+
+  expect converted(text) == text
+}
+
+test "names and emoticons don't disturb each other" {
+  known = emojis()
+  expect known.to_emoji(":) :wave:") == ":) 👋" and known.to_names(":) 👋") == ":) :wave:"
+  expect converted(`(:wave:) :\wave: :100:`) == `(:wave:) :\wave: :100:`
+}
+
+// Takes punctuation off the end of a word, until what's left is an emoticon.
+fn model_word(word: Str) -> Text {
+  for size in reverse 1..=word.size {
+    for entry in rows() {
+      if entry.emoticons.has(word[..size]) { return entry.sequence + word[size..] }
+    }
+
+    if not ".,!?)".has(word[size - 1]) { break }
+  }
+
+  word
+}
+
+test "it agrees with a model that looks at one word at a time" (picks: List<u8>) {
+  text = assemble([" ", ":)", ")", " ", ".", "xD", ":", "3", "/", "é", "👋", "@"], picks)
+  expect converted(text) == text.split(' ').map(word => model_word(word)).join(" ")
+}
