@@ -25,5 +25,12 @@ pub fn Catalog.new(rows: [Entry]) -> Catalog {
 pub fn Catalog.find(self, sequence: Str) -> read Entry? {
   from self
 
-  @entries.get(sequence) else @entries.get(try @spellings.get(sequences.key(sequence)))
+  if @entries.get(sequence) is some(entry) { return entry }
+  if sequences.is_text_sign(sequence) { none } else { @find_any_spelling(sequence) }
+}
+
+fn Catalog.find_any_spelling(self, sequence: Str) -> read Entry? {
+  from self
+
+  @entries.get(try @spellings.get(sequences.key(sequence)))
 }

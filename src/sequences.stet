@@ -32,12 +32,12 @@ pub fn find_all(text: Str) -> List<Span> {
 // Whether `text` is one whole sequence and nothing else.
 pub fn is_one(text: Str) -> Bool { not text.is_empty() and leading_size(text) == text.size }
 
-// Returns a key that all spellings of an emoji share, since keyboards differ in where they put
-// U+FE0F. A lone sign such as © is the exception: it's text without that, and an emoji with it.
-pub fn key(sequence: Str) -> Text {
-  bare = sequence.replace(emoji_selector, "")
-  is_sign = bare.char_list() is [only] and not is_in(emoji_by_default, only)
-  if is_sign and bare != sequence { bare + emoji_selector } else { bare }
+// Returns a key that all spellings of an emoji share. Keyboards differ in where they put U+FE0F.
+pub fn key(sequence: Str) -> Text { sequence.replace(emoji_selector, "") }
+
+// Whether this is a lone sign such as ©, which is shown as text unless U+FE0F follows it.
+pub fn is_text_sign(sequence: Str) -> Bool {
+  sequence.char_list() is [only] and not is_in(emoji_by_default, only)
 }
 
 // Returns the size of the sequence that `text` begins with, or 0 if it begins with none.

@@ -21,6 +21,10 @@ test "a sign that's written as text isn't taken for its emoji" {
   expect emojis().find(each("©", "❤", "❤\u{fe0e}")) is none
 }
 
+test "a sign's emoji is found in a table that leaves selectors out" {
+  expect Table([row("❤", "heart")]).find(heart)?.sequence == "❤"
+}
+
 test "two spellings can have an entry each" {
   known = Table([row("👋", "wave"), row("👋\u{fe0f}", "wave_selected")])
   expect known.find("👋\u{fe0f}")?.aliases == ["wave_selected"]
