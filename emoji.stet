@@ -6,6 +6,7 @@
 pub module
 
 import ./src/catalog { Catalog }
+import ./src/downgrade
 import ./src/emoticons { Emoticons }
 import ./src/entry as entries
 import ./src/names { Names }
@@ -13,6 +14,7 @@ import ./src/sequences
 import ./src/version as versions
 
 pub type Entry = entries.Entry
+pub type Fallback = entries.Fallback
 pub type TableError = entries.TableError
 pub type Version = versions.Version
 
@@ -65,3 +67,10 @@ pub fn Table.to_emoji(self, text: Str) -> Text { @names.decode(text) }
 // text, and only . , ! ? and ) may come between it and the next whitespace or the end. This can't
 // be undone, which is why `to_emoji` doesn't do it.
 pub fn Table.convert_emoticons(self, text: Str) -> Text { @emoticons.convert(text) }
+
+// Rewrites `text` for a device that shows emoji up to the version `device`. Each newer emoji
+// becomes a simpler one that the device has, or else its name (see Fallback). The result is for
+// showing and not for storing, so nothing in it is escaped.
+pub fn Table.for_device(self, text: Str, device: Version) -> Text {
+  downgrade.rewrite(@catalog, text, device)
+}

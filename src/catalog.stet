@@ -18,7 +18,14 @@ pub fn Catalog.new(rows: [Entry]) -> Catalog {
     _ = spellings.get_or_insert(sequences.key(entry.sequence), entry.sequence)
   }
 
-  Catalog { entries, spellings }
+  catalog = Catalog { entries, spellings }
+  for entry in rows {
+    if entry.fallback is :emoji(sequence) and catalog.find(sequence) is none {
+      fail TableError.unknown_fallback(sequence)
+    }
+  }
+
+  catalog
 }
 
 // Returns the entry with this very spelling, or else the first that spells the same emoji.
@@ -29,7 +36,8 @@ pub fn Catalog.find(self, sequence: Str) -> read Entry? {
   if sequences.is_text_sign(sequence) { none } else { @find_any_spelling(sequence) }
 }
 
-fn Catalog.find_any_spelling(self, sequence: Str) -> read Entry? {
+// Unlike `find`, this takes a text sign for its emoji.
+pub fn Catalog.find_any_spelling(self, sequence: Str) -> read Entry? {
   from self
 
   @entries.get(try @spellings.get(sequences.key(sequence)))

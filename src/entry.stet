@@ -13,7 +13,16 @@ pub data Entry {
 
   // What people type for it in punctuation, such as ":)".
   emoticons: List<Text> = [],
+
+  fallback: Fallback = :automatic,
 }
+
+// What a device gets in place of an emoji that's too new for it.
+// - `automatic` is the same emoji without its skin tones or its last joined parts, or else its
+//   name.
+// - `emoji` is another sequence in the table. If that's too new as well, its own fallback applies.
+// - `name` is its name, for when a simpler emoji would mislead.
+pub type Fallback = automatic | emoji(Text) | name
 
 // Each case holds the sequence or the word that's at fault.
 pub type TableError =
@@ -24,6 +33,7 @@ pub type TableError =
   | ambiguous_alias(Text)
   | invalid_emoticon(Text)
   | ambiguous_emoticon(Text)
+  | unknown_fallback(Text)
 
 pub TableError is Shown {
   fn text(self) -> Text {
@@ -35,6 +45,7 @@ pub TableError is Shown {
       :ambiguous_alias(alias) => "the alias \"{alias}\" belongs to two emoji"
       :invalid_emoticon(text) => "the emoticon \"{text}\" is empty, or has outer spaces or an emoji"
       :ambiguous_emoticon(text) => "the emoticon \"{text}\" belongs to two emoji"
+      :unknown_fallback(sequence) => "the fallback \"{sequence}\" isn't in the table"
     }
   }
 }

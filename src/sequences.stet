@@ -40,6 +40,31 @@ pub fn is_text_sign(sequence: Str) -> Bool {
   sequence.char_list() is [only] and not is_in(emoji_by_default, only)
 }
 
+// Returns the plainer emoji that could stand for `sequence`, closest first. It loses its skin
+// tones, and then its last joined part in their place, and so on. A flag has none, since the first
+// part of the rainbow flag is a white one, which says something else altogether.
+pub fn simpler_forms(sequence: Str) -> List<Text> {
+  var forms = List<Text>(), rest = sequence
+  if begins_with_flag(sequence) { return forms }
+
+  loop {
+    untoned = Text.from_chars(rest.char_list().filter(char => not is_skin_tone(char)))
+    if untoned != rest { forms.push(untoned) }
+    (first_parts, last_part) = rest.cut_last_text(joiner)
+    if last_part is none { return forms }
+    rest = first_parts
+    forms.push(rest)
+  }
+}
+
+// Whether the sequence `first` would stop being a unit if `second` came right after it.
+pub fn would_merge(first: Str, second: Str) -> Bool {
+  not first.is_empty() and leading_size(first + second) != first.size
+}
+
+// Returns the sequence that `text` begins with, which is empty if it begins with none.
+pub fn leading(text: Str) -> Str { text[..leading_size(text)] }
+
 // Returns the size of the sequence that `text` begins with, or 0 if it begins with none.
 fn leading_size(text: Str) -> Size {
   var size: Size = 0
@@ -65,6 +90,11 @@ fn begins_with_emoji(text: Str) -> Bool {
       or is_skin_tone(first)
       or unicode.category(first) == :private_use
   }
+}
+
+fn begins_with_flag(sequence: Str) -> Bool {
+  var rest = sequence
+  rest.next_char() is some(first) and (first is '🏳' | '🏴' or is_flag_letter(first))
 }
 
 fn is_flag_letter(char: Char) -> Bool { char is '\u{1f1e6}'..='\u{1f1ff}' }
