@@ -5,6 +5,7 @@
 
 pub module
 
+import json
 import ./src/catalog { Catalog }
 import ./src/downgrade
 import ./src/emoticons { Emoticons }
@@ -27,6 +28,12 @@ pub data Found { start: Size, sequence: Str, entry: read Entry? }
 // Refuses a table that would make a conversion ambiguous, or has a row that could never be used.
 pub fn Table.new(rows: [Entry]) -> Table fails TableError {
   Table { catalog: Catalog(rows), names: Names(rows), emoticons: Emoticons(rows) }
+}
+
+// Reads a JSON array of objects that have Entry's fields. Any other field is refused, since a
+// misspelled one would be lost without a word.
+pub fn Table.from_json(source: [u8]) -> Table fails json.Error | TableError {
+  Table(json.decode_strict<List<Entry>>(source))
 }
 
 // Returns the entry for one whole emoji, even if it has more or fewer U+FE0F than the table's.

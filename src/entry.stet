@@ -1,4 +1,5 @@
 // The rows that a user supplies, and what can be wrong with them.
+import json { Json }
 import ./version { Version }
 
 pub data Entry {
@@ -16,6 +17,8 @@ pub data Entry {
 
   fallback: Fallback = :automatic,
 }
+
+pub Entry is Json
 
 // What a device gets in place of an emoji that's too new for it.
 // - `automatic` is the same emoji without its skin tones or its last joined parts, or else its

@@ -1,0 +1,40 @@
+import emoji { Entry, Table, TableError, Version }
+import json
+
+test "every field of an entry is read" {
+  known = Table.from_json(
+    `[{"sequence": "\ud83d\ude42", "aliases": ["smile"], "version": "1.0", "fallback": "name"},`
+      + `{"sequence": "🥲", "aliases": ["tear", "moved"], "version": "13.0",`
+      + `"emoticons": [":')"], "fallback": {"emoji": "🙂"}}]`
+  )
+
+  expect known.find("🙂")?.fallback is some(:name)
+  expect known.named("moved") == Entry {
+    sequence: "🥲",
+    aliases: ["tear", "moved"],
+    version: Version(13),
+    emoticons: [":')"],
+    fallback: :emoji("🙂"),
+  }
+}
+
+// Reads a table of one emoji that has these fields too.
+fn read_wave(fields: Str) -> Table { Table.from_json(`[{"sequence": "👋", ` + fields + "}]") }
+
+test "a version can be a number or a string" {
+  known = read_wave(`"aliases": ["wave"], "version": ` + each("0.6", `"0.6"`))
+  expect known.named("wave")?.version == Version(0, 6)
+}
+
+test "a bad version or a misspelled field is refused" {
+  expect read_wave(`"aliases": ["wave"], "version": "old"`) fails json.Error {
+    path: "[0].version",
+    ..,
+  }
+
+  expect read_wave(`"aliases": ["wave"], "version": 1, "emoticon": ["o/"]`) fails json.Error { .. }
+}
+
+test "a table that's read is checked like any other" {
+  expect read_wave(`"aliases": [], "version": 1`) fails TableError.no_alias("👋")
+}
