@@ -50,12 +50,15 @@ pub fn Table.named(self, alias: Str) -> read Entry? {
   @find(try @names.sequence_of(alias))
 }
 
-// Returns every emoji in `text`, known or not, in order.
+// Returns every emoji in `text`, known or not, in order. A sign that's shown as text, such as © or
+// °, counts only if the table lists it that way.
 pub fn Table.scan(self, text: Str) -> List<Found> {
   var found = List<Found>()
   for span in sequences.find_all(text) {
     sequence = text[span.start..span.end]
-    found.push(Found { start: span.start, sequence, entry: @find(sequence) })
+    entry = @find(sequence)
+    if entry is none and sequences.is_text_sign(sequence) { continue }
+    found.push(Found { start: span.start, sequence, entry })
   }
 
   found

@@ -4,7 +4,6 @@
 // spaces inside them, so they're all safe without having to be recognized.
 import unicode
 import ./entry { Entry, TableError }
-import ./sequences
 
 // What may come between an emoticon and the space after it, as in "(see you :))."
 const closing_punctuation = ascii_set(".,!?)")
@@ -38,11 +37,9 @@ fn Emoticons.add(edit self, spelling: Str, sequence: Str) {
   similar.push(Emoticon { spelling, sequence })
 }
 
-// Converting it mustn't swallow the space between two words, or an emoji.
+// Converting it mustn't swallow the space between two words.
 fn is_valid_spelling(spelling: Str) -> Bool {
-  not spelling.is_empty()
-    and unicode.trim(spelling) == spelling
-    and sequences.find_all(spelling).is_empty()
+  not spelling.is_empty() and unicode.trim(spelling) == spelling
 }
 
 pub fn Emoticons.convert(self, text: Str) -> Text {

@@ -46,7 +46,7 @@ pub TableError is Shown {
       :no_alias(sequence) => "{sequence} has no alias"
       :invalid_alias(alias) => "the alias \"{alias}\" is empty, or has a colon, backslash or emoji"
       :ambiguous_alias(alias) => "the alias \"{alias}\" belongs to two emoji"
-      :invalid_emoticon(text) => "the emoticon \"{text}\" is empty, or has outer spaces or an emoji"
+      :invalid_emoticon(text) => "the emoticon \"{text}\" is empty, or has a space at one end"
       :ambiguous_emoticon(text) => "the emoticon \"{text}\" belongs to two emoji"
       :unknown_fallback(sequence) => "the fallback \"{sequence}\" isn't in the table"
     }

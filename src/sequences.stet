@@ -35,9 +35,12 @@ pub fn is_one(text: Str) -> Bool { not text.is_empty() and leading_size(text) ==
 // Returns a key that all spellings of an emoji share. Keyboards differ in where they put U+FE0F.
 pub fn key(sequence: Str) -> Text { sequence.replace(emoji_selector, "") }
 
-// Whether this is a lone sign such as ©, which is shown as text unless U+FE0F follows it.
+// Whether this is a lone sign such as ©, which is shown as text unless U+FE0F follows it. A
+// pictograph that isn't assigned yet is taken for a future emoji.
 pub fn is_text_sign(sequence: Str) -> Bool {
-  sequence.char_list() is [only] and not is_in(emoji_by_default, only)
+  sequence.char_list() is [only]
+    and not is_in(emoji_by_default, only)
+    and unicode.category(only) != :unassigned
 }
 
 // Returns the plainer emoji that could stand for `sequence`, closest first. It loses its skin
@@ -79,6 +82,7 @@ fn leading_size(text: Str) -> Size {
   size
 }
 
+// Any symbol counts, since real tables also name signs such as ★, and pictures from private fonts.
 fn begins_with_emoji(text: Str) -> Bool {
   var rest = text
   first = rest.next_char() else return false
@@ -88,7 +92,7 @@ fn begins_with_emoji(text: Str) -> Bool {
     else => is_in(pictographs, first)
       or is_flag_letter(first)
       or is_skin_tone(first)
-      or unicode.category(first) == :private_use
+      or unicode.category(first) is :other_symbol | :private_use
   }
 }
 

@@ -18,6 +18,7 @@ test "each kind of sequence is one unit" {
     "👩🏽\u{200d}🚀",
     "🏳\u{fe0f}\u{200d}🌈",
     "\u{f8ff}",
+    "⎈",
   )
 
   expect is_one(sequence)
@@ -39,7 +40,7 @@ test "a joiner doesn't join an emoji to a letter" {
 }
 
 test "ordinary text has no sequences" {
-  text = each("", "#1 at 12:30 * 2", "e\u{301}", "日本語", "क्\u{200d}ष", "20°")
+  text = each("", "#1 at 12:30 * 2", "e\u{301}", "日本語", "क्\u{200d}ष", "5 € ≠ £5")
   expect found(text).is_empty() and not is_one(text)
 }
 

@@ -21,6 +21,17 @@ test "a sign that's written as text isn't taken for its emoji" {
   expect emojis().find(each("©", "❤", "❤\u{fe0e}")) is none
 }
 
+test "a scan skips the signs that aren't listed, but not a future emoji" {
+  known = Table([row("⎈", "helm")])
+  expect known.scan("© 20° ⎈ ©\u{fe0f} \u{1fc00}").map(each => each.sequence)
+    == ["⎈", "©\u{fe0f}", "\u{1fc00}"]
+}
+
+test "a table can name a sign, and draw an emoticon with signs" {
+  known = Table([Entry { ..row("⎈", "helm"), emoticons: ["(°♥°)"] }])
+  expect known.to_names("⎈ 20°") == ":helm: 20°" and known.convert_emoticons("(°♥°)") == "⎈"
+}
+
 test "a sign's emoji is found in a table that leaves selectors out" {
   expect Table([row("❤", "heart")]).find(heart)?.sequence == "❤"
 }
@@ -60,8 +71,8 @@ test "an alias can be repeated, but can't mean two emoji" {
   expect Table([row("👋", "hello wave"), row("🌊", "wave")]) fails :ambiguous_alias("wave")
 }
 
-test "an emoticon can't be empty, or swallow a space or an emoji" {
-  entry = Entry { ..row("🙂", "smile"), emoticons: [each("", " :)", ":)\u{a0}", "o/👋")] }
+test "an emoticon can't be empty, or swallow a space" {
+  entry = Entry { ..row("🙂", "smile"), emoticons: [each("", " :)", ":)\u{a0}")] }
   expect Table([entry]) fails :invalid_emoticon(_)
 }
 
