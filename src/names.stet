@@ -3,10 +3,16 @@
 // Text that would be read as a name is escaped by a backslash after its first colon, so ":wave:"
 // becomes ":\wave:", and that becomes ":\\wave:". With the backslash there, and not before the
 // colon, no other backslash in a message ever has to change.
+part proofs/names
+
 import ./entry { Entry, TableError }
 import ./sequences
 
 pub type Names { sequence_by_alias: Map<Text, Text>, name_by_sequence: Map<Text, Text> }
+  claim every alias, _ in @sequence_by_alias { not alias.has(':') and not alias.has('\\') }
+
+  // The name that's written for a sequence is read as that sequence.
+  claim every sequence, name in @name_by_sequence { @sequence_by_alias.get(name) == sequence }
 
 pub fn Names.new(rows: [Entry]) -> Names {
   var names = Names { sequence_by_alias: Map(), name_by_sequence: Map() }
@@ -44,8 +50,15 @@ pub fn Names.sequence_of(self, alias: Str) -> read Text? {
 
 // Replaces each sequence that has a name, and escapes the text between them.
 pub fn Names.encode(self, text: Str) -> Text {
+  claim @decoded(result) == text
+
+  spans = sequences.find_all(text)
+  proof encoded_reads_back(self, text, spans, 0)
+
   var out = "", done: Size = 0
-  for span in sequences.find_all(text) {
+  for at, span in spans {
+    invariant out + @encoded(text, spans[at..], done) == @encoded(text, spans, 0)
+
     name = @name_by_sequence.get(text[span.start..span.end]) else continue
     @add_escaped(edit out, text[done..span.start], is_before_name: true)
     out.add(":{name}:")
@@ -59,8 +72,12 @@ pub fn Names.encode(self, text: Str) -> Text {
 // If a name comes next, its first colon could close a word that `plain` leaves open, as in
 // ":wave👋".
 fn Names.add_escaped(self, edit out: Text, plain: Str, is_before_name: Bool) {
+  claim out == old out + @escaped(plain, is_before_name)
+
   var rest = plain
   loop {
+    invariant out + @escaped(rest, is_before_name) == old out + @escaped(plain, is_before_name)
+
     (before, after) = rest.cut(':')
     out.add(before)
     rest = after else return
@@ -72,8 +89,12 @@ fn Names.add_escaped(self, edit out: Text, plain: Str, is_before_name: Bool) {
 
 // Replaces each name with its sequence, and removes one backslash from each escaped name.
 pub fn Names.decode(self, text: Str) -> Text {
+  claim result == @decoded(text)
+
   var out = "", rest = text
   loop {
+    invariant out + @decoded(rest) == @decoded(text)
+
     (before, after) = rest.cut(':')
     out.add(before)
     rest = after else return out
