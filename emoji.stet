@@ -5,6 +5,9 @@
 
 pub module
 
+// Messages come from strangers, so no text may put an index out of range or inside a character.
+must only panic explicitly
+
 import json
 import ./src/catalog { Catalog }
 import ./src/downgrade

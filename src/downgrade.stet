@@ -47,7 +47,8 @@ fn replacement(catalog: Catalog, entry: Entry, device: Version, neighbors: Neigh
       and not neighbors.would_merge_with(simpler.sequence) {
     simpler.sequence
   } else {
-    ":{entry.aliases[0]}:"
+    name = entry.aliases.first() else panic("a table refuses an entry with no alias")
+    ":{name}:"
   }
 }
 

@@ -44,8 +44,8 @@ fn is_valid_spelling(spelling: Str) -> Bool {
 
 pub fn Emoticons.convert(self, text: Str) -> Text {
   var out = "", done: Size = 0
-  for (start, _) in unicode.char_indices(text) {
-    if start < done { continue }
+  for start in 0..text.size {
+    if start < done or not text.is_boundary(start) { continue }
     emoticon = @standing_at(text, start) else continue
     out.add(text[done..start])
     out.add(emoticon.sequence)
@@ -59,6 +59,7 @@ pub fn Emoticons.convert(self, text: Str) -> Text {
 // Returns the longest emoticon that begins at `start` and stands alone.
 fn Emoticons.standing_at(self, text: Str, start: Size) -> read Emoticon? {
   from self
+  require text.is_boundary(start)
 
   if not is_word_start(text[..start]) { return none }
 

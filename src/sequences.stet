@@ -12,10 +12,22 @@ const emoji_by_default: List<Int> = property_ranges("Emoji_Presentation")
 // A range of bytes in a text.
 pub data Span { start: Size, end: Size }
 
+pub spec fn Span.is_inside(self, text: Str) -> Bool {
+  @start < @end <= text.size and text.is_boundary(@start) and text.is_boundary(@end)
+}
+
 // Returns the place of every sequence in `text`, in order.
 pub fn find_all(text: Str) -> List<Span> {
+  claim every span in result { span.is_inside(text) }
+  claim every i in 0..result.size {
+    every j in 0..i { result[j].end <= result[i].start }
+  }
+
   var spans = List<Span>(), rest = text
   while not rest.is_empty() {
+    invariant rest.size <= text.size and rest == text.bytes[text.size - rest.size..]
+    invariant every span in spans { span.is_inside(text) and span.end <= text.size - rest.size }
+
     size = leading_size(rest)
     if size == 0 {
       _ = rest.next_char()
@@ -70,6 +82,8 @@ pub fn leading(text: Str) -> Str { text[..leading_size(text)] }
 
 // Returns the size of the sequence that `text` begins with, or 0 if it begins with none.
 fn leading_size(text: Str) -> Size {
+  claim result <= text.size and text.is_boundary(result)
+
   var size: Size = 0
   while begins_with_emoji(text[size..]) {
     grapheme = unicode.graphemes(text[size..]).first() else panic("an emoji is in a grapheme")
