@@ -5,6 +5,12 @@ import ./sequences
 import ./version { Version }
 
 pub fn rewrite(catalog: Catalog, text: Str, device: Version) -> Text {
+  // A text with nothing too new in it arrives as it was sent, whatever unknown emoji it has.
+  claim if sequences.find_all(text) returns spans
+      and every span in spans { not is_too_new(catalog, text[span.start..span.end], device) } {
+    result == text
+  }
+
   var out = "", done: Size = 0, previous_start: Size = 0
   for span in sequences.find_all(text) {
     // Only an emoji that touches this one counts as the previous one.
@@ -34,6 +40,10 @@ pub fn rewrite(catalog: Catalog, text: Str, device: Version) -> Text {
   out
 }
 
+spec fn is_too_new(catalog: Catalog, sequence: Str, device: Version) -> Bool {
+  catalog.find(sequence) is some(entry) and entry.version > device
+}
+
 // The emoji that touch one that's being replaced. Each is empty if there's none.
 type Neighbors { previous: Str, next: Str }
 
@@ -54,6 +64,8 @@ fn replacement(catalog: Catalog, entry: Entry, device: Version, neighbors: Neigh
 
 // Follows the fallbacks from `entry` to an emoji that the device can show, if they lead to one.
 fn substitute(catalog: Catalog, entry: Entry, device: Version) -> read Entry? {
+  claim if result is some(simpler) { simpler.version <= device }
+
   // A table's fallbacks may lead in a circle.
   var current: read Entry = entry, tried = Set<Text>()
   while current.version > device {

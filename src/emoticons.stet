@@ -60,6 +60,10 @@ pub fn Emoticons.convert(self, text: Str) -> Text {
 fn Emoticons.standing_at(self, text: Str, start: Size) -> read Emoticon? {
   from self
   require text.is_boundary(start)
+  claim if result is some(emoticon) {
+    appears_at(text, emoticon.spelling, start)
+      and not is_inside_ascii_word(text, start, start + emoticon.spelling.size)
+  }
 
   if not is_word_start(text[..start]) { return none }
 
@@ -81,3 +85,16 @@ fn is_word_end(after: Str) -> Bool {
   next = rest.next_char() else return true
   next.is_space()
 }
+
+// Whether `text[start..end]` is part of a longer word, time or address. Either something visible
+// comes right before it, or what runs on from it is more than the punctuation that ends a phrase.
+spec fn is_inside_ascii_word(text: [u8], start: Int, end: Int) -> Bool {
+  require 0 <= start <= end <= text.size
+
+  (start > 0 and is_visible_ascii(text[start - 1])) or any last in end..text.size {
+    text[last] is not ('.' | ',' | '!' | '?' | ')')
+      and every at in end..=last { is_visible_ascii(text[at]) }
+  }
+}
+
+spec fn is_visible_ascii(byte: u8) -> Bool { '!' <= byte <= '~' }

@@ -15,6 +15,13 @@ pub type Names { sequence_by_alias: Map<Text, Text>, name_by_sequence: Map<Text,
   claim every sequence, name in @name_by_sequence { @sequence_by_alias.get(name) == sequence }
 
 pub fn Names.new(rows: [Entry]) -> Names {
+  // Every alias is read as its own entry's sequence, so none can mean two.
+  claim if succeeds {
+    every entry in rows {
+      every alias in entry.aliases { result.sequence_of(alias) == entry.sequence }
+    }
+  }
+
   var names = Names { sequence_by_alias: Map(), name_by_sequence: Map() }
   for entry in rows {
     // An older device may need the name, so there has to be one.
