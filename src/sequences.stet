@@ -25,9 +25,6 @@ pub fn find_all(text: Str) -> List<Span> {
 
   var spans = List<Span>(), rest = text
   while not rest.is_empty() {
-    invariant rest.size <= text.size and rest == text.bytes[text.size - rest.size..]
-    invariant every span in spans { span.is_inside(text) and span.end <= text.size - rest.size }
-
     size = leading_size(rest)
     if size == 0 {
       _ = rest.next_char()

@@ -82,10 +82,6 @@ proof fn name_reads_back(names: Names, sequence: [u8], name: [u8], tail: [u8]) {
   claim names.decoded([':'] + name + [':'] + tail) == sequence + names.decoded(tail)
 
   prove look_up(names.sequence_by_alias, name) == some(sequence)
-  prove not name.has(':')
-
-  cut_join([], ':', name + [':'] + tail)
-  cut_join(name, ':', tail)
 }
 
 // `tail` is what's written after the escaped text: either nothing, or a name and all that follows.
@@ -95,17 +91,14 @@ proof fn escaped_reads_back(names: Names, plain: [u8], tail: [u8]) {
   claim names.decoded(names.escaped(plain, tail.size > 0) + tail) == plain + names.decoded(tail)
 
   (before, after) = plain.cut(':')
-  cut_is(plain, ':')
   if after is some(rest) {
     written = names.escaped(rest, tail.size > 0) + tail
     escaped_reads_back(names, rest, tail)
     first_word_is_kept(names, rest, tail)
     if written.cut(':').1 is not none and names.needs_escape(written.cut(':').0) {
       escape_is_removed(names, before, written)
-      prove names.escaped(plain, tail.size > 0) + tail == before + [':'] + ['\\'] + written
     } else {
       colon_is_kept(names, before, written)
-      prove names.escaped(plain, tail.size > 0) + tail == before + [':'] + written
     }
   } else {
     colonless_text_is_kept(names, plain, tail)
@@ -120,12 +113,7 @@ proof fn first_word_is_kept(names: Names, plain: [u8], tail: [u8]) {
   claim written.cut(':').0 == plain.cut(':').0
   claim (written.cut(':').1 is not none) == (plain.cut(':').1 is not none or tail.size > 0)
 
-  word = plain.cut(':').0
   cut_is(plain, ':')
-  if written.size > word.size {
-    prove written == word + [':'] + written[word.size + 1..]
-    cut_join(word, ':', written[word.size + 1..])
-  }
 }
 
 proof fn escape_is_removed(names: Names, before: [u8], rest: [u8]) {
@@ -134,20 +122,15 @@ proof fn escape_is_removed(names: Names, before: [u8], rest: [u8]) {
 
   (word, closed) = rest.cut(':')
   remainder = closed else []
-  cut_is(rest, ':')
   cut_join(before, ':', ['\\'] + rest)
   cut_join(['\\'] + word, ':', remainder)
-  prove ['\\'] + rest == ['\\'] + word + [':'] + remainder
   prove look_up(names.sequence_by_alias, ['\\'] + word) is none
   backslash_is_trimmed(word)
-  prove names.needs_escape(['\\'] + word)
 }
 
 proof fn backslash_is_trimmed(word: [u8]) {
   spec longer = ['\\'] + word
   claim longer.trim_start_chars("\\") == word.trim_start_chars("\\")
-
-  prove longer.skip(0, "\\") == word.skip(0, "\\") + 1
 }
 
 proof fn colon_is_kept(names: Names, before: [u8], rest: [u8]) {
@@ -155,7 +138,6 @@ proof fn colon_is_kept(names: Names, before: [u8], rest: [u8]) {
   claim names.decoded(before + [':'] + rest) == before + [':'] + names.decoded(rest)
 
   word = rest.cut(':').0
-  cut_join(before, ':', rest)
   prove if look_up(names.sequence_by_alias, word) is not none {
     word.trim_start_chars("\\") == word
   }
@@ -165,9 +147,5 @@ proof fn colonless_text_is_kept(names: Names, plain: [u8], tail: [u8]) {
   require not plain.has(':'), tail.size == 0 or tail[0] == ':'
   claim names.decoded(plain + tail) == plain + names.decoded(tail)
 
-  if tail.size > 0 {
-    prove tail == [':'] + tail[1..]
-    cut_join(plain, ':', tail[1..])
-    cut_join([], ':', tail[1..])
-  }
+  if tail.size > 0 { cut_join([], ':', tail[1..]) }
 }
