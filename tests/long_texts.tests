@@ -1,0 +1,22 @@
+import emoji { Version }
+import ./sample { emojis, toned_astronaut }
+
+// Enough that a scan which went back over a run would never finish in time.
+const repeats = 200_000
+
+test "a long run with nothing to convert passes through every conversion" {
+  known = emojis()
+  run = each(":", `\`, ".", "🇺", "👩\u{200d}", "🇺🇸\u{200d}").repeat(repeats)
+  text = ":){run}a:"
+  expect known.to_names(text) == text and known.to_emoji(text) == text
+  expect known.convert_emoticons(text) == text and known.for_device(text, Version(0)) == text
+}
+
+test "a long text is converted to its end" {
+  known = emojis()
+  text = toned_astronaut.repeat(repeats)
+  named = ":astronaut_tone3:".repeat(repeats)
+  expect known.to_names(text) == named and known.to_emoji(named) == text
+  expect known.for_device(text, Version(1)) == "👩".repeat(repeats)
+  expect known.convert_emoticons(":) ".repeat(repeats)) == "🙂 ".repeat(repeats)
+}
