@@ -12,3 +12,15 @@
 4. A word, a time or an address never has an emoticon converted inside it.
 5. An older device is never sent an emoji that the table says is too new for it. It gets a simpler one or a name, and keeps all that it can show.
 6. A name or an emoticon never means two different emoji.
+
+## Other rules
+- Only what the table would read as a name is escaped. So if an alias is added later, a stored `:alias:` that was once plain text becomes that emoji.
+- Aliases and emoticons are case-sensitive.
+- Where two emoticons fit, the longer one wins. An emoticon may have spaces inside it, but not at its ends.
+- An emoticon that touches a word or an emoji, as in `great:)`, isn't converted.
+- `find`, `scan` and `for_device` accept an emoji with more or fewer U+FE0F than the table's. A lone sign such as `©` or `❤` is text, and is left alone unless the table lists it that way.
+- A skin tone that follows no emoji, or a flag letter with no partner, is a sequence by itself.
+- A stray joiner or accent after an emoji is part of its sequence, which makes the sequence unknown.
+- An emoji whose fallbacks lead in a circle gets its name. So does one whose substitute would merge with the emoji beside it.
+- An entry's own fallback also applies to a toned or joined emoji that simplifies to it.
+- A JSON table with a field that isn't known is refused.
