@@ -32,6 +32,7 @@ demo/main.stet follows a chat message from the keyboard to three devices.
 | `for_device(text, version)` | Replaces each emoji that's newer than `version` with a simpler one or its name. Show the result, but don't store it. |
 | `scan(text)` | Lists every emoji, with its byte offset, and its entry if it has one. |
 | `find(sequence)`, `named(alias)` | Looks up one entry. |
+| `Version(13, 1)`, `Version.read("13.1")` | Makes a version. `read` returns none if the text is not one. |
 
 ## The table
 In JSON it's an array of objects with these fields, as in demo/emoji.json.
@@ -57,4 +58,5 @@ These hold for every table and text, whenever the call returns.
 ## What's only tested
 - Where a sequence ends, so that it's never cut and an unknown one passes through. That's compared with Unicode's grapheme boundaries too.
 - That each emoji, name and emoticon does get converted, and that nothing else is escaped.
-- Which substitute is chosen, the other checks on a table, and reading JSON.
+- Which substitute is chosen, and that the search ends when fallbacks lead in a circle.
+- The other checks on a table, and reading JSON.
