@@ -1,6 +1,6 @@
 // What an older device gets for emoji that touch each other.
-import emoji { Entry, Table, Version }
-import ./sample { astronaut, row }
+import emoji { Entry, Fallback, Table, Version }
+import ./sample { assemble, astronaut, keycap_one, row }
 
 fn chat_rows() -> List<Entry> {
   [
@@ -37,4 +37,76 @@ test "a substitute can't merge with a flag that the device won't get" {
   known = Table(entries)
   expect known.for_device("🪅🇺🇳", Version(4)) == ":piñata:🇺🇳"
   expect known.for_device("🪅🇺🇳", Version(3)) == "🇦:united_nations:"
+}
+
+// One for each way that a sequence can begin or end. The last three can merge with a neighbor.
+const old_emoji: List<Text> = ["👍", keycap_one, "🇬🇧", "🇦", "🏽", "👩\u{200d}"]
+
+// Version 1 has only `old_emoji`. A newer picture and a newer flag fall back to each of those, and
+// the last picture and flag have only their names.
+fn awkward_rows() -> List<Entry> {
+  var entries = List<Entry>()
+  for at, sequence in old_emoji { entries.push(row(sequence, "old{at}")) }
+  for newer in ["🥳 🫤 🫖 🪅 🦩 🦥 🦦", "🇺🇳 🇪🇺 🇯🇵 🇫🇷 🇩🇪 🇮🇹 🇨🇳"] {
+    for at, sequence in newer.words().list() {
+      fallback: Fallback = if old_emoji.get(at) is some(simpler) { :emoji(simpler) } else { :name }
+      entries.push(Entry { ..row(sequence, "new{entries.size}", 2), fallback })
+    }
+  }
+
+  entries
+}
+
+fn awkward_parts() -> List<Text> {
+  var parts = awkward_rows().map(entry => entry.sequence)
+  parts.append(["🐙", "©", " ", ":"])
+  parts
+}
+
+// Whether a reader would see `sequence` as an emoji of its own, between these two texts.
+fn stays_whole(known: Table, before: Str, sequence: Str, after: Str) -> Bool {
+  known.scan("{before}{sequence}{after}")
+    .any(found => found.start == before.size and found.sequence == sequence)
+}
+
+// Reads the rewritten text beside the original. What merges is judged by scanning all that the
+// device gets, so this doesn't depend on which neighbors the package looks at.
+fn expect_best_safe_rewrite(known: Table, text: Str) {
+  device = Version(1)
+  rewritten = known.for_device(text, device)
+  var rest: Str = rewritten, done = 0
+  for found in known.scan(text) {
+    rest = rest.strip_prefix(text[done..found.start]) else panic("plain text was changed")
+    done = found.start + found.sequence.size
+    before = rewritten[..rewritten.size - rest.size]
+    var picture: Str? = found.sequence
+    if found.entry is some(entry) and entry.version > device {
+      picture = if entry.fallback is :emoji(simpler) { simpler } else { none }
+      if rest.strip_prefix(":{entry.aliases[0]}:") is some(after) {
+        expect not (picture is some(simpler) and stays_whole(known, before, simpler, after))
+        rest = after
+        continue
+      }
+    }
+
+    sequence = picture else panic("an emoji with no substitute didn't get its name")
+    expect rest.starts_with(sequence)
+    rest = rest[sequence.size..]
+    expect stays_whole(known, before, sequence, rest)
+  }
+
+  expect rest == text[done..]
+}
+
+test "no name is needless and nothing merges, between any two neighbors" {
+  parts = awkward_parts()
+  expect_best_safe_rewrite(Table(awkward_rows()), each(parts) + each(parts) + each(parts))
+}
+
+// The check scans the whole text for each emoji, so a run is kept short.
+type Picks = List<u8> where it.size <= 30
+
+test "no name is needless and nothing merges, in a longer run" (picks: Picks) {
+  parts = awkward_parts()
+  expect_best_safe_rewrite(Table(awkward_rows()), assemble(parts.map(part => part[..]), picks))
 }
