@@ -12,6 +12,8 @@
 4. A word, a time or an address never has an emoticon converted inside it.
 5. An older device is never sent an emoji that the table says is too new for it. It gets a simpler one or a name, and keeps all that it can show.
 6. A name or an emoticon never means two different emoji.
+7. An older device never gets a name where it could safely have had the simpler emoji, whatever stands before or after it.
+8. A substitute never merges with its neighbor into some other emoji.
 
 ## Other rules
 - Only what the table would read as a name is escaped. So if an alias is added later, a stored `:alias:` that was once plain text becomes that emoji.
@@ -21,6 +23,6 @@
 - `find`, `scan` and `for_device` accept an emoji with more or fewer U+FE0F than the table's. A lone sign such as `©` or `❤` is text, and is left alone unless the table lists it that way.
 - A skin tone that follows no emoji, or a flag letter with no partner, is a sequence by itself.
 - A stray joiner or accent after an emoji is part of its sequence, which makes the sequence unknown.
-- An emoji whose fallbacks lead in a circle gets its name. So does one whose substitute would merge with the emoji beside it.
+- An emoji whose fallbacks lead in a circle gets its name. So does one whose substitute would merge with an emoji that the device gets beside it. Of two substitutes that would merge with each other, the first is kept.
 - An entry's own fallback also applies to a toned or joined emoji that simplifies to it.
 - A JSON table with a field that isn't known is refused.

@@ -45,7 +45,7 @@ In JSON it's an array of objects with these fields, as in demo/emoji.json.
 | `emoticons` | Optional, such as `[":)", ":-)"]`. |
 | `fallback` | Optional. `{"emoji": "😕"}` picks another entry for older devices, and `"name"` always gives them the name. In Stet, write `:emoji("😕")` or `:name`. |
 
-With no `fallback`, an emoji that's too new loses its skin tone or its last joined parts, until it's one that both the table and the device have. So 👩🏽‍🚀 tries 👩‍🚀, 👩🏽, 👩 and then its name. A flag goes straight to its name.
+With no `fallback`, an emoji that's too new loses its skin tone or its last joined parts, until it's one that both the table and the device have. So 👩🏽‍🚀 tries 👩‍🚀, 👩🏽, 👩 and then its name. A flag goes straight to its name. An emoji also gets its name if its substitute would merge with the emoji beside it, as 🇬🇧 would after a stray 🇦.
 
 ## What's proved
 These hold for every table and text, whenever the call returns.
@@ -58,5 +58,6 @@ These hold for every table and text, whenever the call returns.
 ## What's only tested
 - Where a sequence ends, so that it's never cut and an unknown one passes through. That's compared with Unicode's grapheme boundaries too.
 - That each emoji, name and emoticon does get converted, and that nothing else is escaped.
+- That an older device gets a name only where there's no substitute or it would merge with a neighbor, and that no substitute does merge.
 - Which substitute is chosen, and that the search ends when fallbacks lead in a circle.
 - The other checks on a table, and reading JSON.

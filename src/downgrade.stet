@@ -11,28 +11,32 @@ pub fn rewrite(catalog: Catalog, text: Str, device: Version) -> Text {
     result == text
   }
 
-  var out = "", done: Size = 0, previous_start: Size = 0
+  // `previous` is the emoji that `out` ends with. It's empty after plain text or a name.
+  var out = "", done: Size = 0, previous: Str = ""
   for span in sequences.find_all(text) {
-    // Only an emoji that touches this one counts as the previous one.
     if done < span.start {
       out.add(text[done..span.start])
-      previous_start = out.size
+      previous = ""
     }
 
     sequence = text[span.start..span.end]
-    start = out.size
     if catalog.find(sequence) is some(entry) and entry.version > device {
-      neighbors = Neighbors {
-        previous: out[previous_start..],
-        next: sequences.leading(text[span.end..]),
+      // A substitute could merge with a neighbor into some other emoji, as 🇬🇧 would after 🇦.
+      if substitute(catalog, entry, device) is some(simpler)
+          and not sequences.would_merge(previous, simpler.sequence)
+          and not would_merge_with_next(catalog, simpler.sequence, text[span.end..], device) {
+        out.add(simpler.sequence)
+        previous = simpler.sequence
+      } else {
+        name = entry.aliases.first() else panic("a table refuses an entry with no alias")
+        out.add(":{name}:")
+        previous = ""
       }
-
-      out.add(replacement(catalog, entry, device, neighbors))
     } else {
       out.add(sequence)
+      previous = sequence
     }
 
-    previous_start = start
     done = span.end
   }
 
@@ -44,22 +48,12 @@ spec fn is_too_new(catalog: Catalog, sequence: Str, device: Version) -> Bool {
   catalog.find(sequence) is some(entry) and entry.version > device
 }
 
-// The emoji that touch one that's being replaced. Each is empty if there's none.
-type Neighbors { previous: Str, next: Str }
-
-// A substitute could merge with a neighbor into some other emoji, as 🇬🇧 would after a stray 🇦.
-fn Neighbors.would_merge_with(self, sequence: Str) -> Bool {
-  sequences.would_merge(@previous, sequence) or sequences.would_merge(sequence, @next)
-}
-
-fn replacement(catalog: Catalog, entry: Entry, device: Version, neighbors: Neighbors) -> Text {
-  if substitute(catalog, entry, device) is some(simpler)
-      and not neighbors.would_merge_with(simpler.sequence) {
-    simpler.sequence
-  } else {
-    name = entry.aliases.first() else panic("a table refuses an entry with no alias")
-    ":{name}:"
-  }
+// Whether `sequence` would merge with the emoji that `rest` begins with. One that's too new doesn't
+// count: the device won't get it, and its substitute is checked against `sequence` in its turn.
+fn would_merge_with_next(catalog: Catalog, sequence: Str, rest: Str, device: Version) -> Bool {
+  next = sequences.leading(rest)
+  sequences.would_merge(sequence, next)
+    and not (catalog.find(next) is some(entry) and entry.version > device)
 }
 
 // Follows the fallbacks from `entry` to an emoji that the device can show, if they lead to one.

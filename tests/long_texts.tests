@@ -18,5 +18,6 @@ test "a long text is converted to its end" {
   named = ":astronaut_tone3:".repeat(repeats)
   expect known.to_names(text) == named and known.to_emoji(named) == text
   expect known.for_device(text, Version(1)) == "👩".repeat(repeats)
+  expect known.for_device("🪅👋🏽".repeat(repeats), Version(1)) == ":piñata:👋".repeat(repeats)
   expect known.convert_emoticons(":) ".repeat(repeats)) == "🙂 ".repeat(repeats)
 }

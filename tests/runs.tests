@@ -57,6 +57,13 @@ fn awkward_rows() -> List<Entry> {
   entries
 }
 
+test "of two substitutes that would merge, the first is kept" {
+  // 🪅 falls back to 🇦, and both of the others to 🇬🇧.
+  known = Table(awkward_rows())
+  expect known.for_device("🪅🫖", Version(1)) == "🇦:new8:"
+  expect known.for_device("🪅🇯🇵", Version(1)) == "🇦:new15:"
+}
+
 fn awkward_parts() -> List<Text> {
   var parts = awkward_rows().map(entry => entry.sequence)
   parts.append(["🐙", "©", " ", ":"])
