@@ -1,10 +1,5 @@
 # Notes
 
-## Open questions
-- **Should a skin tone that the table doesn't list be named after its base emoji?** The spec says that unknown sequences pass through, so it isn't: a table lists each toned sequence that it wants converted.
-- **Should `❤` get the name of `❤️`?** They differ by an invisible selector (U+FE0F), and one name can't restore both. So only the table's exact spelling is named.
-- **Should a name inside a word or an address be converted?** The spec protects those only from emoticons, and `a👋b` has to come back from `a:wave:b`. So a name is converted wherever it stands.
-
 ## Rules that must always hold
 1. My message comes back exactly as I wrote it after it's stored as names, even if I typed something that looks like a name.
 2. A family, a flag, a keycap or an emoji with a skin tone is never cut in the middle.
@@ -16,6 +11,9 @@
 8. A substitute never merges with its neighbor into some other emoji.
 
 ## Other rules
+- A skin tone that the table doesn't list passes through, and isn't named after its base emoji.
+- Only the table's exact spelling, with or without U+FE0F, is turned into a name by `to_names`.
+- A name is converted wherever it stands, even inside a word or an address.
 - Only what the table would read as a name is escaped. So if an alias is added later, a stored `:alias:` that was once plain text becomes that emoji.
 - Aliases and emoticons are case-sensitive.
 - Where two emoticons fit, the longer one wins. An emoticon may have spaces inside it, but not at its ends.

@@ -1,6 +1,8 @@
 # emoji
 A Stet package that converts between emoji and short names such as `:wave:`, turns emoticons into emoji, and rewrites text for older devices. You supply the table. A joined sequence, a flag, a keycap or an emoji with a skin tone is always one unit, and if the table doesn't list it whole, it passes through as it is.
 
+**A name is converted wherever it stands, even inside a word or an address.** `to_emoji` turns `https://example.com/a:wave:b` into `https://example.com/a👋b`. To keep a name as text, escape it with a backslash after its first colon: `https://example.com/a:\wave:b` comes out as `https://example.com/a:wave:b`. `to_names` adds that backslash for you.
+
 Add it to your project with `stet add PATH_TO_THIS_FOLDER chat/emoji`.
 
 ```stet

@@ -2,6 +2,10 @@
 //
 // A joined sequence, a flag, a keycap or an emoji with a skin tone is always one unit. If the table
 // doesn't list it whole, it passes through as it is.
+//
+// A name is converted wherever it stands, even inside a word or an address, so `to_emoji` turns
+// "example.com/a:wave:b" into "example.com/a👋b". To keep a name as text, escape it with a
+// backslash after its first colon: "example.com/a:\wave:b" comes out as "example.com/a:wave:b".
 
 pub module
 

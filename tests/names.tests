@@ -23,6 +23,11 @@ test "any alias is read" {
   expect emojis().to_emoji("note::hello: :nope:wave:") == "note:👋 :nope👋"
 }
 
+test "a name inside an address is converted, unless it's escaped" {
+  expect converts("https://example.com/a👋b", "https://example.com/a:wave:b")
+  expect converts("https://example.com/a:wave:b", `https://example.com/a:\wave:b`)
+}
+
 test "an unknown sequence passes through, even if its parts are known" {
   text = each(
     "👋🏿",
