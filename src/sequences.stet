@@ -8,6 +8,7 @@ const emoji_selector = "\u{fe0f}"
 // Unicode has reserved the code points of future emoji as pictographs already.
 const pictographs: List<Int> = property_ranges("Extended_Pictographic")
 const emoji_by_default: List<Int> = property_ranges("Emoji_Presentation")
+const marks: List<Int> = mark_ranges()
 
 // A range of bytes in a text.
 pub data Span { start: Size, end: Size }
@@ -77,34 +78,70 @@ pub fn would_merge(first: Str, second: Str) -> Bool {
 // Returns the sequence that `text` begins with, which is empty if it begins with none.
 pub fn leading(text: Str) -> Str { text[..leading_size(text)] }
 
-// Returns the size of the sequence that `text` begins with, or 0 if it begins with none.
+// What may come next in a sequence, besides a mark. Any emoji may follow a joiner, and a second
+// flag letter may follow a first.
+type Opening = emoji | flag_letter | closed
+
+// Returns the size of the sequence that `text` begins with, or 0 if it begins with none. That's a
+// grapheme, except that a joiner joins flags, keycaps and signs too.
 fn leading_size(text: Str) -> Size {
   claim result <= text.size and text.is_boundary(result)
 
-  var size: Size = 0
-  while begins_with_emoji(text[size..]) {
-    grapheme = unicode.graphemes(text[size..]).first() else panic("an emoji is in a grapheme")
-    size += grapheme.size
+  if not begins_with_emoji(text) { return 0 }
 
-    // A grapheme ends at a joiner beside a flag or a keycap, but an emoji sequence goes on.
-    if not grapheme.ends_with(joiner) { break }
+  var rest = text, opening = Opening.emoji
+  while rest.next_char() is some(char) {
+    opening = opening.after(char)
+    if not opening.admits(rest) { break }
   }
 
-  size
+  text.size - rest.size
 }
 
-// Any symbol counts, since real tables also name signs such as ★, and pictures from private fonts.
+fn Opening.after(self, char: Char) -> Opening {
+  if char == '\u{200d}' { return :emoji }
+  if is_flag_letter(char) and self != :flag_letter { :flag_letter } else { :closed }
+}
+
+// Whether the first character of `text` belongs to the sequence before it.
+fn Opening.admits(self, text: Str) -> Bool {
+  var rest = text
+  first = rest.next_char() else return false
+  is_mark(first) or match self {
+    :emoji => begins_with_emoji(text)
+    :flag_letter => is_flag_letter(first)
+    :closed => false
+  }
+}
+
 fn begins_with_emoji(text: Str) -> Bool {
   var rest = text
   first = rest.next_char() else return false
   match first {
     '0'..='9' | '#' | '*' => rest.next_char() is some('\u{fe0f}' | '\u{20e3}')
     '\u{0}'..='\u{7f}' => false
-    else => is_in(pictographs, first)
-      or is_flag_letter(first)
-      or is_skin_tone(first)
-      or unicode.category(first) is :other_symbol | :private_use
+    else => is_flag_letter(first) or is_skin_tone(first) or is_picture(first)
   }
+}
+
+// Any symbol counts, since real tables also name signs such as ★, and pictures from private fonts.
+fn is_picture(char: Char) -> Bool {
+  unicode.category(char) is :other_symbol | :private_use or is_in(pictographs, char)
+}
+
+// Whether `char` attaches to the character before it. Those that emoji are made of are spelled out,
+// so that keeping an emoji whole doesn't rest on a table.
+fn is_mark(char: Char) -> Bool {
+  match char {
+    '\u{0}'..='\u{7f}' => false
+    '\u{200d}' | '\u{20e3}' | '\u{fe0e}' | '\u{fe0f}' | '\u{e0020}'..='\u{e007f}' => true
+    else => is_skin_tone(char) or is_accent(char)
+  }
+}
+
+// What follows an emoji is often another, and its category says so faster than a search does.
+fn is_accent(char: Char) -> Bool {
+  unicode.category(char) != :other_symbol and is_in(marks, char)
 }
 
 fn begins_with_flag(sequence: Str) -> Bool {
@@ -118,6 +155,22 @@ fn is_skin_tone(char: Char) -> Bool { char is '\u{1f3fb}'..='\u{1f3ff}' }
 
 fn property_ranges(name: Str) -> List<Int> {
   unicode.property_ranges(name) else panic("Unicode defines this property")
+}
+
+// Unicode has no one property for what stays in an emoji's grapheme, so each character is tried.
+// Only planes 0, 1 and 14 have any marks.
+fn mark_ranges() -> List<Int> {
+  var ranges = List<Int>()
+  for plane in [0, 1, 14] {
+    for point in plane * 0x1_0000..(plane + 1) * 0x1_0000 {
+      char = Char.of(u32(point)) else continue
+      if unicode.grapheme_count("👋{char}") > 1 { continue }
+      if ranges.last() == point - 1 { _ = ranges.pop() } else { ranges.push(point) }
+      ranges.push(point)
+    }
+  }
+
+  ranges
 }
 
 // `ranges` has the first and the last code point of each range, in ascending order.

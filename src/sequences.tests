@@ -72,3 +72,44 @@ test "no sequence ends inside a character that a person sees" (picks: List<u8>) 
 
   expect found(text).join("").count("👩") == text.count("👩")
 }
+
+// The plain way to find a sequence's end, by Unicode's graphemes.
+fn size_by_graphemes(text: Str) -> Int {
+  var size = 0
+  for grapheme in unicode.graphemes(text) {
+    if not begins_with_emoji(grapheme) { break }
+    size += grapheme.size
+
+    // A grapheme ends at a joiner beside a flag or a keycap, but an emoji sequence goes on.
+    if not grapheme.ends_with(joiner) { break }
+  }
+
+  size
+}
+
+test "a sequence ends where its graphemes do, beside every character of Unicode" {
+  (before, after) = each(
+    ("👩", "👩"),
+    ("👩{joiner}", "🇺"),
+    ("🇺", "🇸"),
+    ("1", "\u{20e3}"),
+    ("", "a"),
+    ("", "{joiner}👩"),
+  )
+
+  for point in 0..0x11_0000 {
+    char = Char.of(u32(point)) else continue
+    text = "{before}{char}{after}"
+    expect leading_size(text) == size_by_graphemes(text)
+  }
+}
+
+test "a sequence ends where its graphemes do, in every run of five" {
+  parts = ["👩", "🏽", joiner, "\u{fe0f}", "1", "🇺", "★", "\u{903}", "क"]
+  var texts: List<Text> = [""]
+  for _ in 0..5 {
+    texts = texts.flat_map(text => parts.map(part => text + part))
+  }
+
+  for text in texts { expect leading_size(text) == size_by_graphemes(text) }
+}
