@@ -1,6 +1,9 @@
 // Finds where emoji sequences begin and end. This goes by Unicode's rules and never by a table, so
 // a sequence that no table lists is still one unit, and the emoji inside it aren't seen.
+part proofs/sequences
+
 import unicode
+import ./proofs/points { first_point, point_from_end }
 
 const joiner = "\u{200d}"
 const emoji_selector = "\u{fe0f}"
@@ -24,13 +27,25 @@ pub fn find_all(text: Str) -> List<Span> {
     every j in 0..i { result[j].end <= result[i].start }
   }
 
+  // No emoji is missed, and none is cut.
+  claim are_all_sequences(result, text)
+  claim every span in result { not is_cut(text[span.start..span.end], text[span.end..]) }
+
   var spans = List<Span>(), rest = text
   while not rest.is_empty() {
+    invariant rest == text[text.size - rest.size..]
+    invariant are_first_sequences(spans, text)
+    invariant next_start(text, end_of_first(spans, spans.size))
+      == next_start(text, text.size - rest.size)
+    invariant every span in spans { not is_cut(text[span.start..span.end], text[span.end..]) }
+
     size = leading_size(rest)
     if size == 0 {
+      proof plain_char_is_skipped(text, text.size - rest.size)
       _ = rest.next_char()
     } else {
       start = text.size - rest.size
+      proof sequence_is_not_cut(rest)
       spans.push(Span { start, end: start + size })
       rest = rest[size..]
     }
@@ -86,11 +101,15 @@ type Opening = emoji | flag_letter | closed
 // grapheme, except that a joiner joins flags, keycaps and signs too.
 fn leading_size(text: Str) -> Size {
   claim result <= text.size and text.is_boundary(result)
+  claim result == sequence_size(text)
 
   if not begins_with_emoji(text) { return 0 }
 
   var rest = text, opening = Opening.emoji
   while rest.next_char() is some(char) {
+    invariant goes_on(opening, rest)
+    invariant text.size - rest.size + run_size(opening, rest) == sequence_size(text)
+
     opening = opening.after(char)
     if not opening.admits(rest) { break }
   }
@@ -99,12 +118,16 @@ fn leading_size(text: Str) -> Size {
 }
 
 fn Opening.after(self, char: Char) -> Opening {
+  claim result == opening_after(self, Int(char))
+
   if char == '\u{200d}' { return :emoji }
   if is_flag_letter(char) and self != :flag_letter { :flag_letter } else { :closed }
 }
 
 // Whether the first character of `text` belongs to the sequence before it.
 fn Opening.admits(self, text: Str) -> Bool {
+  claim result == goes_on(self, text)
+
   var rest = text
   first = rest.next_char() else return false
   is_mark(first) or match self {
@@ -115,6 +138,8 @@ fn Opening.admits(self, text: Str) -> Bool {
 }
 
 fn begins_with_emoji(text: Str) -> Bool {
+  claim result == starts_emoji(text)
+
   var rest = text
   first = rest.next_char() else return false
   match first {
