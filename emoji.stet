@@ -27,7 +27,11 @@ pub type TableError = entries.TableError
 pub type Version = versions.Version
 
 // A table that has been checked and indexed. Build it once, and use it for every message.
-pub type Table { catalog: Catalog, names: Names, emoticons: Emoticons }
+pub type Table {
+  internal readonly catalog: Catalog,
+  internal readonly names: Names,
+  internal readonly emoticons: Emoticons,
+}
 
 // An emoji in a text. `start` counts bytes, and `entry` is none if the table doesn't know it.
 pub data Found { start: Size, sequence: Str, entry: read Entry? }
@@ -83,7 +87,11 @@ pub fn Table.to_emoji(self, text: Str) -> Text { @names.decode(text) }
 // Replaces each emoticon that stands alone with its emoji. It has to follow whitespace or begin the
 // text, and only . , ! ? and ) may come between it and the next whitespace or the end. This can't
 // be undone, which is why `to_emoji` doesn't do it.
-pub fn Table.convert_emoticons(self, text: Str) -> Text { @emoticons.convert(text) }
+pub fn Table.convert_emoticons(self, text: Str) -> Text {
+  claim result == @emoticons.converted(text, 0)
+
+  @emoticons.convert(text)
+}
 
 // Rewrites `text` for a device that shows emoji up to the version `device`. Each newer emoji
 // becomes a simpler one that the device has, or else its name (see Fallback). The result is for

@@ -1,8 +1,40 @@
 // Laws about several calls of the package. This file is only here for its proofs.
-import ./emoji { Table }
+import ./emoji { Entry, Table }
+import ./src/proofs/points { first_point, is_space_point }
 
 pub proof fn names_and_back_restores_the_text(emojis: Table, text: Str) {
   claim if emojis.to_names(text) returns named and emojis.to_emoji(named) returns restored {
     restored == text
+  }
+}
+
+// This holds for every row, so no emoticon can mean two emoji.
+pub proof fn an_emoticon_becomes_its_own_emoji(rows: [Entry], entry: Entry, typed: Text) {
+  require rows.has(entry), entry.emoticons.has(typed)
+  claim if Table(rows) returns emojis and emojis.convert_emoticons(typed) returns converted {
+    converted == entry.sequence
+  }
+}
+
+// A word, a time or an address, in any script, only changes if it's an emoticon from its first
+// character on, with nothing after that but the punctuation that ends a phrase.
+pub proof fn nothing_is_converted_inside_a_word(rows: [Entry], word: Str) {
+  require every at in 0..word.size { not is_space_point(first_point(word.bytes[at..])) }
+  claim if Table(rows) returns emojis
+      and emojis.convert_emoticons(word) returns converted
+      and converted != word {
+    any entry in rows {
+      any typed in entry.emoticons {
+        word.starts_with(typed)
+          and every byte in word.bytes[typed.size..] { byte is '.' | ',' | '!' | '?' | ')' }
+      }
+    }
+  }
+
+  if Table(rows) returns emojis {
+    emojis.emoticons.word_is_kept_or_whole(word)
+    end = emojis.emoticons.longest_end(word, 0, word.size)
+    prove emojis.emoticons.meaning(word[..end]) is none
+      or rows.any(entry => entry.emoticons.has(word[..end]))
   }
 }

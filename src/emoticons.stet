@@ -2,34 +2,90 @@
 //
 // An emoticon counts only where it stands alone between spaces. Words, times and addresses have no
 // spaces inside them, so they're all safe without having to be recognized.
+part proofs/emoticons
+
 import unicode
 import ./entry { Entry, TableError }
+import ./proofs/points { first_point, is_space_point, point_from_end }
 
 // What may come between an emoticon and the space after it, as in "(see you :))."
 const closing_punctuation = ascii_set(".,!?)")
 
-// Each list has its longest emoticons first.
-pub type Emoticons { by_first_byte: Map<u8, List<Emoticon>> }
+pub type Emoticons { by_first_byte: Index }
+  claim every _, similar in @by_first_byte { is_longest_first(similar) }
 
+type Index = Map<u8, List<Emoticon>>
 type Emoticon { spelling: Text, sequence: Text } where spelling.size > 0
 
 pub fn Emoticons.new(rows: [Entry]) -> Emoticons {
-  var emoticons = Emoticons { by_first_byte: Map() }
-  for entry in rows {
-    for spelling in entry.emoticons { emoticons.add(spelling, entry.sequence) }
+  // Every emoticon is read as its own entry's sequence, so none can mean two.
+  claim if succeeds {
+    every entry in rows {
+      every spelling in entry.emoticons { result.meaning(spelling) == some(entry.sequence.bytes) }
+    }
   }
 
-  for _, edit similar in emoticons.by_first_byte {
-    similar.sort_by(emoticon => -emoticon.spelling.size)
+  // Nothing else is an emoticon.
+  claim if succeeds {
+    every spelling: Text {
+      result.meaning(spelling) is none or rows.any(entry => entry.emoticons.has(spelling))
+    }
+  }
+
+  var index = Index()
+  for at, entry in rows {
+    invariant is_unambiguous(index) and is_drawn_from(index, rows)
+    invariant every earlier in rows[..at] {
+      every spelling in earlier.emoticons { lists(index, spelling, earlier.sequence) }
+    }
+
+    for count, spelling in entry.emoticons {
+      invariant is_unambiguous(index) and is_drawn_from(index, rows)
+      invariant every earlier in rows[..at] {
+        every other in earlier.emoticons { lists(index, other, earlier.sequence) }
+      }
+
+      invariant every other in entry.emoticons[..count] { lists(index, other, entry.sequence) }
+
+      add(edit index, spelling, entry.sequence)
+    }
+  }
+
+  sort_longest_first(edit index)
+  emoticons = Emoticons { by_first_byte: index }
+  prove every spelling: Text {
+    if emoticons.meaning(spelling) is not none { rows.any(entry => entry.emoticons.has(spelling)) }
+  } by {
+    emoticons.meaning_is_from_rows(rows, spelling)
   }
 
   emoticons
 }
 
-fn Emoticons.add(edit self, spelling: Str, sequence: Str) {
+fn sort_longest_first(edit index: Index) {
+  claim every _, similar in index { is_longest_first(similar) }
+  claim every spelling: Text, sequence: Text {
+    lists(index, spelling, sequence) == lists(old index, spelling, sequence)
+  }
+
+  claim if is_unambiguous(old index) { is_unambiguous(index) }
+
+  for _, edit similar in index { similar.sort_by(emoticon => -emoticon.spelling.size) }
+}
+
+fn add(edit index: Index, spelling: Str, sequence: Str) {
+  claim if succeeds and is_unambiguous(old index) { is_unambiguous(index) }
+  claim if succeeds {
+    every other: Text, its_sequence: Text {
+      lists(index, other, its_sequence)
+        == (lists(old index, other, its_sequence)
+          or (other == spelling and its_sequence == sequence))
+    }
+  }
+
   if not is_valid_spelling(spelling) { fail TableError.invalid_emoticon(spelling) }
 
-  edit similar = @by_first_byte.get_or_insert(spelling[0], [])
+  edit similar = index.get_or_insert(spelling[0], [])
   if similar.any(other => other.spelling == spelling and other.sequence != sequence) {
     fail TableError.ambiguous_emoticon(spelling)
   }
@@ -43,8 +99,14 @@ fn is_valid_spelling(spelling: Str) -> Bool {
 }
 
 pub fn Emoticons.convert(self, text: Str) -> Text {
+  claim result == @converted(text, 0)
+
   var out = "", done: Size = 0
   for start in 0..text.size {
+    invariant out + text[done..max(start, done)] + @converted(text, max(start, done))
+      == @converted(text, 0)
+
+    proof none_begins_inside_a_character(self, text, start)
     if start < done or not text.is_boundary(start) { continue }
     emoticon = @standing_at(text, start) else continue
     out.add(text[done..start])
@@ -65,6 +127,14 @@ fn Emoticons.standing_at(self, text: Str, start: Size) -> read Emoticon? {
       and not is_inside_ascii_word(text, start, start + emoticon.spelling.size)
   }
 
+  spec end = @longest_end(text, start, text.size)
+  claim if result is some(emoticon) {
+    end == start + emoticon.spelling.size
+      and @meaning(text[start..end]) == some(emoticon.sequence.bytes)
+  } else {
+    end == start
+  }
+
   if not is_word_start(text[..start]) { return none }
 
   rest = text[start..]
@@ -75,12 +145,16 @@ fn Emoticons.standing_at(self, text: Str, start: Size) -> read Emoticon? {
 }
 
 fn is_word_start(before: Str) -> Bool {
+  claim result == ends_in_space(before)
+
   var rest = before
   previous = rest.next_back() else return true
   previous.is_space()
 }
 
 fn is_word_end(after: Str) -> Bool {
+  claim result == closes_word(after)
+
   var rest = after.trim_start_chars(closing_punctuation)
   next = rest.next_char() else return true
   next.is_space()

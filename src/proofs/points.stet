@@ -9,3 +9,9 @@ pub spec fn first_point(text: [u8]) -> Int {
 pub spec fn point_from_end(text: [u8], back: Int) -> Int {
   if 0 <= back <= text.size { first_point(text[text.size - back..]) } else { -1 }
 }
+
+// Unicode's White_Space.
+pub spec fn is_space_point(point: Int) -> Bool {
+  point is 0x9..=0xd | 0x20 | 0x85 | 0xa0 | 0x1680 | 0x2000..=0x200a
+    or point is 0x2028 | 0x2029 | 0x202f | 0x205f | 0x3000
+}

@@ -1,0 +1,130 @@
+// Says which emoticons are converted, without the index's order or the code's own tests.
+part of emoticons
+
+// The sequence that this very spelling stands for.
+pub spec fn Emoticons.meaning(self, spelling: [u8]) -> [u8]? {
+  claim result is none or (is_utf8(spelling) and spelling.is_boundary(0))
+
+  similar = try @by_first_byte.get(try spelling.first())
+  at = try similar.find_where(emoticon => emoticon.spelling == spelling)
+  similar[at].sequence.bytes
+}
+
+// What's written for `text[at..]`. Each byte is copied unless an emoticon stands alone there.
+pub spec fn Emoticons.converted(self, text: [u8], at: Int) -> [u8] {
+  require 0 <= at <= text.size
+  decreases text.size - at
+
+  if at == text.size { return [] }
+  end = @longest_end(text, at, text.size)
+  if end > at and @meaning(text[at..end]) is some(sequence) {
+    sequence + @converted(text, end)
+  } else {
+    [text[at]] + @converted(text, at + 1)
+  }
+}
+
+// Where the longest emoticon that stands alone at `start` ends, up to `limit`, or else `start`.
+pub spec fn Emoticons.longest_end(self, text: [u8], start: Int, limit: Int) -> Int {
+  require 0 <= start <= limit <= text.size
+  decreases limit - start
+  claim start <= result <= limit
+  claim result == start or @stands_alone(text, start, result)
+  claim every end in result + 1..limit + 1 { not @stands_alone(text, start, end) }
+
+  if limit == start or @stands_alone(text, start, limit) { return limit }
+  @longest_end(text, start, limit - 1)
+}
+
+spec fn Emoticons.stands_alone(self, text: [u8], start: Int, end: Int) -> Bool {
+  require 0 <= start <= end <= text.size
+
+  @meaning(text[start..end]) is not none
+    and ends_in_space(text[..start])
+    and closes_word(text[end..])
+}
+
+// Whether `before` is empty or ends in whitespace, which takes one, two or three bytes.
+spec fn ends_in_space(before: [u8]) -> Bool {
+  before.size == 0 or any back in 1..4 {
+    is_space_point(point_from_end(before, back)) and utf8_width(before[before.size - back]) == back
+  }
+}
+
+// Whether `after` has only closing punctuation before its first whitespace or its end.
+spec fn closes_word(after: [u8]) -> Bool {
+  end = after.find_where(byte => byte is not ('.' | ',' | '!' | '?' | ')')) else return true
+  is_space_point(first_point(after[end..]))
+}
+
+spec fn is_longest_first(similar: [Emoticon]) -> Bool {
+  every j in 0..similar.size {
+    every i in 0..j { similar[i].spelling.size >= similar[j].spelling.size }
+  }
+}
+
+spec fn lists(index: Index, spelling: [u8], sequence: [u8]) -> Bool {
+  spelling.size > 0 and index.get(spelling[0]) is some(similar) and any emoticon in similar {
+    emoticon.spelling == spelling and emoticon.sequence == sequence
+  }
+}
+
+spec fn is_unambiguous(index: Index) -> Bool {
+  every _, similar in index {
+    every one in similar {
+      every other in similar {
+        one.spelling != other.spelling or one.sequence == other.sequence
+      }
+    }
+  }
+}
+
+spec fn is_drawn_from(index: Index, rows: [Entry]) -> Bool {
+  every spelling: Text, sequence: Text {
+    if lists(index, spelling, sequence) { rows.any(entry => entry.emoticons.has(spelling)) }
+  }
+}
+
+proof fn none_begins_inside_a_character(emoticons: Emoticons, text: [u8], start: Int) {
+  require 0 <= start < text.size
+  claim text.is_boundary(start) or emoticons.longest_end(text, start, text.size) == start
+
+  end = emoticons.longest_end(text, start, text.size)
+  if end > start { prove text[start..end].is_boundary(0) }
+}
+
+// Past its start, a text with no whitespace is copied.
+proof fn Emoticons.rest_of_word_is_kept(self, word: [u8], start: Int) {
+  require 0 <= start <= word.size, start > 0 or @longest_end(word, 0, word.size) == 0
+  require every at in 0..word.size { not is_space_point(first_point(word[at..])) }
+  decreases word.size - start
+  claim @converted(word, start) == word[start..]
+
+  if start < word.size {
+    prove start == 0 or not ends_in_space(word[..start])
+    @rest_of_word_is_kept(word, start + 1)
+  }
+}
+
+proof fn Emoticons.meaning_is_from_rows(self, rows: [Entry], spelling: Text) {
+  require is_drawn_from(@by_first_byte, rows), @meaning(spelling) is not none
+  claim rows.any(entry => entry.emoticons.has(spelling))
+
+  if @by_first_byte.get(spelling.bytes[0]) is some(similar)
+      and similar.first_where(each => each.spelling == spelling) is some(emoticon) {
+    prove lists(@by_first_byte, spelling, emoticon.sequence)
+  }
+}
+
+// A text with no whitespace changes only if it's an emoticon and then closing punctuation.
+pub proof fn Emoticons.word_is_kept_or_whole(self, word: Str) {
+  require every at in 0..word.size { not is_space_point(first_point(word.bytes[at..])) }
+
+  spec end = @longest_end(word, 0, word.size)
+  claim word.is_boundary(end)
+  claim @converted(word, 0) == word
+    or (@meaning(word.bytes[..end]) is not none
+      and every byte in word.bytes[end..] { byte is '.' | ',' | '!' | '?' | ')' })
+
+  if end == 0 { @rest_of_word_is_kept(word, 0) } else { utf8_match(word, word.bytes[..end], 0) }
+}
