@@ -78,11 +78,19 @@ pub fn Table.scan(self, text: Str) -> List<Found> {
 // Replaces each emoji that's spelled as in the table with its first alias, as in ":wave:". If the
 // text already has something that would be read as a name, that's escaped, as in ":\wave:". So
 // `to_emoji`, with the same table, always restores the text.
-pub fn Table.to_names(self, text: Str) -> Text { @names.encode(text) }
+pub fn Table.to_names(self, text: Str) -> Text {
+  claim result == @names.encoded(text, 0, 0)
+
+  @names.encode(text)
+}
 
 // Replaces each ":alias:" with its emoji, and each ":\alias:" with ":alias:". A name that isn't in
 // the table is left as it is.
-pub fn Table.to_emoji(self, text: Str) -> Text { @names.decode(text) }
+pub fn Table.to_emoji(self, text: Str) -> Text {
+  claim result == @names.decoded(text)
+
+  @names.decode(text)
+}
 
 // Replaces each emoticon that stands alone with its emoji. It has to follow whitespace or begin the
 // text, and only . , ! ? and ) may come between it and the next whitespace or the end. This can't

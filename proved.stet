@@ -1,10 +1,55 @@
 // Laws about several calls of the package. This file is only here for its proofs.
 import ./emoji { Entry, Table }
 import ./src/proofs/points { first_point, is_space_point }
+import ./src/sequences
 
 pub proof fn names_and_back_restores_the_text(emojis: Table, text: Str) {
   claim if emojis.to_names(text) returns named and emojis.to_emoji(named) returns restored {
     restored == text
+  }
+}
+
+pub proof fn an_emoji_becomes_its_first_alias(rows: [Entry], entry: Entry) {
+  require rows.has(entry)
+  claim if Table(rows) returns emojis and emojis.to_names(entry.sequence) returns named {
+    named == ":{entry.aliases[0]}:"
+  }
+
+  if Table(rows) returns emojis {
+    emojis.names.lone_sequence_is_named(entry.sequence, entry.aliases[0])
+  }
+}
+
+// This holds for every row, so no name can mean two emoji.
+pub proof fn a_name_becomes_its_own_emoji(rows: [Entry], entry: Entry, alias: Text, name: Str) {
+  require rows.has(entry), entry.aliases.has(alias), name == ":{alias}:"
+  claim if Table(rows) returns emojis and emojis.to_emoji(name) returns converted {
+    converted == entry.sequence
+  }
+
+  if Table(rows) returns emojis { emojis.names.lone_name_is_read(alias, entry.sequence) }
+}
+
+// A text with none of the table's emoji or names passes through, even if an emoji that the table
+// knows is a part of one that it doesn't. So nothing in it is escaped.
+pub proof fn other_text_passes_through(rows: [Entry], text: Str) {
+  claim if Table(rows) returns emojis
+      and not emojis.names.sees_name(text)
+      and sequences.find_all(text) returns spans
+      and every span in spans {
+        not rows.any(entry => entry.sequence == text[span.start..span.end])
+      } {
+    emojis.to_names(text) == text and emojis.to_emoji(text) == text
+  }
+
+  if Table(rows) returns emojis
+      and not emojis.names.sees_name(text)
+      and sequences.find_all(text) returns spans
+      and every span in spans {
+        not rows.any(entry => entry.sequence == text[span.start..span.end])
+      } {
+    emojis.names.nameless_text_is_only_escaped(text, spans, 0)
+    emojis.names.other_text_is_kept(text)
   }
 }
 

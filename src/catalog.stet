@@ -1,5 +1,5 @@
 // Finds a table's entries by their sequences.
-import ./entry { Entry, TableError }
+import ./entry { Entry, TableError, are_distinct }
 import ./sequences
 
 pub type Catalog {
@@ -10,8 +10,17 @@ pub type Catalog {
 }
 
 pub fn Catalog.new(rows: [Entry]) -> Catalog {
+  claim if succeeds {
+    are_distinct(rows) and every entry in rows { sequences.is_whole(entry.sequence) }
+  }
+
   var entries = Map<Text, Entry>(), spellings = Map<Text, Text>()
-  for entry in rows {
+  for at, entry in rows {
+    invariant are_distinct(rows[..at])
+    invariant every earlier in rows[..at] {
+      entries.has(earlier.sequence) and sequences.is_whole(earlier.sequence)
+    }
+
     if not sequences.is_one(entry.sequence) { fail TableError.not_one_sequence(entry.sequence) }
     if entries.has(entry.sequence) { fail TableError.repeated_sequence(entry.sequence) }
     entries[entry.sequence] = entry

@@ -1,5 +1,6 @@
 // The rows that a user supplies, and what can be wrong with them.
 import json { Json }
+import ./sequences
 import ./version { Version }
 
 pub data Entry {
@@ -19,6 +20,18 @@ pub data Entry {
 }
 
 pub Entry is Json
+
+// Whether no two rows have the same sequence.
+pub spec fn are_distinct(rows: [Entry]) -> Bool {
+  every j in 0..rows.size {
+    every i in 0..j { rows[i].sequence != rows[j].sequence }
+  }
+}
+
+// Whether the entry has a name to write, with no emoji in it.
+pub spec fn has_plain_name(entry: Entry) -> Bool {
+  entry.aliases.size > 0 and sequences.has_none(entry.aliases[0])
+}
 
 // What a device gets in place of an emoji that's too new for it.
 // - `automatic` is the same emoji without its skin tones or its last joined parts, or else its

@@ -5,7 +5,7 @@
 // colon, no other backslash in a message ever has to change.
 part proofs/names
 
-import ./entry { Entry, TableError }
+import ./entry { Entry, TableError, are_distinct, has_plain_name }
 import ./sequences
 
 pub type Names { sequence_by_alias: Map<Text, Text>, name_by_sequence: Map<Text, Text> }
@@ -22,11 +22,45 @@ pub fn Names.new(rows: [Entry]) -> Names {
     }
   }
 
+  // Each entry is written as its first alias, and nothing else has a name or is one.
+  claim if succeeds and are_distinct(rows) { result.writes_first_aliases(rows) }
+  claim if succeeds {
+    every sequence: Text {
+      result.name_of(sequence) is none or rows.any(entry => entry.sequence == sequence)
+    }
+  }
+
+  claim if succeeds {
+    every alias: Text {
+      result.sequence_of(alias) is none or rows.any(entry => entry.aliases.has(alias))
+    }
+  }
+
+  claim if succeeds {
+    every entry in rows { has_plain_name(entry) }
+  }
+
   var names = Names { sequence_by_alias: Map(), name_by_sequence: Map() }
-  for entry in rows {
+  for at, entry in rows {
+    invariant every earlier in rows[..at] { has_plain_name(earlier) }
+    invariant every sequence, _ in names.name_by_sequence {
+      any i in 0..at { rows[i].sequence == sequence }
+    }
+
+    invariant if are_distinct(rows) { names.writes_first_aliases(rows[..at]) }
+
     // An older device may need the name, so there has to be one.
     if entry.aliases.is_empty() { fail TableError.no_alias(entry.sequence) }
-    for alias in entry.aliases { names.add(alias, entry.sequence) }
+    for count, alias in entry.aliases {
+      invariant count == 0 or has_plain_name(entry)
+      invariant every sequence, _ in names.name_by_sequence {
+        any i in 0..at + min(count, 1) { rows[i].sequence == sequence }
+      }
+
+      invariant if are_distinct(rows) { names.writes_first_aliases(rows[..at + min(count, 1)]) }
+
+      names.add(alias, entry.sequence)
+    }
   }
 
   names
@@ -45,6 +79,8 @@ fn Names.add(edit self, alias: Str, sequence: Str) {
 
 // A colon would end the name, a backslash would escape it, and an emoji would defeat its purpose.
 fn is_valid_alias(alias: Str) -> Bool {
+  claim if result { sequences.has_none(alias) }
+
   not (alias.is_empty() or alias.has(':') or alias.has('\\'))
     and sequences.find_all(alias).is_empty()
 }
@@ -57,14 +93,16 @@ pub fn Names.sequence_of(self, alias: Str) -> read Text? {
 
 // Replaces each sequence that has a name, and escapes the text between them.
 pub fn Names.encode(self, text: Str) -> Text {
+  claim result == @encoded(text, 0, 0)
   claim @decoded(result) == text
 
   spans = sequences.find_all(text)
-  proof encoded_reads_back(self, text, spans, 0)
+  proof encoded_reads_back(self, text, 0, 0)
 
   var out = "", done: Size = 0
   for at, span in spans {
-    invariant out + @encoded(text, spans[at..], done) == @encoded(text, spans, 0)
+    invariant done <= sequences.end_of_first(spans, at)
+    invariant out + @encoded(text, done, sequences.end_of_first(spans, at)) == @encoded(text, 0, 0)
 
     name = @name_by_sequence.get(text[span.start..span.end]) else continue
     @add_escaped(edit out, text[done..span.start], is_before_name: true)

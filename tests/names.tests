@@ -72,3 +72,18 @@ test "names and back restores a text of near misses" (picks: List<u8>) {
   )
   expect known.to_emoji(known.to_names(text)) == text
 }
+
+// The check converts the whole text for each backslash, so a text is kept short.
+type Picks = List<u8> where it.size <= 40
+
+test "every backslash is needed, and no known emoji is left" (picks: Picks) {
+  known = emojis()
+  text = assemble([":", `\`, "us", ":us:", "nope", "👋", "🏿", "🇺🇸", "🐙", " "], picks)
+  named = known.to_names(text)
+  for at, byte in named.bytes {
+    if byte == '\\' { expect known.to_emoji(named[..at] + named[at + 1..]) != text }
+  }
+
+  unknown = known.scan(text).filter(found => found.entry is none)
+  expect known.scan(named).map(found => found.sequence) == unknown.map(found => found.sequence)
+}

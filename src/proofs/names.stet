@@ -10,11 +10,19 @@ spec fn look_up(map: Map<Text, Text>, key: [u8]) -> [u8]? {
   }
 }
 
+pub spec fn Names.name_of(self, sequence: [u8]) -> [u8]? { look_up(@name_by_sequence, sequence) }
+
+pub spec fn Names.writes_first_aliases(self, rows: [Entry]) -> Bool {
+  every entry in rows {
+    entry.aliases.size > 0 and @name_by_sequence.get(entry.sequence) == entry.aliases[0]
+  }
+}
+
 spec fn Names.needs_escape(self, word: [u8]) -> Bool {
   look_up(@sequence_by_alias, word.trim_start_chars("\\")) is not none
 }
 
-spec fn Names.escaped(self, plain: [u8], is_before_name: Bool) -> [u8] {
+pub spec fn Names.escaped(self, plain: [u8], is_before_name: Bool) -> [u8] {
   decreases plain.size
 
   (before, after) = plain.cut(':')
@@ -27,22 +35,20 @@ spec fn Names.escaped(self, plain: [u8], is_before_name: Bool) -> [u8] {
   }
 }
 
-// What's written for `text[done..]`, whose sequences are at `spans`.
-spec fn Names.encoded(self, text: [u8], spans: [sequences.Span], done: Int) -> [u8] {
-  require 0 <= done <= text.size
-  decreases spans.size
+// What's written for `text[done..]`, which has no named sequence before `at`. Each sequence that
+// has a name is replaced by it, and all the rest is escaped.
+pub spec fn Names.encoded(self, text: [u8], done: Int, at: Int) -> [u8] {
+  require 0 <= done <= at <= text.size
+  decreases text.size - at
 
-  span = spans.first() else return @escaped(text[done..], false)
-  if done <= span.start <= span.end <= text.size
-      and look_up(@name_by_sequence, text[span.start..span.end]) is some(name) {
-    @escaped(text[done..span.start], true)
-      + ([':'] + name + [':'] + @encoded(text, spans[1..], span.end))
-  } else {
-    @encoded(text, spans[1..], done)
-  }
+  start = sequences.next_start(text, at)
+  if start == text.size { return @escaped(text[done..], false) }
+  end = start + sequences.sequence_size(text[start..])
+  name = @name_of(text[start..end]) else return @encoded(text, done, end)
+  @escaped(text[done..start], true) + ([':'] + name + [':'] + @encoded(text, end, end))
 }
 
-spec fn Names.decoded(self, text: [u8]) -> [u8] {
+pub spec fn Names.decoded(self, text: [u8]) -> [u8] {
   decreases text.size
 
   (before, after) = text.cut(':')
@@ -57,23 +63,22 @@ spec fn Names.decoded(self, text: [u8]) -> [u8] {
   }
 }
 
-proof fn encoded_reads_back(names: Names, text: [u8], spans: [sequences.Span], done: Int) {
-  require 0 <= done <= text.size
-  decreases spans.size
-  claim names.decoded(names.encoded(text, spans, done)) == text[done..]
+proof fn encoded_reads_back(names: Names, text: [u8], done: Int, at: Int) {
+  require 0 <= done <= at <= text.size
+  decreases text.size - at
+  claim names.decoded(names.encoded(text, done, at)) == text[done..]
 
-  if spans.first() is some(span) {
-    if done <= span.start <= span.end <= text.size
-        and look_up(names.name_by_sequence, text[span.start..span.end]) is some(name) {
-      tail = names.encoded(text, spans[1..], span.end)
-      encoded_reads_back(names, text, spans[1..], span.end)
-      name_reads_back(names, text[span.start..span.end], name, tail)
-      escaped_reads_back(names, text[done..span.start], [':'] + name + [':'] + tail)
-    } else {
-      encoded_reads_back(names, text, spans[1..], done)
-    }
-  } else {
+  start = sequences.next_start(text, at)
+  end = start + sequences.sequence_size(text[start..])
+  if start == text.size {
     escaped_reads_back(names, text[done..], [])
+  } else if names.name_of(text[start..end]) is some(name) {
+    tail = names.encoded(text, end, end)
+    encoded_reads_back(names, text, end, end)
+    name_reads_back(names, text[start..end], name, tail)
+    escaped_reads_back(names, text[done..start], [':'] + name + [':'] + tail)
+  } else {
+    encoded_reads_back(names, text, done, end)
   }
 }
 
@@ -148,4 +153,52 @@ proof fn colonless_text_is_kept(names: Names, plain: [u8], tail: [u8]) {
   claim names.decoded(plain + tail) == plain + names.decoded(tail)
 
   if tail.size > 0 { cut_join([], ':', tail[1..]) }
+}
+
+// Whether a colon in `text` is followed by any backslashes, an alias and another colon.
+pub spec fn Names.sees_name(self, text: [u8]) -> Bool {
+  decreases text.size
+
+  rest = text.cut(':').1 else return false
+  (word, closed) = rest.cut(':')
+  (closed is not none and @needs_escape(word)) or @sees_name(rest)
+}
+
+pub proof fn Names.other_text_is_kept(self, text: [u8]) {
+  require not @sees_name(text)
+  decreases text.size
+  claim @escaped(text, false) == text and @decoded(text) == text
+
+  if text.cut(':').1 is some(rest) {
+    @other_text_is_kept(rest)
+    colon_is_kept(self, text.cut(':').0, rest)
+  }
+}
+
+pub proof fn Names.lone_sequence_is_named(self, sequence: [u8], name: [u8]) {
+  require sequences.is_whole(sequence), @name_of(sequence) == some(name)
+  claim @encoded(sequence, 0, 0) == [':'] + name + [':']
+
+  prove @encoded(sequence, sequence.size, sequence.size) == []
+}
+
+pub proof fn Names.lone_name_is_read(self, alias: Str, sequence: Str) {
+  require @sequence_of(alias) == sequence
+  claim @decoded([':'] + alias.bytes + [':']) == sequence
+
+  cut_join(alias, ':', [])
+}
+
+pub proof fn Names.nameless_text_is_only_escaped(
+  self,
+  text: [u8],
+  spans: [sequences.Span],
+  count: Int,
+) {
+  require 0 <= count <= spans.size, sequences.are_all_sequences(spans, text)
+  require every span in spans { @name_of(text[span.start..span.end]) is none }
+  decreases spans.size - count
+  claim @encoded(text, 0, sequences.end_of_first(spans, count)) == @escaped(text, false)
+
+  if count < spans.size { @nameless_text_is_only_escaped(text, spans, count + 1) }
 }

@@ -64,6 +64,8 @@ pub spec fn sequence_size(text: [u8]) -> Int {
   if starts_emoji(text) { run_size(:emoji, text) } else { 0 }
 }
 
+pub spec fn is_whole(text: [u8]) -> Bool { text.size > 0 and sequence_size(text) == text.size }
+
 // Where the first sequence from `at` on begins, or else the end of the text.
 pub spec fn next_start(text: [u8], at: Int) -> Int {
   require 0 <= at <= text.size
@@ -74,6 +76,8 @@ pub spec fn next_start(text: [u8], at: Int) -> Int {
 
   if at == text.size or starts_emoji(text[at..]) { at } else { next_start(text, at + 1) }
 }
+
+pub spec fn has_none(text: [u8]) -> Bool { next_start(text, 0) == text.size }
 
 pub spec fn end_of_first(spans: [Span], count: Int) -> Int {
   require 0 <= count <= spans.size
