@@ -22,5 +22,6 @@
 - A skin tone that follows no emoji, or a flag letter with no partner, is a sequence by itself.
 - A stray joiner or accent after an emoji is part of its sequence, which makes the sequence unknown.
 - An emoji whose fallbacks lead in a circle gets its name. So does one whose substitute would merge with an emoji that the device gets beside it. Of two substitutes that would merge with each other, the first is kept.
+- If a table lists a simpler emoji in several spellings, an older device gets the first that it can show, unless an earlier one has a fallback of its own.
 - An entry's own fallback also applies to a toned or joined emoji that simplifies to it.
 - A JSON table with a field that isn't known is refused.

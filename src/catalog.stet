@@ -5,8 +5,8 @@ import ./sequences
 pub type Catalog {
   entries: Map<Text, Entry>,
 
-  // The table's own spelling for each `sequences.key`.
-  spellings: Map<Text, Text>,
+  // The table's own spellings for each `sequences.key`, in its order.
+  spellings: Map<Text, List<Text>>,
 }
 
 pub fn Catalog.new(rows: [Entry]) -> Catalog {
@@ -14,7 +14,7 @@ pub fn Catalog.new(rows: [Entry]) -> Catalog {
     are_distinct(rows) and every entry in rows { sequences.is_whole(entry.sequence) }
   }
 
-  var entries = Map<Text, Entry>(), spellings = Map<Text, Text>()
+  var entries = Map<Text, Entry>(), spellings = Map<Text, List<Text>>()
   for at, entry in rows {
     invariant are_distinct(rows[..at])
     invariant every earlier in rows[..at] {
@@ -24,7 +24,7 @@ pub fn Catalog.new(rows: [Entry]) -> Catalog {
     if not sequences.is_one(entry.sequence) { fail TableError.not_one_sequence(entry.sequence) }
     if entries.has(entry.sequence) { fail TableError.repeated_sequence(entry.sequence) }
     entries[entry.sequence] = entry
-    _ = spellings.get_or_insert(sequences.key(entry.sequence), entry.sequence)
+    spellings.get_or_insert(sequences.key(entry.sequence), []).push(entry.sequence)
   }
 
   catalog = Catalog { entries, spellings }
@@ -42,12 +42,21 @@ pub fn Catalog.find(self, sequence: Str) -> read Entry? {
   from self
 
   if @entries.get(sequence) is some(entry) { return entry }
-  if sequences.is_text_sign(sequence) { none } else { @find_any_spelling(sequence) }
+  if sequences.is_text_sign(sequence) { none } else { @find_spelling_where(sequence, _ => true) }
 }
 
-// Unlike `find`, this takes a text sign for its emoji.
-pub fn Catalog.find_any_spelling(self, sequence: Str) -> read Entry? {
+// Returns the first entry that spells the same emoji and is wanted. Unlike `find`, this takes a
+// text sign for its emoji.
+pub fn Catalog.find_spelling_where(
+  self,
+  sequence: Str,
+  is_wanted: fn(Entry) -> Bool,
+) -> read Entry? {
   from self
 
-  @entries.get(try @spellings.get(sequences.key(sequence)))
+  for spelling in try @spellings.get(sequences.key(sequence)) {
+    if @entries.get(spelling) is some(entry) and is_wanted(entry) { return entry }
+  }
+
+  none
 }

@@ -79,8 +79,11 @@ fn simplified(catalog: Catalog, sequence: Str, device: Version) -> read Entry? {
   from catalog
 
   for form in sequences.simpler_forms(sequence) {
-    entry = catalog.find_any_spelling(form) else continue
-    if entry.version <= device or entry.fallback is not :automatic { return entry }
+    found = catalog.find_spelling_where(
+      form,
+      entry => entry.version <= device or entry.fallback is not :automatic,
+    )
+    if found is not none { return found }
   }
 
   none

@@ -47,6 +47,12 @@ test "any spelling is replaced, and by the table's spelling" {
   expect known.for_device("✌🏽", Version(1)) == "✌\u{fe0f}"
 }
 
+test "a simpler emoji is used if the device has any of its spellings" {
+  known = Table([row("☝\u{fe0f}", "up", 2), row("☝", "up_sign"), row("☝🏽", "up_tone3", 3)])
+  expect known.for_device("☝🏽", Version(2)) == "☝\u{fe0f}"
+  expect known.for_device("☝🏽", Version(1)) == "☝"
+}
+
 test "an unknown sequence is kept, even if a part of it is too new" {
   text = each("👋🏿", "🪅\u{200d}🚀", "{toned_astronaut}\u{200d}🔥", "🇦🇺🇳🇿")
   expect shown(text, each(0, 1)) == text

@@ -1,6 +1,7 @@
 // What an older device gets for emoji that touch each other.
 import emoji { Entry, Fallback, Table, Version }
 import ./sample { assemble, astronaut, keycap_one, row }
+import ./substitutes { plain_substitute }
 
 fn chat_rows() -> List<Entry> {
   [
@@ -43,7 +44,7 @@ test "a substitute can't merge with a flag that the device won't get" {
 const old_emoji: List<Text> = ["👍", keycap_one, "🇬🇧", "🇦", "🏽", "👩\u{200d}"]
 
 // Version 1 has only `old_emoji`. A newer picture and a newer flag fall back to each of those, and
-// the last picture and flag have only their names.
+// the last picture and flag have only their names. The rest are left to be simplified.
 fn awkward_rows() -> List<Entry> {
   var entries = List<Entry>()
   for at, sequence in old_emoji { entries.push(row(sequence, "old{at}")) }
@@ -54,6 +55,11 @@ fn awkward_rows() -> List<Entry> {
     }
   }
 
+  // These become 👍, the keycap, 🏽, 👩 with a joiner, and a name.
+  for sequence in ["👍🏽", "{keycap_one}\u{200d}🔥", "🏽\u{200d}🔥", "👩\u{200d}\u{200d}🔥", "🇦🏽"] {
+    entries.push(row(sequence, "new{entries.size}", 2))
+  }
+
   entries
 }
 
@@ -62,6 +68,12 @@ test "of two substitutes that would merge, the first is kept" {
   known = Table(awkward_rows())
   expect known.for_device("🪅🫖", Version(1)) == "🇦:new8:"
   expect known.for_device("🪅🇯🇵", Version(1)) == "🇦:new15:"
+}
+
+test "a simplified emoji gets its name only where it would merge" {
+  known = Table(awkward_rows())
+  expect known.for_device("🥳👍🏽👩\u{200d}\u{200d}🔥", Version(1)) == "👍👍👩\u{200d}"
+  expect known.for_device("👩\u{200d}\u{200d}🔥👍", Version(1)) == ":new23:👍"
 }
 
 fn awkward_parts() -> List<Text> {
@@ -78,7 +90,8 @@ fn stays_whole(known: Table, before: Str, sequence: Str, after: Str) -> Bool {
 
 // Reads the rewritten text beside the original. What merges is judged by scanning all that the
 // device gets, so this doesn't depend on which neighbors the package looks at.
-fn expect_best_safe_rewrite(known: Table, text: Str) {
+fn expect_best_safe_rewrite(rows: [Entry], text: Str) {
+  known = Table(rows)
   device = Version(1)
   rewritten = known.for_device(text, device)
   var rest: Str = rewritten, done = 0
@@ -86,9 +99,9 @@ fn expect_best_safe_rewrite(known: Table, text: Str) {
     rest = rest.strip_prefix(text[done..found.start]) else panic("plain text was changed")
     done = found.start + found.sequence.size
     before = rewritten[..rewritten.size - rest.size]
-    var picture: Str? = found.sequence
+    var picture: Text? = found.sequence
     if found.entry is some(entry) and entry.version > device {
-      picture = if entry.fallback is :emoji(simpler) { simpler } else { none }
+      picture = plain_substitute(rows, entry, device)
       if rest.strip_prefix(":{entry.aliases[0]}:") is some(after) {
         expect not (picture is some(simpler) and stays_whole(known, before, simpler, after))
         rest = after
@@ -107,7 +120,7 @@ fn expect_best_safe_rewrite(known: Table, text: Str) {
 
 test "no name is needless and nothing merges, between any two neighbors" {
   parts = awkward_parts()
-  expect_best_safe_rewrite(Table(awkward_rows()), each(parts) + each(parts) + each(parts))
+  expect_best_safe_rewrite(awkward_rows(), each(parts) + each(parts) + each(parts))
 }
 
 // The check scans the whole text for each emoji, so a run is kept short.
@@ -115,5 +128,5 @@ type Picks = List<u8> where it.size <= 30
 
 test "no name is needless and nothing merges, in a longer run" (picks: Picks) {
   parts = awkward_parts()
-  expect_best_safe_rewrite(Table(awkward_rows()), assemble(parts.map(part => part[..]), picks))
+  expect_best_safe_rewrite(awkward_rows(), assemble(parts.map(part => part[..]), picks))
 }

@@ -1,0 +1,110 @@
+// Which emoji stands in for one that's too new, compared with a plain reading of README.md.
+import emoji { Entry, Fallback, Table, Version }
+import ./sample { row }
+
+const joiner = "\u{200d}"
+
+fn without_selectors(sequence: Str) -> Text { sequence.replace("\u{fe0f}", "") }
+
+fn without_tones(sequence: Str) -> Text {
+  Text.from_chars(sequence.char_list().filter(char => not "🏻🏼🏽🏾🏿".char_list().has(char)))
+}
+
+// The rows that are simpler forms of `sequence`, in any spelling, closest first.
+fn simpler_rows(rows: [Entry], sequence: Str) -> List<Entry> {
+  if sequence.char_list()[0] is '🏳' | '🏴' | '🇦'..='🇿' { return [] }
+
+  parts = sequence.split_text(joiner).list()
+  var found = List<Entry>()
+  for count in reverse 1..=parts.size {
+    shorter = parts[..count].join(joiner)
+    for form in [shorter, without_tones(shorter)] {
+      if form == sequence { continue }
+      found.append(
+        rows.filter(entry => without_selectors(entry.sequence) == without_selectors(form))
+      )
+    }
+  }
+
+  found
+}
+
+pub fn plain_substitute(rows: [Entry], newer: Entry, device: Version) -> Text? {
+  // A path that's longer than the table has gone in a circle.
+  var current = newer
+  for _ in rows {
+    next = try match current.fallback {
+      :name => none
+      :emoji(sequence) => rows.filter(entry => entry.sequence == sequence).pop()
+      :automatic => simpler_rows(rows, current.sequence)
+        .filter(entry => entry.version <= device or entry.fallback != :automatic)
+        .reversed()
+        .pop()
+    }
+
+    if next.version <= device { return next.sequence }
+    current = next
+  }
+
+  none
+}
+
+// Few enough that one is often a simpler form or another spelling of the next.
+const related: List<Text> = [
+  "👩",
+  "👩\u{fe0f}",
+  "👩🏽",
+  "👩\u{200d}❤\u{fe0f}",
+  "👩\u{200d}❤",
+  "👩🏽\u{200d}❤\u{fe0f}",
+  "👩\u{200d}❤\u{fe0f}\u{200d}👨",
+  "👩🏻\u{200d}❤\u{fe0f}\u{200d}👨🏿",
+  "👩🏽\u{200d}❤\u{200d}👨🏼",
+  "👩🏾",
+  "🏳\u{fe0f}",
+  "🏳\u{fe0f}\u{200d}🌈",
+]
+
+data Draw { sequence: u8, version: u8, fallback: u8 }
+
+// Versions are 0 to 2, and half of the fallbacks are automatic.
+fn drawn_rows(draws: [Draw]) -> List<Entry> {
+  var rows = List<Entry>()
+  for draw in draws {
+    sequence = related[Int(draw.sequence) % related.size]
+    if rows.any(entry => entry.sequence == sequence) { continue }
+    fallback: Fallback = match draw.fallback % 6 {
+      0 | 1 | 2 => :automatic
+      3 => :name
+      else => :emoji(related[Int(draws[Int(draw.fallback) % draws.size].sequence) % related.size])
+    }
+
+    rows.push(Entry { ..row(sequence, "n{rows.size}", draw.version % 3), fallback })
+  }
+
+  rows
+}
+
+fn expect_plain_substitutes(rows: [Entry], device: Version) {
+  known = Table(rows)
+  for entry in rows {
+    expected = if entry.version <= device {
+      entry.sequence
+    } else {
+      plain_substitute(rows, entry, device) else ":{entry.aliases[0]}:"
+    }
+
+    expect known.for_device(entry.sequence, device) == expected
+  }
+}
+
+test "each emoji gets the closest substitute, in a drawn table" (draws: List<Draw>) {
+  expect_plain_substitutes(drawn_rows(draws), Version(each(0, 1)))
+}
+
+test "each emoji gets the closest substitute, whichever of its forms the device has" {
+  shown = each(0..1 << 10)
+  var rows = List<Entry>()
+  for at, sequence in related { rows.push(row(sequence, "n{at}", 1 - ((shown >> at) & 1))) }
+  expect_plain_substitutes(rows, Version(0))
+}
