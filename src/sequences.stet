@@ -1,6 +1,6 @@
 // Finds where emoji sequences begin and end. This goes by Unicode's rules and never by a table, so
 // a sequence that no table lists is still one unit, and the emoji inside it aren't seen.
-part proofs/sequences
+part proofs/sequences, proofs/neighbors
 
 import unicode
 import ./proofs/points { first_point, point_from_end }
@@ -87,6 +87,8 @@ pub fn simpler_forms(sequence: Str) -> List<Text> {
 
 // Whether the sequence `first` would stop being a unit if `second` came right after it.
 pub fn would_merge(first: Str, second: Str) -> Bool {
+  claim result == merges(first, second)
+
   not first.is_empty() and leading_size(first + second) != first.size
 }
 
@@ -144,7 +146,7 @@ fn begins_with_emoji(text: Str) -> Bool {
   first = rest.next_char() else return false
   match first {
     '0'..='9' | '#' | '*' => rest.next_char() is some('\u{fe0f}' | '\u{20e3}')
-    '\u{0}'..='\u{7f}' => false
+    '\u{0}'..='\u{7f}' | '\u{fe0f}' | '\u{20e3}' => false
     else => is_flag_letter(first) or is_skin_tone(first) or is_picture(first)
   }
 }

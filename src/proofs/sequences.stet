@@ -29,7 +29,9 @@ pub spec fn starts_emoji(text: [u8]) -> Bool {
     (0x30 <= first <= 0x39 or first == '#' or first == '*')
       and first_point(text[1..]) is 0xfe0f | 0x20e3
   } else {
-    is_flag_point(first) or is_tone_point(first) or is_picture_point(first)
+    is_flag_point(first)
+      or is_tone_point(first)
+      or (first is not (0xfe0f | 0x20e3) and is_picture_point(first))
   }
 }
 
