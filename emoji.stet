@@ -105,5 +105,7 @@ pub fn Table.convert_emoticons(self, text: Str) -> Text {
 // becomes a simpler one that the device has, or else its name (see Fallback). The result is for
 // showing and not for storing, so nothing in it is escaped.
 pub fn Table.for_device(self, text: Str, device: Version) -> Text {
+  claim downgrade.is_safe_rewrite(@catalog, device, text, result, [])
+
   downgrade.rewrite(@catalog, text, device)
 }

@@ -1,5 +1,5 @@
 // Finds a table's entries by their sequences.
-import ./entry { Entry, TableError, are_distinct }
+import ./entry { Entry, TableError, are_distinct, has_plain_name }
 import ./sequences
 
 pub type Catalog {
@@ -8,17 +8,39 @@ pub type Catalog {
   // The table's own spellings for each `sequences.key`, in its order.
   spellings: Map<Text, List<Text>>,
 }
+  claim every sequence, entry in @entries {
+    entry.sequence == sequence and sequences.is_whole(sequence)
+  }
+
+pub spec fn Catalog.lists(self, entry: Entry) -> Bool { @entries.get(entry.sequence) == entry }
+
+pub spec fn Catalog.has_plain_names(self) -> Bool {
+  every _, entry in @entries { has_plain_name(entry) }
+}
 
 pub fn Catalog.new(rows: [Entry]) -> Catalog {
   claim if succeeds {
     are_distinct(rows) and every entry in rows { sequences.is_whole(entry.sequence) }
   }
 
+  // It has every row, and nothing else.
+  claim if succeeds {
+    every entry in rows { result.lists(entry) }
+  }
+
+  claim if succeeds {
+    every _, entry in result.entries { rows.has(entry) }
+  }
+
   var entries = Map<Text, Entry>(), spellings = Map<Text, List<Text>>()
   for at, entry in rows {
     invariant are_distinct(rows[..at])
+    invariant every sequence, listed in entries {
+      listed.sequence == sequence and sequences.is_whole(sequence) and rows.has(listed)
+    }
+
     invariant every earlier in rows[..at] {
-      entries.has(earlier.sequence) and sequences.is_whole(earlier.sequence)
+      entries.get(earlier.sequence) == earlier and sequences.is_whole(earlier.sequence)
     }
 
     if not sequences.is_one(entry.sequence) { fail TableError.not_one_sequence(entry.sequence) }
@@ -40,6 +62,8 @@ pub fn Catalog.new(rows: [Entry]) -> Catalog {
 // Returns the entry with this very spelling, or else the first that spells the same emoji.
 pub fn Catalog.find(self, sequence: Str) -> read Entry? {
   from self
+  claim if @entries.has(sequence) { result == @entries.get(sequence) }
+  claim if result is some(entry) { @lists(entry) }
 
   if @entries.get(sequence) is some(entry) { return entry }
   if sequences.is_text_sign(sequence) { none } else { @find_spelling_where(sequence, _ => true) }
@@ -53,6 +77,7 @@ pub fn Catalog.find_spelling_where(
   is_wanted: fn(Entry) -> Bool,
 ) -> read Entry? {
   from self
+  claim if result is some(entry) { @lists(entry) }
 
   for spelling in try @spellings.get(sequences.key(sequence)) {
     if @entries.get(spelling) is some(entry) and is_wanted(entry) { return entry }

@@ -1,19 +1,34 @@
 // Rewrites a text for a device that can't show the newest emoji.
+part proofs/downgrade
+
 import ./catalog { Catalog }
 import ./entry { Entry }
-import ./sequences
+import ./proofs/points { first_point }
+import ./sequences { merges, sequence_size, starts_emoji }
 import ./version { Version }
 
 pub fn rewrite(catalog: Catalog, text: Str, device: Version) -> Text {
   // A text with nothing too new in it arrives as it was sent, whatever unknown emoji it has.
-  claim if sequences.find_all(text) returns spans
-      and every span in spans { not is_too_new(catalog, text[span.start..span.end], device) } {
+  claim if sequences.find_all(text) returns all
+      and every span in all { not is_too_new(catalog, text[span.start..span.end], device) } {
     result == text
   }
 
+  // Only what's too new is replaced, nothing merges, and no name is needless.
+  claim is_safe_rewrite(catalog, device, text, result, [])
+  claim result == rewritten(catalog, device, text, [])
+
+  proof rewritten_is_safe(catalog, device, text, [])
+
   // `previous` is the emoji that `out` ends with. It's empty after plain text or a name.
   var out = "", done: Size = 0, previous: Str = ""
-  for span in sequences.find_all(text) {
+  spans = sequences.find_all(text)
+  for at, span in spans {
+    invariant done == sequences.end_of_first(spans, at)
+    invariant out + rewritten(catalog, device, text[done..], previous)
+      == rewritten(catalog, device, text, [])
+
+    proof plain_text_is_copied(catalog, device, text, done, previous)
     if done < span.start {
       out.add(text[done..span.start])
       previous = ""
@@ -40,6 +55,7 @@ pub fn rewrite(catalog: Catalog, text: Str, device: Version) -> Text {
     done = span.end
   }
 
+  proof plain_text_is_copied(catalog, device, text, done, previous)
   out.add(text[done..])
   out
 }
@@ -51,6 +67,8 @@ spec fn is_too_new(catalog: Catalog, sequence: Str, device: Version) -> Bool {
 // Whether `sequence` would merge with the emoji that `rest` begins with. One that's too new doesn't
 // count: the device won't get it, and its substitute is checked against `sequence` in its turn.
 fn would_merge_with_next(catalog: Catalog, sequence: Str, rest: Str, device: Version) -> Bool {
+  claim result == merges_with_kept(catalog, device, sequence, rest)
+
   next = sequences.leading(rest)
   sequences.would_merge(sequence, next)
     and not (catalog.find(next) is some(entry) and entry.version > device)
@@ -59,10 +77,22 @@ fn would_merge_with_next(catalog: Catalog, sequence: Str, rest: Str, device: Ver
 // Follows the fallbacks from `entry` to an emoji that the device can show, if they lead to one.
 fn substitute(catalog: Catalog, entry: Entry, device: Version) -> read Entry? {
   claim if result is some(simpler) { simpler.version <= device }
+  claim if result is some(simpler) and catalog.lists(entry) { catalog.lists(simpler) }
+
+  // A table's own fallback is obeyed.
+  claim if entry.version > device and entry.fallback is :name { result is none }
+  claim if entry.version > device
+      and entry.fallback is :emoji(sequence)
+      and catalog.find(sequence) is some(chosen)
+      and chosen.version <= device {
+    result == chosen
+  }
 
   // A table's fallbacks may lead in a circle.
   var current: read Entry = entry, tried = Set<Text>()
   while current.version > device {
+    invariant entry.fallback is not :name or current == entry
+
     if not tried.add(current.sequence) { return none }
     current = try match current.fallback {
       :automatic => simplified(catalog, current.sequence, device)
@@ -77,6 +107,7 @@ fn substitute(catalog: Catalog, entry: Entry, device: Version) -> read Entry? {
 // Returns the closest simpler form that the device can show, or that has a fallback of its own.
 fn simplified(catalog: Catalog, sequence: Str, device: Version) -> read Entry? {
   from catalog
+  claim if result is some(entry) { catalog.lists(entry) }
 
   for form in sequences.simpler_forms(sequence) {
     found = catalog.find_spelling_where(
