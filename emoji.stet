@@ -32,6 +32,8 @@ pub type Table {
   internal readonly names: Names,
   internal readonly emoticons: Emoticons,
 }
+  // So a name that an older device gets can't bring an emoji with it.
+  claim @catalog.has_plain_names()
 
 // An emoji in a text. `start` counts bytes, and `entry` is none if the table doesn't know it.
 pub data Found { start: Size, sequence: Str, entry: read Entry? }
@@ -64,6 +66,15 @@ pub fn Table.named(self, alias: Str) -> read Entry? {
 // Returns every emoji in `text`, known or not, in order. A sign that's shown as text, such as © or
 // °, counts only if the table lists it that way.
 pub fn Table.scan(self, text: Str) -> List<Found> {
+  // Each is one of the text's whole sequences, with that sequence's own entry.
+  claim if sequences.find_all(text) returns spans {
+    every each in result {
+      each.entry == @find(each.sequence) and any span in spans {
+        each.start == span.start and each.sequence == text[span.start..span.end]
+      }
+    }
+  }
+
   var found = List<Found>()
   for span in sequences.find_all(text) {
     sequence = text[span.start..span.end]

@@ -1,5 +1,6 @@
 // Laws about several calls of the package. This file is only here for its proofs.
-import ./emoji { Entry, Table }
+import ./emoji { Entry, Table, Version }
+import ./src/downgrade
 import ./src/proofs/points { first_point, is_space_point }
 import ./src/sequences
 
@@ -81,5 +82,31 @@ pub proof fn nothing_is_converted_inside_a_word(rows: [Entry], word: Str) {
     end = emojis.emoticons.longest_end(word, 0, word.size)
     prove emojis.emoticons.meaning(word[..end]) is none
       or rows.any(entry => entry.emoticons.has(word[..end]))
+  }
+}
+
+// What the device gets is scanned afresh, so this also rules out an emoji that's formed by a merge,
+// or that comes in a name. The second test goes by the rows, and not by the table's own lookup.
+pub proof fn a_device_gets_nothing_too_new(rows: [Entry], text: Str, device: Version) {
+  claim if Table(rows) returns emojis
+      and emojis.for_device(text, device) returns sent
+      and emojis.scan(sent) returns all {
+    every found in all { not (found.entry is some(entry) and entry.version > device) }
+  }
+
+  claim if Table(rows) returns emojis
+      and emojis.for_device(text, device) returns sent
+      and sequences.find_all(sent) returns spans {
+    every span in spans {
+      every entry in rows {
+        entry.sequence != sent[span.start..span.end] or entry.version <= device
+      }
+    }
+  }
+
+  if Table(rows) returns emojis
+      and emojis.for_device(text, device) returns sent
+      and sequences.find_all(sent) returns spans {
+    downgrade.nothing_sent_is_too_new(emojis.catalog, device, text, sent, spans)
   }
 }

@@ -2,7 +2,7 @@
 part proofs/downgrade
 
 import ./catalog { Catalog }
-import ./entry { Entry }
+import ./entry { Entry, has_plain_name }
 import ./proofs/points { first_point }
 import ./sequences { merges, sequence_size, starts_emoji }
 import ./version { Version }
@@ -60,7 +60,7 @@ pub fn rewrite(catalog: Catalog, text: Str, device: Version) -> Text {
   out
 }
 
-spec fn is_too_new(catalog: Catalog, sequence: Str, device: Version) -> Bool {
+pub spec fn is_too_new(catalog: Catalog, sequence: Str, device: Version) -> Bool {
   catalog.find(sequence) is some(entry) and entry.version > device
 }
 

@@ -237,3 +237,100 @@ proof fn rewritten_is_safe(catalog: Catalog, device: Version, text: [u8], previo
     prove sent[1..] == rewritten(catalog, device, text[1..], [])
   }
 }
+
+// Whether none of the emoji that are found in `text` is too new.
+spec fn is_showable(catalog: Catalog, device: Version, text: [u8]) -> Bool {
+  decreases text.size
+
+  if text.size == 0 { return true }
+  size = sequence_size(text)
+  (size == 0 or newer_entry(catalog, device, text[..size]) is none)
+    and is_showable(catalog, device, text[max(size, 1)..])
+}
+
+proof fn plain_text_is_showable(
+  catalog: Catalog,
+  device: Version,
+  text: [u8],
+  start: Int,
+  end: Int,
+) {
+  require 0 <= start <= end <= text.size, every at in start..end { not starts_emoji(text[at..]) }
+  decreases end - start
+  claim is_showable(catalog, device, text[start..]) == is_showable(catalog, device, text[end..])
+
+  if start < end {
+    plain_text_is_showable(catalog, device, text, start + 1, end)
+    prove text[start..][1..] == text[start + 1..]
+  }
+}
+
+proof fn safe_rewrite_is_showable(
+  catalog: Catalog,
+  device: Version,
+  text: [u8],
+  sent: [u8],
+  previous: [u8],
+) {
+  require catalog.has_plain_names(), is_safe_rewrite(catalog, device, text, sent, previous)
+  decreases text.size
+  claim is_showable(catalog, device, sent)
+
+  size = sequence_size(text)
+  got = sent[..sequence_size(sent)]
+  if size == 0 {
+    if text.size > 0 {
+      safe_rewrite_is_showable(catalog, device, text[1..], sent[1..], [])
+    }
+  } else if got.size > 0 {
+    sequences.leading_is_whole(text)
+    picture_is_showable(catalog, device, text[..size])
+    safe_rewrite_is_showable(catalog, device, text[size..], sent[got.size..], got)
+  } else if newer_entry(catalog, device, text[..size]) is some(entry) {
+    name = name_for(entry)
+    after = sent[name.size..]
+    prove has_plain_name(entry)
+    prove sent == [':'] + entry.aliases[0].bytes + [':'] + after
+    sequences.name_is_plain(entry.aliases[0], after)
+    plain_text_is_showable(catalog, device, sent, 0, name.size)
+    safe_rewrite_is_showable(catalog, device, text[size..], after, [])
+  }
+}
+
+proof fn later_spans_are_showable(
+  catalog: Catalog,
+  device: Version,
+  text: [u8],
+  spans: [sequences.Span],
+  count: Int,
+) {
+  require 0 <= count <= spans.size, sequences.are_all_sequences(spans, text)
+  require is_showable(catalog, device, text[sequences.end_of_first(spans, count)..])
+  decreases spans.size - count
+  claim every i in count..spans.size {
+    newer_entry(catalog, device, text[spans[i].start..spans[i].end]) is none
+  }
+
+  if count < spans.size {
+    span = spans[count]
+    plain_text_is_showable(catalog, device, text, sequences.end_of_first(spans, count), span.start)
+    prove text[span.start..][..span.end - span.start] == text[span.start..span.end]
+    prove text[span.start..][span.end - span.start..] == text[span.end..]
+    later_spans_are_showable(catalog, device, text, spans, count + 1)
+  }
+}
+
+pub proof fn nothing_sent_is_too_new(
+  catalog: Catalog,
+  device: Version,
+  text: Str,
+  sent: Str,
+  spans: [sequences.Span],
+) {
+  require catalog.has_plain_names(), is_safe_rewrite(catalog, device, text, sent, [])
+  require sequences.are_all_sequences(spans, sent), every span in spans { span.is_inside(sent) }
+  claim every span in spans { not is_too_new(catalog, sent[span.start..span.end], device) }
+
+  safe_rewrite_is_showable(catalog, device, text, sent, [])
+  later_spans_are_showable(catalog, device, sent, spans, 0)
+}
