@@ -113,3 +113,21 @@ test "a sequence ends where its graphemes do, in every run of five" {
 
   for text in texts { expect leading_size(text) == size_by_graphemes(text) }
 }
+
+// The proofs take Unicode's tables as they are, so this checks how the package reads them.
+test "every emoji character of Unicode begins a sequence, and no letter or punctuation does" {
+  emoji = property_ranges("Emoji")
+  for at in 0..emoji.size by 2 {
+    for point in emoji[at]..=emoji[at + 1] {
+      char = Char.of(u32(point)) else panic("an emoji is a character")
+      expect is_one("{char}{emoji_selector}")
+    }
+  }
+
+  for point in 0..0x2_0000 {
+    char = Char.of(u32(point)) else continue
+    if "LNPZ".has(unicode.category(char).label[0]) and not "‼⁉ℹ〰〽".char_list().has(char) {
+      expect leading_size("{char}") == 0
+    }
+  }
+}

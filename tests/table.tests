@@ -1,4 +1,4 @@
-import emoji { Entry, Table }
+import emoji { Entry, Table, TableError }
 import ./sample { emojis, family, heart, rainbow_flag, row }
 
 test "a scan finds known and unknown emoji, and says where they are" {
@@ -81,4 +81,56 @@ test "an emoticon can be repeated, but can't mean two emoji" {
   grin = Entry { ..row("😃", "grin"), emoticons: [":D", ":)"] }
   expect Table([smile]).convert_emoticons(":)") == "🙂"
   expect Table([smile, grin]) fails :ambiguous_emoticon(":)")
+}
+
+// Words are drawn from so few that two rows often share one.
+type Word = red | green | blue | gray | pink
+type Words = List<Word> where it.size <= 2
+data Draw { aliases: Words, emoticons: Words }
+
+// The claims say nothing of a table that's refused, so this checks that no good one is.
+test "a table is refused only if a word means two emoji" (first: Draw, second: Draw, third: Draw) {
+  var entries = List<Entry>()
+  for (sequence, name, draw) in [
+    ("👋", "wave", first),
+    ("👋🏽", "toned", second),
+    ("🙂", "smile", third),
+  ] {
+    entries.push(Entry {
+      ..row(sequence, name + " " + draw.aliases.map(word => word.name).join(" ")),
+      emoticons: draw.emoticons.map(word => "={word}"),
+    })
+  }
+
+  pairs = [(first, second), (first, third), (second, third)]
+  if pairs.any(((one, other)) => one.aliases.any(word => other.aliases.has(word))) {
+    expect Table(entries) fails :ambiguous_alias(_)
+  } else if pairs.any(((one, other)) => one.emoticons.any(word => other.emoticons.has(word))) {
+    expect Table(entries) fails :ambiguous_emoticon(_)
+  } else {
+    expect Table(entries) succeeds
+  }
+}
+
+test "a word can be one emoji's name and another's emoticon" {
+  known = Table([row("❌", "x"), Entry { ..row("😶", "silent"), emoticons: [":x:"] }])
+  expect known.to_emoji(":x:") == "❌" and known.convert_emoticons(":x:") == "😶"
+}
+
+test "a refusal says what's at fault" {
+  (problem, message) = each(
+    (TableError.not_one_sequence("👋👋"), `"👋👋" isn't one whole emoji`),
+    (TableError.repeated_sequence("👋"), "👋 has more than one entry"),
+    (TableError.no_alias("👋"), "👋 has no alias"),
+    (
+      TableError.invalid_alias("a:b"),
+      `the alias "a:b" is empty, or has a colon, backslash or emoji`,
+    ),
+    (TableError.ambiguous_alias("wave"), `the alias "wave" belongs to two emoji`),
+    (TableError.invalid_emoticon(" :)"), `the emoticon " :)" is empty, or has a space at one end`),
+    (TableError.ambiguous_emoticon(":)"), `the emoticon ":)" belongs to two emoji`),
+    (TableError.unknown_fallback("🎉"), `the fallback "🎉" isn't in the table`),
+  )
+
+  expect "{problem}" == message
 }
