@@ -15,10 +15,6 @@ pub proof fn an_emoji_becomes_its_first_alias(rows: [Entry], entry: Entry) {
   claim if Table(rows) returns emojis and emojis.to_names(entry.sequence) returns named {
     named == ":{entry.aliases[0]}:"
   }
-
-  if Table(rows) returns emojis {
-    emojis.names.lone_sequence_is_named(entry.sequence, entry.aliases[0])
-  }
 }
 
 // This holds for every row, so no name can mean two emoji.
@@ -77,12 +73,7 @@ pub proof fn nothing_is_converted_inside_a_word(rows: [Entry], word: Str) {
     }
   }
 
-  if Table(rows) returns emojis {
-    emojis.emoticons.word_is_kept_or_whole(word)
-    end = emojis.emoticons.longest_end(word, 0, word.size)
-    prove emojis.emoticons.meaning(word[..end]) is none
-      or rows.any(entry => entry.emoticons.has(word[..end]))
-  }
+  if Table(rows) returns emojis { emojis.emoticons.word_is_kept_or_whole(word) }
 }
 
 // What the device gets is scanned afresh, so this also rules out an emoji that's formed by a merge,

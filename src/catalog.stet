@@ -35,10 +35,6 @@ pub fn Catalog.new(rows: [Entry]) -> Catalog {
   var entries = Map<Text, Entry>(), spellings = Map<Text, List<Text>>()
   for at, entry in rows {
     invariant are_distinct(rows[..at])
-    invariant every sequence, listed in entries {
-      listed.sequence == sequence and sequences.is_whole(sequence) and rows.has(listed)
-    }
-
     invariant every earlier in rows[..at] {
       entries.get(earlier.sequence) == earlier and sequences.is_whole(earlier.sequence)
     }

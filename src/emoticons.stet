@@ -39,16 +39,7 @@ pub fn Emoticons.new(rows: [Entry]) -> Emoticons {
       every spelling in earlier.emoticons { lists(index, spelling, earlier.sequence) }
     }
 
-    for count, spelling in entry.emoticons {
-      invariant is_unambiguous(index) and is_drawn_from(index, rows)
-      invariant every earlier in rows[..at] {
-        every other in earlier.emoticons { lists(index, other, earlier.sequence) }
-      }
-
-      invariant every other in entry.emoticons[..count] { lists(index, other, entry.sequence) }
-
-      add(edit index, spelling, entry.sequence)
-    }
+    for spelling in entry.emoticons { add(edit index, spelling, entry.sequence) }
   }
 
   sort_longest_first(edit index)
@@ -106,7 +97,6 @@ pub fn Emoticons.convert(self, text: Str) -> Text {
     invariant out + text[done..max(start, done)] + @converted(text, max(start, done))
       == @converted(text, 0)
 
-    proof none_begins_inside_a_character(self, text, start)
     if start < done or not text.is_boundary(start) { continue }
     emoticon = @standing_at(text, start) else continue
     out.add(text[done..start])

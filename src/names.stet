@@ -101,7 +101,6 @@ pub fn Names.encode(self, text: Str) -> Text {
 
   var out = "", done: Size = 0
   for at, span in spans {
-    invariant done <= sequences.end_of_first(spans, at)
     invariant out + @encoded(text, done, sequences.end_of_first(spans, at)) == @encoded(text, 0, 0)
 
     name = @name_by_sequence.get(text[span.start..span.end]) else continue

@@ -37,11 +37,9 @@ pub fn find_all(text: Str) -> List<Span> {
     invariant are_first_sequences(spans, text)
     invariant next_start(text, end_of_first(spans, spans.size))
       == next_start(text, text.size - rest.size)
-    invariant every span in spans { not is_cut(text[span.start..span.end], text[span.end..]) }
 
     size = leading_size(rest)
     if size == 0 {
-      proof plain_char_is_skipped(text, text.size - rest.size)
       _ = rest.next_char()
     } else {
       start = text.size - rest.size

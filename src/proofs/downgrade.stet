@@ -111,10 +111,7 @@ proof fn plain_text_is_copied(
       == text[at..start] + rewritten(catalog, device, text[start..], [])
   }
 
-  if at < start {
-    plain_text_is_copied(catalog, device, text, at + 1, [])
-    prove text[at..][1..] == text[at + 1..]
-  }
+  if at < start { plain_text_is_copied(catalog, device, text, at + 1, []) }
 }
 
 // What's written for an emoji begins with its name, or with a picture that was checked.
@@ -150,8 +147,6 @@ proof fn plain_start_stays_plain(catalog: Catalog, device: Version, text: [u8], 
     plain_text_is_copied(catalog, device, text, 0, previous)
     if start < text.size { emoji_is_written_first(catalog, device, text[start..], []) }
     sequences.plain_start_is_kept(text[..start], rewritten(catalog, device, text[start..], []))
-    sequences.plain_start_is_kept(text[..start], text[start..])
-    prove text[..start] + text[start..] == text
   }
 }
 
@@ -171,7 +166,6 @@ proof fn picture_stays_whole(
 
   if starts_emoji(rest) {
     next = rest[..sequence_size(rest)]
-    sequences.leading_is_whole(rest)
     sequences.only_the_start_matters(picture, rest, next)
     emoji_is_written_first(catalog, device, rest, picture)
     if after[0] == ':' {
@@ -181,7 +175,6 @@ proof fn picture_stays_whole(
     }
   } else {
     plain_start_stays_plain(catalog, device, rest, picture)
-    sequences.only_the_start_matters(picture, after, rest)
     sequences.plain_text_treats_all_alike(picture, original, rest)
   }
 }
@@ -193,10 +186,7 @@ proof fn refusal_is_needed(catalog: Catalog, device: Version, picture: [u8], res
 
   next = rest[..sequence_size(rest)]
   if starts_emoji(rest) {
-    emoji_is_written_first(catalog, device, rest, [])
     sequences.only_the_start_matters(picture, rewritten(catalog, device, rest, []), next)
-  } else {
-    sequences.nothing_merges_with_a_colon(picture, next)
   }
 }
 
@@ -210,23 +200,15 @@ proof fn rewritten_is_safe(catalog: Catalog, device: Version, text: [u8], previo
     sequence = text[..sequence_size(text)]
     rest = text[sequence.size..]
     sequences.leading_is_whole(text)
-    picture_is_showable(catalog, device, sequence)
     newer = newer_entry(catalog, device, sequence)
     if picture_for(catalog, device, sequence) is some(picture)
         and (newer is none
           or not (merges(previous, picture) or merges_with_kept(catalog, device, picture, rest))) {
-      after = rewritten(catalog, device, rest, picture)
       picture_stays_whole(catalog, device, sequence, picture, rest)
       rewritten_is_safe(catalog, device, rest, picture)
-      prove sent == picture + after
-      prove sequence_size(sent) == picture.size
-      prove sent[..picture.size] == picture and sent[picture.size..] == after
     } else if newer is some(entry) {
-      after = rewritten(catalog, device, rest, [])
       rewritten_is_safe(catalog, device, rest, [])
-      prove sent == name_for(entry) + after
       prove sequence_size(sent) == 0
-      prove sent.starts_with(name_for(entry)) and sent[name_for(entry).size..] == after
       if picture_for(catalog, device, sequence) is some(picture) and not merges(previous, picture) {
         refusal_is_needed(catalog, device, picture, rest)
       }
@@ -261,7 +243,6 @@ proof fn plain_text_is_showable(
 
   if start < end {
     plain_text_is_showable(catalog, device, text, start + 1, end)
-    prove text[start..][1..] == text[start + 1..]
   }
 }
 
@@ -283,14 +264,13 @@ proof fn safe_rewrite_is_showable(
       safe_rewrite_is_showable(catalog, device, text[1..], sent[1..], [])
     }
   } else if got.size > 0 {
+    // A substitute is an entry of its own, so looking it up again finds that it's old enough.
     sequences.leading_is_whole(text)
     picture_is_showable(catalog, device, text[..size])
     safe_rewrite_is_showable(catalog, device, text[size..], sent[got.size..], got)
   } else if newer_entry(catalog, device, text[..size]) is some(entry) {
     name = name_for(entry)
     after = sent[name.size..]
-    prove has_plain_name(entry)
-    prove sent == [':'] + entry.aliases[0].bytes + [':'] + after
     sequences.name_is_plain(entry.aliases[0], after)
     plain_text_is_showable(catalog, device, sent, 0, name.size)
     safe_rewrite_is_showable(catalog, device, text[size..], after, [])
@@ -314,8 +294,6 @@ proof fn later_spans_are_showable(
   if count < spans.size {
     span = spans[count]
     plain_text_is_showable(catalog, device, text, sequences.end_of_first(spans, count), span.start)
-    prove text[span.start..][..span.end - span.start] == text[span.start..span.end]
-    prove text[span.start..][span.end - span.start..] == text[span.end..]
     later_spans_are_showable(catalog, device, text, spans, count + 1)
   }
 }

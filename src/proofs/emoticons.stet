@@ -85,14 +85,6 @@ spec fn is_drawn_from(index: Index, rows: [Entry]) -> Bool {
   }
 }
 
-proof fn none_begins_inside_a_character(emoticons: Emoticons, text: [u8], start: Int) {
-  require 0 <= start < text.size
-  claim text.is_boundary(start) or emoticons.longest_end(text, start, text.size) == start
-
-  end = emoticons.longest_end(text, start, text.size)
-  if end > start { prove text[start..end].is_boundary(0) }
-}
-
 // Past its start, a text with no whitespace is copied.
 proof fn Emoticons.rest_of_word_is_kept(self, word: [u8], start: Int) {
   require 0 <= start <= word.size, start > 0 or @longest_end(word, 0, word.size) == 0
@@ -100,10 +92,7 @@ proof fn Emoticons.rest_of_word_is_kept(self, word: [u8], start: Int) {
   decreases word.size - start
   claim @converted(word, start) == word[start..]
 
-  if start < word.size {
-    prove start == 0 or not ends_in_space(word[..start])
-    @rest_of_word_is_kept(word, start + 1)
-  }
+  if start < word.size { @rest_of_word_is_kept(word, start + 1) }
 }
 
 proof fn Emoticons.meaning_is_from_rows(self, rows: [Entry], spelling: Text) {

@@ -1,5 +1,6 @@
-// Proves that decoding undoes encoding. The spec functions describe each direction in terms of
-// bytes, and the lemmas follow the decoder through escaped text and through a name.
+// Says what's written and read, and proves that decoding undoes encoding. The spec functions
+// describe each direction in terms of bytes, and the lemmas follow the decoder through escaped text
+// and through a name.
 part of names
 
 spec fn look_up(map: Map<Text, Text>, key: [u8]) -> [u8]? {
@@ -117,8 +118,6 @@ proof fn first_word_is_kept(names: Names, plain: [u8], tail: [u8]) {
   spec written = names.escaped(plain, tail.size > 0) + tail
   claim written.cut(':').0 == plain.cut(':').0
   claim (written.cut(':').1 is not none) == (plain.cut(':').1 is not none or tail.size > 0)
-
-  cut_is(plain, ':')
 }
 
 proof fn escape_is_removed(names: Names, before: [u8], rest: [u8]) {
@@ -151,8 +150,6 @@ proof fn colon_is_kept(names: Names, before: [u8], rest: [u8]) {
 proof fn colonless_text_is_kept(names: Names, plain: [u8], tail: [u8]) {
   require not plain.has(':'), tail.size == 0 or tail[0] == ':'
   claim names.decoded(plain + tail) == plain + names.decoded(tail)
-
-  if tail.size > 0 { cut_join([], ':', tail[1..]) }
 }
 
 // Whether a colon in `text` is followed by any backslashes, an alias and another colon.
@@ -175,18 +172,9 @@ pub proof fn Names.other_text_is_kept(self, text: [u8]) {
   }
 }
 
-pub proof fn Names.lone_sequence_is_named(self, sequence: [u8], name: [u8]) {
-  require sequences.is_whole(sequence), @name_of(sequence) == some(name)
-  claim @encoded(sequence, 0, 0) == [':'] + name + [':']
-
-  prove @encoded(sequence, sequence.size, sequence.size) == []
-}
-
 pub proof fn Names.lone_name_is_read(self, alias: Str, sequence: Str) {
   require @sequence_of(alias) == sequence
   claim @decoded([':'] + alias.bytes + [':']) == sequence
-
-  cut_join(alias, ':', [])
 }
 
 pub proof fn Names.nameless_text_is_only_escaped(

@@ -30,8 +30,6 @@ pub proof fn plain_start_is_kept(text: [u8], rest: [u8]) {
   require text.size > 0, starts_afresh(rest)
   claim first_point(text + rest) == first_point(text)
   claim starts_emoji(text + rest) == starts_emoji(text)
-
-  prove (text + rest)[1..] == text[1..] + rest
 }
 
 proof fn run_is_extended(opening: Opening, text: [u8], rest: [u8]) {
@@ -41,8 +39,6 @@ proof fn run_is_extended(opening: Opening, text: [u8], rest: [u8]) {
 
   if text.size > 0 {
     width = utf8_width(text[0])
-    start_is_kept(text, rest)
-    prove (text + rest)[width..] == text[width..] + rest
     run_is_extended(opening_after(opening, first_point(text)), text[width..], rest)
   }
 }
@@ -59,9 +55,6 @@ proof fn run_is_whole(opening: Opening, text: [u8]) {
   if size > 0 {
     width = utf8_width(text[0])
     run_is_whole(opening_after(opening, first_point(text)), text[width..])
-    prove text[..size][width..] == text[width..][..size - width]
-    prove first_point(text[..size]) == first_point(text)
-    prove if starts_emoji(text) { starts_emoji(text[..size]) }
   }
 }
 
@@ -69,7 +62,6 @@ proof fn merges_if_it_goes_on(sequence: [u8], rest: [u8]) {
   require is_whole(sequence)
   claim merges(sequence, rest) == goes_on(last_opening(:emoji, sequence), rest)
 
-  start_is_kept(sequence, rest)
   run_is_extended(:emoji, sequence, rest)
 }
 
@@ -81,7 +73,6 @@ pub proof fn leading_is_whole(text: [u8]) {
   claim not merges(text[..size], text[size..])
 
   run_is_whole(:emoji, text)
-  prove text[..size] + text[size..] == text
 }
 
 pub proof fn only_the_start_matters(sequence: [u8], one: [u8], other: [u8]) {
@@ -90,7 +81,6 @@ pub proof fn only_the_start_matters(sequence: [u8], one: [u8], other: [u8]) {
   claim merges(sequence, one) == merges(sequence, other)
 
   merges_if_it_goes_on(sequence, one)
-  merges_if_it_goes_on(sequence, other)
 }
 
 pub proof fn plain_text_treats_all_alike(one: [u8], other: [u8], rest: [u8]) {
@@ -98,7 +88,6 @@ pub proof fn plain_text_treats_all_alike(one: [u8], other: [u8], rest: [u8]) {
   claim merges(one, rest) == merges(other, rest)
 
   merges_if_it_goes_on(one, rest)
-  merges_if_it_goes_on(other, rest)
 }
 
 pub proof fn nothing_merges_with_a_colon(sequence: [u8], rest: [u8]) {
@@ -115,6 +104,7 @@ pub proof fn name_is_plain(alias: [u8], rest: [u8]) {
   spec text = [':'] + alias + [':'] + rest
   claim every at in 0..alias.size + 2 { not starts_emoji(text[at..]) }
 
+  // The closing colon keeps the alias's last character from joining what follows.
   prove every at in 1..alias.size + 1 { not starts_emoji(text[at..]) } by {
     prove text[at..] == alias[at - 1..] + ([':'] + rest)
     plain_start_is_kept(alias[at - 1..], [':'] + rest)

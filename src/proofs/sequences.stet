@@ -110,13 +110,6 @@ spec fn is_cut(taken: [u8], rest: [u8]) -> Bool {
       and not is_flag_point(point_from_end(taken, 8)))
 }
 
-proof fn plain_char_is_skipped(text: [u8], at: Int) {
-  require 0 <= at < text.size, utf8_whole(text[at..], 0), not starts_emoji(text[at..])
-  claim next_start(text, at) == next_start(text, at + utf8_width(text[at]))
-
-  prove every i in at..at + utf8_width(text[at]) { not starts_emoji(text[i..]) }
-}
-
 proof fn sequence_is_not_cut(text: [u8]) {
   require starts_emoji(text)
 
@@ -143,12 +136,6 @@ proof fn run_is_not_cut(text: [u8], at: Int, opening: Opening) {
   claim not is_cut(text[..end], text[end..])
 
   if goes_on(opening, text[at..]) {
-    next_opening_suits(text, at, opening)
     run_is_not_cut(text, at + utf8_width(text[at]), opening_after(opening, first_point(text[at..])))
   }
-}
-
-proof fn next_opening_suits(text: [u8], at: Int, opening: Opening) {
-  require 0 <= at < text.size, suits(opening, text[..at]), first_point(text[at..]) >= 0
-  claim suits(opening_after(opening, first_point(text[at..])), text[..at + utf8_width(text[at])])
 }
