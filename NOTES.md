@@ -1,5 +1,8 @@
 # Notes
 
+## Open question
+Should a table be refused if one emoji's emoticon, such as `:x:`, is another emoji's name? Today it's accepted, since no call reads both: `convert_emoticons` gives the first emoji, and `to_emoji` the second.
+
 ## Rules that must always hold
 1. My message comes back exactly as I wrote it after it's stored as names, even if I typed something that looks like a name.
 2. A family, a flag, a keycap or an emoji with a skin tone is never cut in the middle.

@@ -50,16 +50,33 @@ In JSON it's an array of objects with these fields, as in demo/emoji.json.
 With no `fallback`, an emoji that's too new loses its skin tone or its last joined parts, until it's one that both the table and the device have. So 👩🏽‍🚀 tries 👩‍🚀, 👩🏽, 👩 and then its name. A flag goes straight to its name. An emoji also gets its name if its substitute would merge with the emoji beside it, as 🇬🇧 would after a stray 🇦.
 
 ## What's proved
-These hold for every table and text, whenever the call returns.
-- Converting to names and back with the same table restores the text exactly (proved.stet).
-- A table that's accepted has no alias that means two emoji.
-- A text comes through `for_device` unchanged if none of the emoji found in it is listed as too new, and a substitute that's chosen is never newer than the device. That every newer emoji is found and replaced, and the rest of such a text is kept, is only tested.
-- An emoticon isn't matched if a visible ASCII character comes right before it, or if the visible ASCII that runs on from it has anything but `.,!?)`. Other scripts, and putting the emoji in the match's place, are only tested.
-- No text puts one of the package's indexes out of range.
+These hold for every table that's accepted and every text, whenever the call returns. The laws about whole calls are in proved.stet, and the terms that the claims use are in src/proofs/.
+
+**Sequences**
+- `to_names` and `for_device` look at every emoji in a text, and never cut one. A sequence never ends before a skin tone, a joiner, an emoji or text selector, a keycap's frame or a flag's tag, nor between a joiner and the emoji that it joins, nor between the two letters of a flag. Which other characters are pictures or accents comes from Unicode's tables, and is only tested.
+
+**Names**
+- Converting to names and back with the same table restores the text exactly.
+- `to_names` replaces each whole sequence that's spelled as in the table with its first alias. It copies all the rest, unknown emoji included, and adds a backslash only where an alias, after any backslashes, would stand between two colons.
+- Each alias is read as its own row's emoji, so none means two, and no other word is read as one.
+
+**Emoticons**
+- `convert_emoticons` goes from left to right, replaces the longest emoticon that stands alone, and copies all the rest. In any script, standing alone means that whitespace or the start of the text comes before it, and only `.,!?)` come between it and the next whitespace or the end. So nothing is converted inside a word, a time or an address.
+- Each emoticon becomes its own row's emoji, so none means two, and nothing else is taken for one.
+
+**Older devices**
+- If you scan what `for_device` returns, no emoji in it is listed as too new.
+- All plain text, and each emoji that isn't too new, arrives unchanged and in order.
+- Each emoji that's sent, kept or substituted, is still one whole emoji where it stands, so nothing merges.
+- An emoji gets its name only if no substitute was found for it, or if that would have merged with what the device gets beside it.
+- These take two lookups as they are: finding an emoji that's spelled with other U+FE0F than the table's, and choosing its substitute. Of that choice, it's only proved that the device can show it, that a fallback of `"name"` is obeyed, and that so is a fallback to an emoji that the device has.
+
+No text puts one of the package's indexes out of range.
 
 ## What's only tested
-- Where a sequence ends, so that it's never cut and an unknown one passes through. That's compared with Unicode's grapheme boundaries too.
-- That each emoji, name and emoticon does get converted, and that nothing else is escaped.
-- That an older device gets a name only where there's no substitute or it would merge with a neighbor, and that no substitute does merge.
-- Which substitute is chosen, and that the search ends when fallbacks lead in a circle.
-- The other checks on a table, and reading JSON.
+- Which characters begin an emoji, and which accents stay with one. Both are compared with Unicode's data, the second for every character. Whole emoji are also checked on texts that are built by Unicode's grammar.
+- Which substitute is chosen, and that the search ends when fallbacks lead in a circle. That's compared with a plain model, on drawn tables.
+- That an emoji is found with more or fewer U+FE0F, and that a lone sign is left as text.
+- That `scan` leaves nothing out, and what `named` returns.
+- That a good table is accepted, and which error a bad one gets. A package that refused every table would keep all that's proved.
+- Reading JSON, reading and comparing versions, and that a long text doesn't take long.
