@@ -182,17 +182,27 @@ fn property_ranges(name: Str) -> List<Int> {
   unicode.property_ranges(name) else panic("Unicode defines this property")
 }
 
-// Unicode has no one property for what stays in an emoji's grapheme, so each character is tried.
-// Only planes 0, 1 and 14 have any marks.
+// Unicode has no one property for what stays in an emoji's grapheme, so each candidate is tried.
 fn mark_ranges() -> List<Int> {
-  var ranges = List<Int>()
-  for plane in [0, 1, 14] {
-    for point in plane * 0x1_0000..(plane + 1) * 0x1_0000 {
-      char = Char.of(u32(point)) else continue
-      if unicode.grapheme_count("👋{char}") > 1 { continue }
-      if ranges.last() == point - 1 { _ = ranges.pop() } else { ranges.push(point) }
-      ranges.push(point)
+  // The vowel AM of Thai and of Lao is a letter, but attaches as a mark does.
+  var candidates: List<Int> = [0xe33, 0xeb3]
+  for name in ["Grapheme_Extend", "Spacing_Mark"] {
+    for range in property_ranges(name).chunks(2) {
+      [first, last] = range else panic("a range has two ends")
+      for point in first..=last { candidates.push(point) }
     }
+  }
+
+  candidates.sort()
+  candidates.dedup()
+
+  var ranges = List<Int>()
+  for point in candidates {
+    code = u32.of(point) else panic("a code point fits in 32 bits")
+    char = Char.of(code) else panic("a mark is a character")
+    if unicode.grapheme_count("👋{char}") > 1 { continue }
+    if ranges.last() == Int(code) - 1 { _ = ranges.pop() } else { ranges.push(point) }
+    ranges.push(point)
   }
 
   ranges
