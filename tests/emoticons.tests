@@ -36,6 +36,11 @@ test "words, times and addresses are left alone" {
   expect converted(text) == text
 }
 
+test "a time or an address is left alone at the end of a remark in parentheses" {
+  text = each("(see you at 8)", "12 Main St (Apt 8), Leeds", "(call (555) 0100 from 7 to 8)")
+  expect converted(text) == text
+}
+
 test "names and emoticons don't disturb each other" {
   known = emojis()
   expect known.to_emoji(":) :wave:") == ":) 👋" and known.to_names(":) 👋") == ":) :wave:"
