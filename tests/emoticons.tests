@@ -1,4 +1,5 @@
-import ./sample { assemble, emojis, heart, rows }
+import emoji { Entry, Table }
+import ./sample { assemble, emojis, heart, row, rows }
 
 fn converted(text: Str) -> Text { emojis().convert_emoticons(text) }
 
@@ -63,4 +64,36 @@ fn model_word(word: Str) -> Text {
 test "it agrees with a model that looks at one word at a time" (picks: List<u8>) {
   text = assemble([" ", ":)", ")", " ", ".", "xD", ":", "3", "/", "é", "👋", "@"], picks)
   expect converted(text) == text.split(' ').map(word => model_word(word)).join(" ")
+}
+
+const short_words: List<Text> = ["8", "30", "B", "o", "pm", "4b", "Б", "号"]
+
+// Each word of a prose text, with the parentheses that it opens and those that it may close.
+data Word { pick: u8, opens: u8, closes: u8, gap: u8 }
+
+// Returns words and numbers whose parentheses all come in pairs.
+fn prose(words: [Word]) -> Text {
+  gaps = [" ", ", ", ". ", "\n", "\u{a0}"]
+  var text = "", depth = 0
+  for word in words {
+    opens = Int(word.opens % 3)
+    closes = min(Int(word.closes % 4), depth + opens)
+    depth += opens - closes
+    text.add(gaps[Int(word.gap) % gaps.size] + "(".repeat(opens))
+    text.add(short_words[Int(word.pick) % short_words.size] + ")".repeat(closes))
+  }
+
+  text + ")".repeat(depth)
+}
+
+test "prose keeps every word and parenthesis, whatever they spell together" (words: List<Word>) {
+  faces = short_words.flat_map(word => ["{word})", "{word}))"])
+  known = Table([Entry { ..row("😎", "cool"), emoticons: faces }])
+  text = prose(words)
+  expect known.convert_emoticons(text) == text
+
+  // The same characters are emoticons where they close nothing.
+  for face in faces {
+    expect known.convert_emoticons("{face}{text} {face}") == "😎{text} 😎"
+  }
 }
