@@ -30,7 +30,7 @@ demo/main.stet follows a chat message from the keyboard to three devices.
 | `Table(entries)`, `Table.from_json(source)` | Checks and indexes a table. It fails on a row that's unusable or ambiguous, and says why. |
 | `to_names(text)` | Replaces emoji with names. Text that would be read as a name gets a backslash, as in `:\wave:`. |
 | `to_emoji(text)` | Replaces names with emoji, and removes those backslashes. |
-| `convert_emoticons(text)` | Replaces each emoticon that stands between spaces or the ends of the text. Any of `.,!?)` may follow it. |
+| `convert_emoticons(text)` | Replaces each emoticon that stands between spaces or the ends of the text. Any of `.,!?)` may follow it. A word or a number that closes a parenthesis, as in `(see you at 8)`, is left alone. |
 | `for_device(text, version)` | Replaces each emoji that's newer than `version` with a simpler one or its name. Show the result, but don't store it. |
 | `scan(text)` | Lists every emoji, with its byte offset, and its entry if it has one. |
 | `find(sequence)`, `named(alias)` | Looks up one entry. |
@@ -61,7 +61,8 @@ These hold for every table that's accepted and every text, whenever the call ret
 - Each alias is read as its own row's emoji, so none means two, and no other word is read as one.
 
 **Emoticons**
-- `convert_emoticons` goes from left to right, replaces the longest emoticon that stands alone, and copies all the rest. In any script, standing alone means that whitespace or the start of the text comes before it, and only `.,!?)` come between it and the next whitespace or the end. So nothing is converted inside a word, a time or an address.
+- `convert_emoticons` goes from left to right, replaces the longest emoticon that stands alone, and copies all the rest. In any script, standing alone means that whitespace or the start of the text comes before it, and only `.,!?)` come between it and the next whitespace or the end. So nothing is converted inside a word, or inside a time or an address that has no spaces.
+- While a parenthesis is open, letters or digits and a `)` after them aren't converted, so `(Apt 8)` is safe. Any other word that's spelled just as an emoticon is converted, whatever its writer meant, as in `open D: now`.
 - Each emoticon becomes its own row's emoji, so none means two, and nothing else is taken for one.
 
 **Older devices**

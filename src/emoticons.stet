@@ -1,7 +1,8 @@
 // Converts emoticons such as ":)" to emoji.
 //
-// An emoticon counts only where it stands alone between spaces. Words, times and addresses have no
-// spaces inside them, so they're all safe without having to be recognized.
+// An emoticon counts only where it stands alone between spaces, which keeps words, times and
+// addresses safe without their having to be recognized. Inside parentheses, a word and the ")"
+// after it are never an emoticon, as in "(see you at 8)".
 part proofs/emoticons
 
 import unicode
@@ -90,15 +91,21 @@ fn is_valid_spelling(spelling: Str) -> Bool {
 }
 
 pub fn Emoticons.convert(self, text: Str) -> Text {
-  claim result == @converted(text, 0)
+  claim result == @converted(text, 0, 0)
 
-  var out = "", done: Size = 0
+  // `depth` counts the parentheses that are open. Those in an emoticon such as ":(" don't count.
+  var out = "", done: Size = 0, depth: Size = 0
   for start in 0..text.size {
-    invariant out + text[done..max(start, done)] + @converted(text, max(start, done))
-      == @converted(text, 0)
+    invariant out + text[done..max(start, done)] + @converted(text, max(start, done), depth)
+      == @converted(text, 0, 0)
 
     if start < done or not text.is_boundary(start) { continue }
-    emoticon = @standing_at(text, start) else continue
+    emoticon = @standing_at(text, start, depth) else {
+      if text[start] == '(' { depth += 1 }
+      if text[start] == ')' and depth > 0 { depth -= 1 }
+      continue
+    }
+
     out.add(text[done..start])
     out.add(emoticon.sequence)
     done = start + emoticon.spelling.size
@@ -109,7 +116,7 @@ pub fn Emoticons.convert(self, text: Str) -> Text {
 }
 
 // Returns the longest emoticon that begins at `start` and stands alone.
-fn Emoticons.standing_at(self, text: Str, start: Size) -> read Emoticon? {
+fn Emoticons.standing_at(self, text: Str, start: Size, depth: Size) -> read Emoticon? {
   from self
   require text.is_boundary(start)
   claim if result is some(emoticon) {
@@ -117,7 +124,7 @@ fn Emoticons.standing_at(self, text: Str, start: Size) -> read Emoticon? {
       and not is_inside_ascii_word(text, start, start + emoticon.spelling.size)
   }
 
-  spec end = @longest_end(text, start, text.size)
+  spec end = @longest_end(text, start, text.size, depth)
   claim if result is some(emoticon) {
     end == start + emoticon.spelling.size
       and @meaning(text[start..end]) == some(emoticon.sequence.bytes)
@@ -130,8 +137,22 @@ fn Emoticons.standing_at(self, text: Str, start: Size) -> read Emoticon? {
   rest = text[start..]
   similar = try @by_first_byte.get(try rest.get(0))
   similar.first_where(
-    each => rest.strip_prefix(each.spelling) is some(after) and is_word_end(after)
+    each => rest.strip_prefix(each.spelling) is some(after)
+      and is_word_end(after)
+      and not (depth > 0 and could_end_remark(each.spelling))
   )
+}
+
+// Whether `spelling` can also be read as a word or a number and then a parenthesis, as "8)" can.
+// All that isn't ASCII is taken for letters.
+fn could_end_remark(spelling: Str) -> Bool {
+  claim result == is_word_then_parenthesis(spelling)
+
+  for byte in spelling.bytes {
+    if byte < 0x80 and not byte.is_letter() and not byte.is_digit() { return byte == ')' }
+  }
+
+  false
 }
 
 fn is_word_start(before: Str) -> Bool {

@@ -42,6 +42,11 @@ test "a time or an address is left alone at the end of a remark in parentheses" 
   expect converted(text) == text
 }
 
+test "a parenthesis in an emoticon neither opens a remark nor closes one" {
+  known = Table(rows() + [Entry { ..row("🙁", "frown"), emoticons: [":("] }])
+  expect known.convert_emoticons(":( 8) (yes :) xD at 8) 8)") == "🙁 😃 (yes 🙂 😃 at 8) 😃"
+}
+
 test "names and emoticons don't disturb each other" {
   known = emojis()
   expect known.to_emoji(":) :wave:") == ":) 👋" and known.to_names(":) 👋") == ":) :wave:"
