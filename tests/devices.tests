@@ -53,6 +53,16 @@ test "a simpler emoji is used if the device has any of its spellings" {
   expect known.for_device("☝🏽", Version(1)) == "☝"
 }
 
+test "an emoji or its fallback is sent in another spelling, if the device has only that" {
+  known = Table([
+    row("♾", "infinity_sign"),
+    row("♾\u{fe0f}", "infinity", 11),
+    Entry { ..row("🪢", "knot", 13), fallback: :emoji("♾\u{fe0f}") },
+  ])
+
+  expect known.for_device("♾\u{fe0f} 🪢", Version(1)) == "♾ ♾"
+}
+
 test "an unknown sequence is kept, even if a part of it is too new" {
   text = each("👋🏿", "🪅\u{200d}🚀", "{toned_astronaut}\u{200d}🔥", "🇦🇺🇳🇿")
   expect shown(text, each(0, 1)) == text
