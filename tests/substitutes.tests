@@ -108,3 +108,25 @@ test "each emoji gets the closest substitute, whichever of its forms the device 
   for at, sequence in related { rows.push(row(sequence, "n{at}", 1 - ((shown >> at) & 1))) }
   expect_plain_substitutes(rows, Version(0))
 }
+
+// Whether the device has `entry`'s emoji in some spelling, and the table asks for nothing else.
+fn has_a_spelling(rows: [Entry], entry: Entry, device: Version) -> Bool {
+  emoji = without_selectors(entry.sequence)
+  entry.fallback is :automatic
+    and rows.any(other => other.version <= device and without_selectors(other.sequence) == emoji)
+}
+
+// This doesn't go by the model, which could leave out the same emoji as the package.
+test "no name is given for an emoji or a fallback that the device has" (draws: List<Draw>) {
+  rows = drawn_rows(draws)
+  known = Table(rows)
+  device = Version(each(0, 1))
+  for shown in rows.filter(entry => has_a_spelling(rows, entry, device)) {
+    for entry in rows {
+      if entry == shown or entry.fallback == :emoji(shown.sequence) {
+        expect without_selectors(known.for_device(entry.sequence, device))
+          == without_selectors(if entry.version > device { shown.sequence } else { entry.sequence })
+      }
+    }
+  }
+}
