@@ -20,13 +20,22 @@ fn simpler_rows(rows: [Entry], sequence: Str) -> List<Entry> {
     shorter = parts[..count].join(joiner)
     for form in [shorter, without_tones(shorter)] {
       if form == sequence { continue }
-      found.append(
-        rows.filter(entry => without_selectors(entry.sequence) == without_selectors(form))
-      )
+      found.append(spellings(rows, form))
     }
   }
 
   found
+}
+
+fn spellings(rows: [Entry], sequence: Str) -> List<Entry> {
+  rows.filter(entry => without_selectors(entry.sequence) == without_selectors(sequence))
+}
+
+// The rows that an automatic fallback may lead to, closest first.
+fn candidates(rows: [Entry], sequence: Str, device: Version) -> List<Entry> {
+  spellings(rows, sequence).filter(entry => entry.version <= device)
+    + simpler_rows(rows, sequence)
+      .filter(entry => entry.version <= device or entry.fallback != :automatic)
 }
 
 pub fn plain_substitute(rows: [Entry], newer: Entry, device: Version) -> Text? {
@@ -36,10 +45,7 @@ pub fn plain_substitute(rows: [Entry], newer: Entry, device: Version) -> Text? {
     next = try match current.fallback {
       :name => none
       :emoji(sequence) => rows.filter(entry => entry.sequence == sequence).pop()
-      :automatic => simpler_rows(rows, current.sequence)
-        .filter(entry => entry.version <= device or entry.fallback != :automatic)
-        .reversed()
-        .pop()
+      :automatic => candidates(rows, current.sequence, device).reversed().pop()
     }
 
     if next.version <= device { return next.sequence }
@@ -111,9 +117,8 @@ test "each emoji gets the closest substitute, whichever of its forms the device 
 
 // Whether the device has `entry`'s emoji in some spelling, and the table asks for nothing else.
 fn has_a_spelling(rows: [Entry], entry: Entry, device: Version) -> Bool {
-  emoji = without_selectors(entry.sequence)
   entry.fallback is :automatic
-    and rows.any(other => other.version <= device and without_selectors(other.sequence) == emoji)
+    and spellings(rows, entry.sequence).any(other => other.version <= device)
 }
 
 // This doesn't go by the model, which could leave out the same emoji as the package.
