@@ -63,6 +63,11 @@ test "an emoji or its fallback is sent in another spelling, if the device has on
   expect known.for_device("♾\u{fe0f} 🪢", Version(1)) == "♾ ♾"
 }
 
+test "a second selector doesn't get an emoji past a device that's too old for it" {
+  known = Table([row("♾", "infinity_sign"), row("♾\u{fe0f}", "infinity", 11)])
+  expect known.for_device("♾\u{fe0f}\u{fe0f}", Version(1)) == "♾"
+}
+
 test "an unknown sequence is kept, even if a part of it is too new" {
   text = each("👋🏿", "🪅\u{200d}🚀", "{toned_astronaut}\u{200d}🔥", "🇦🇺🇳🇿")
   expect shown(text, each(0, 1)) == text
