@@ -12,6 +12,23 @@ pub type Catalog {
     entry.sequence == sequence and sequences.is_whole(sequence)
   }
 
+  claim is_indexed(@entries, @spellings)
+
+// Whether each sequence is listed under its key, and nothing else is.
+spec fn is_indexed(entries: Map<Text, Entry>, spellings: Map<Text, List<Text>>) -> Bool {
+  (every sequence, _ in entries {
+    spellings.get(sequences.key(sequence)) is some(listed) and listed.has(sequence)
+  })
+    and every key, listed in spellings {
+      every sequence in listed { entries.has(sequence) and sequences.key(sequence) == key }
+    }
+}
+
+// Whether the two differ in nothing but U+FE0F.
+spec fn spells(entry: Entry, sequence: Str) -> Bool {
+  sequences.key(entry.sequence) == sequences.key(sequence)
+}
+
 pub spec fn Catalog.lists(self, entry: Entry) -> Bool { @entries.get(entry.sequence) == entry }
 
 pub spec fn Catalog.has_plain_names(self) -> Bool {
@@ -34,7 +51,7 @@ pub fn Catalog.new(rows: [Entry]) -> Catalog {
 
   var entries = Map<Text, Entry>(), spellings = Map<Text, List<Text>>()
   for at, entry in rows {
-    invariant are_distinct(rows[..at])
+    invariant are_distinct(rows[..at]) and is_indexed(entries, spellings)
     invariant every earlier in rows[..at] {
       entries.get(earlier.sequence) == earlier and sequences.is_whole(earlier.sequence)
     }
@@ -59,7 +76,14 @@ pub fn Catalog.new(rows: [Entry]) -> Catalog {
 pub fn Catalog.find(self, sequence: Str) -> read Entry? {
   from self
   claim if @entries.has(sequence) { result == @entries.get(sequence) }
-  claim if result is some(entry) { @lists(entry) }
+  claim if result is some(entry) { @lists(entry) and spells(entry, sequence) }
+
+  // Spelling an emoji in a way that isn't listed neither hides it nor makes it seem older.
+  claim if not @entries.has(sequence) and not sequences.is_text_sign(sequence) {
+    every _, other in @entries {
+      if spells(other, sequence) { result is some(entry) and entry.version >= other.version }
+    }
+  }
 
   if @entries.get(sequence) is some(entry) { return entry }
   if sequences.is_text_sign(sequence) { none } else { @find_spelling_where(sequence, _ => true) }
