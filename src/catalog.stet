@@ -72,7 +72,7 @@ pub fn Catalog.new(rows: [Entry]) -> Catalog {
   catalog
 }
 
-// Returns the entry with this very spelling, or else the first that spells the same emoji.
+// Returns the entry with this very spelling, or else the newest that spells the same emoji.
 pub fn Catalog.find(self, sequence: Str) -> read Entry? {
   from self
   claim if @entries.has(sequence) { result == @entries.get(sequence) }
@@ -86,7 +86,11 @@ pub fn Catalog.find(self, sequence: Str) -> read Entry? {
   }
 
   if @entries.get(sequence) is some(entry) { return entry }
-  if sequences.is_text_sign(sequence) { none } else { @find_spelling_where(sequence, _ => true) }
+  if sequences.is_text_sign(sequence) { return none }
+
+  listed = try @spellings.get(sequences.key(sequence))
+  newest = try listed.max_by(spelling => @entries[spelling].version)
+  @entries[newest]
 }
 
 // Returns the first entry that spells the same emoji and is wanted. Unlike `find`, this takes a
@@ -100,7 +104,8 @@ pub fn Catalog.find_spelling_where(
   claim if result is some(entry) { @lists(entry) }
 
   for spelling in try @spellings.get(sequences.key(sequence)) {
-    if @entries.get(spelling) is some(entry) and is_wanted(entry) { return entry }
+    entry = @entries[spelling]
+    if is_wanted(entry) { return entry }
   }
 
   none

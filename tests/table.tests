@@ -39,6 +39,7 @@ test "a sign's emoji is found in a table that leaves selectors out" {
 test "two spellings can have an entry each" {
   known = Table([row("👋", "wave"), row("👋\u{fe0f}", "wave_selected")])
   expect known.find("👋\u{fe0f}")?.aliases == ["wave_selected"]
+  expect known.find("👋\u{fe0f}\u{fe0f}")?.aliases == ["wave"]
 }
 
 test "an entry is found by any of its aliases" {
