@@ -27,6 +27,10 @@ test "a scan skips the signs that aren't listed, but not a future emoji" {
     == ["⎈", "©\u{fe0f}", "\u{1fc00}"]
 }
 
+test "a scan skips a sign that has a text selector or an accent" {
+  expect emojis().scan(each("©\u{fe0e} 2027", "◌\u{301}", "20°\u{200c}")).is_empty()
+}
+
 test "a table can name a sign, and draw an emoticon with signs" {
   known = Table([Entry { ..row("⎈", "helm"), emoticons: ["(°♥°)"] }])
   expect known.to_names("⎈ 20°") == ":helm: 20°" and known.convert_emoticons("(°♥°)") == "⎈"
