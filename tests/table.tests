@@ -1,4 +1,5 @@
 import emoji { Entry, Table, TableError }
+import unicode
 import ./sample { emojis, family, heart, rainbow_flag, row }
 
 test "a scan finds known and unknown emoji, and says where they are" {
@@ -29,6 +30,22 @@ test "a scan skips the signs that aren't listed, but not a future emoji" {
 
 test "a scan skips a sign that has a text selector or an accent" {
   expect emojis().scan(each("©\u{fe0e} 2027", "◌\u{301}", "20°\u{200c}")).is_empty()
+}
+
+test "only a part of an emoji turns a sign into one, for every symbol of Unicode" {
+  known = Table([])
+  for point in 0..0x2_0000 {
+    char = Char.of(u32(point)) else continue
+    if unicode.category(char) != :other_symbol { continue }
+    count = known.scan("{char}").size
+    for mark in ["\u{fe0e}", "\u{fe00}", "\u{301}\u{323}", "\u{903}", "\u{200c}", "\u{200d}"] {
+      expect known.scan("{char}{mark}").size == count
+    }
+
+    for ending in ["\u{fe0f}", "🏽", "\u{20e3}", "\u{e0067}\u{e007f}", "\u{200d}🗨"] {
+      expect known.scan("{char}{ending}").size == 1
+    }
+  }
 }
 
 test "a table can name a sign, and draw an emoticon with signs" {
