@@ -22,7 +22,7 @@ Should a table be refused if one emoji's emoticon, such as `:x:`, is another emo
 - Where two emoticons fit, the longer one wins. An emoticon may have spaces inside it, but not at its ends.
 - An emoticon that touches a word or an emoji, as in `great:)`, isn't converted.
 - While a parenthesis is open, an emoticon such as `8)` or `B)` isn't converted. That's any that has only letters, digits or characters outside ASCII before its first `)`. A parenthesis in a converted emoticon, such as `:(`, opens and closes nothing.
-- `find`, `scan` and `for_device` accept an emoji with more or fewer U+FE0F than the table's. If it lists several other spellings, the newest counts, or the first of those that tie. A lone sign such as `©` or `❤` is text, and is left alone unless the table lists it that way.
+- `find`, `scan` and `for_device` accept an emoji with more or fewer U+FE0F than the table's. If it lists several other spellings, the newest counts, or the first of those that tie. A lone sign such as `©` or `❤` is text, even with U+FE0E, an accent or a stray joiner after it, and is left alone unless the table lists it that way.
 - A skin tone that follows no emoji, or a flag letter with no partner, is a sequence by itself.
 - A stray joiner or accent after an emoji is part of its sequence, which makes the sequence unknown.
 - An emoji whose fallbacks lead in a circle gets its name. So does one whose substitute would merge with an emoji that the device gets beside it. Of two substitutes that would merge with each other, the first is kept.

@@ -58,12 +58,21 @@ pub fn is_one(text: Str) -> Bool { not text.is_empty() and leading_size(text) ==
 // Returns a key that all spellings of an emoji share. Keyboards differ in where they put U+FE0F.
 pub fn key(sequence: Str) -> Text { sequence.replace(emoji_selector, "") }
 
-// Whether this is a lone sign such as ©, which is shown as text unless U+FE0F follows it. A
-// pictograph that isn't assigned yet is taken for a future emoji.
+// Whether this is a lone sign such as ©, which is shown as text unless U+FE0F or another part of an
+// emoji follows it. A pictograph that isn't assigned yet is taken for a future emoji.
 pub fn is_text_sign(sequence: Str) -> Bool {
-  sequence.char_list() is [only]
-    and not is_in(emoji_by_default, only)
-    and unicode.category(only) != :unassigned
+  var rest = sequence
+  sign = rest.next_char() else return false
+  not is_in(emoji_by_default, sign)
+    and unicode.category(sign) != :unassigned
+    and rest.char_list().all(is_text_mark)
+}
+
+// Whether a sign is still text with `char` after it, as with an accent or U+FE0E.
+fn is_text_mark(char: Char) -> Bool {
+  is_mark(char)
+    and not is_skin_tone(char)
+    and char is not ('\u{fe0f}' | '\u{20e3}' | '\u{e0020}'..='\u{e007f}')
 }
 
 // Returns the plainer emoji that could stand for `sequence`, closest first. It loses its skin
