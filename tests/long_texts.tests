@@ -1,5 +1,5 @@
-import emoji { Version }
-import ./sample { emojis, toned_astronaut }
+import emoji { Entry, Table, Version }
+import ./sample { emojis, row, toned_astronaut }
 
 // Enough that a scan which went back over a run would never finish in time.
 const repeats = 200_000
@@ -20,4 +20,10 @@ test "a long text is converted to its end" {
   expect known.for_device(text, Version(1)) == "👩".repeat(repeats)
   expect known.for_device("🪅👋🏽".repeat(repeats), Version(1)) == ":piñata:👋".repeat(repeats)
   expect known.convert_emoticons(":) ".repeat(repeats)) == "🙂 ".repeat(repeats)
+}
+
+test "a table of many emoticons that begin alike is quick to build and to use" {
+  faces = List.filled_by(repeats, at => "(^{at}^)")
+  known = Table([Entry { ..row("🙂", "smile"), emoticons: faces }])
+  expect known.convert_emoticons(faces.join(" (no) ")) == "🙂 (no) ".repeat(repeats - 1) + "🙂"
 }
