@@ -27,3 +27,24 @@ test "a table of many emoticons that begin alike is quick to build and to use" {
   known = Table([Entry { ..row("🙂", "smile"), emoticons: faces }])
   expect known.convert_emoticons(faces.join(" (no) ")) == "🙂 (no) ".repeat(repeats - 1) + "🙂"
 }
+
+fn private_picture(number: Int) -> Char {
+  Char.of(u32(0xe000 + number)) else panic("a private picture is a character")
+}
+
+test "every call is quick with a large table, wherever its words differ" {
+  (prefix, suffix) = each(("(^^^^^^^^", ""), ("", "^^^^^^^^)"), ("ツ", "ツ"))
+  var rows = List<Entry>()
+  for at in 0..repeats {
+    word = "{prefix}{at.zero_pad(6)}{suffix}"
+    sequence = "{private_picture(at / 1000)}\u{200d}{private_picture(at % 1000)}"
+    rows.push(Entry { ..row(sequence, word), emoticons: [word] })
+  }
+
+  known = Table(rows)
+  text = rows.map(entry => entry.sequence).join(" ")
+  named = rows.map(entry => ":{entry.aliases[0]}:").join(" ")
+  expect known.convert_emoticons(rows.map(entry => entry.emoticons[0]).join(" ")) == text
+  expect known.to_names(text) == named and known.to_emoji(named) == text
+  expect known.for_device(text, Version(0)) == named and known.scan(text).size == rows.size
+}
