@@ -12,11 +12,17 @@ import ./proofs/points { first_point, is_space_point, point_from_end }
 // What may come between an emoticon and the space after it, as in "(see you :))."
 const closing_punctuation = ascii_set(".,!?)")
 
-pub type Emoticons { by_first_byte: Index }
-  claim every _, similar in @by_first_byte { is_longest_first(similar) }
+pub type Emoticons {
+  sequence_by_spelling: Map<Text, Text>,
 
-type Index = Map<u8, List<Emoticon>>
-type Emoticon { spelling: Text, sequence: Text } where spelling.size > 0
+  // The sizes of the spellings that begin with each byte, which are all that a word is tried at.
+  sizes_by_first_byte: Map<u8, List<Size>>,
+}
+  claim every spelling, _ in @sequence_by_spelling {
+    spelling.size > 0
+      and @sizes_by_first_byte.get(spelling[0]) is some(sizes)
+      and sizes.has(spelling.size)
+  }
 
 pub fn Emoticons.new(rows: [Entry]) -> Emoticons {
   // Every emoticon is read as its own entry's sequence, so none can mean two.
@@ -33,56 +39,22 @@ pub fn Emoticons.new(rows: [Entry]) -> Emoticons {
     }
   }
 
-  var index = Index()
-  for at, entry in rows {
-    invariant is_unambiguous(index) and is_drawn_from(index, rows)
-    invariant every earlier in rows[..at] {
-      every spelling in earlier.emoticons { lists(index, spelling, earlier.sequence) }
-    }
-
-    for spelling in entry.emoticons { add(edit index, spelling, entry.sequence) }
-  }
-
-  sort_longest_first(edit index)
-  emoticons = Emoticons { by_first_byte: index }
-  prove every spelling: Text {
-    if emoticons.meaning(spelling) is not none { rows.any(entry => entry.emoticons.has(spelling)) }
-  } by {
-    emoticons.meaning_is_from_rows(rows, spelling)
+  var emoticons = Emoticons { sequence_by_spelling: Map(), sizes_by_first_byte: Map() }
+  for entry in rows {
+    for spelling in entry.emoticons { emoticons.add(spelling, entry.sequence) }
   }
 
   emoticons
 }
 
-fn sort_longest_first(edit index: Index) {
-  claim every _, similar in index { is_longest_first(similar) }
-  claim every spelling: Text, sequence: Text {
-    lists(index, spelling, sequence) == lists(old index, spelling, sequence)
-  }
-
-  claim if is_unambiguous(old index) { is_unambiguous(index) }
-
-  for _, edit similar in index { similar.sort_by(emoticon => -emoticon.spelling.size) }
-}
-
-fn add(edit index: Index, spelling: Str, sequence: Str) {
-  claim if succeeds and is_unambiguous(old index) { is_unambiguous(index) }
-  claim if succeeds {
-    every other: Text, its_sequence: Text {
-      lists(index, other, its_sequence)
-        == (lists(old index, other, its_sequence)
-          or (other == spelling and its_sequence == sequence))
-    }
-  }
-
+fn Emoticons.add(edit self, spelling: Str, sequence: Str) {
   if not is_valid_spelling(spelling) { fail TableError.invalid_emoticon(spelling) }
-
-  edit similar = index.get_or_insert(spelling[0], [])
-  if similar.any(other => other.spelling == spelling and other.sequence != sequence) {
+  if @sequence_by_spelling.get(spelling) is some(other) and other != sequence {
     fail TableError.ambiguous_emoticon(spelling)
   }
 
-  similar.push(Emoticon { spelling, sequence })
+  @sequence_by_spelling[spelling] = sequence
+  _ = @sizes_by_first_byte.get_or_insert(spelling[0], []).push_unique(spelling.size)
 }
 
 // Converting it mustn't swallow the space between two words.
@@ -100,47 +72,53 @@ pub fn Emoticons.convert(self, text: Str) -> Text {
       == @converted(text, 0, 0)
 
     if start < done or not text.is_boundary(start) { continue }
-    emoticon = @standing_at(text, start, depth) else {
+    end = @emoticon_end(text, start, depth)
+    if end == start {
       if text[start] == '(' { depth += 1 }
       if text[start] == ')' and depth > 0 { depth -= 1 }
       continue
     }
 
     out.add(text[done..start])
-    out.add(emoticon.sequence)
-    done = start + emoticon.spelling.size
+    out.add(@sequence_by_spelling[text[start..end]])
+    done = end
   }
 
   out.add(text[done..])
   out
 }
 
-// Returns the longest emoticon that begins at `start` and stands alone.
-fn Emoticons.standing_at(self, text: Str, start: Size, depth: Size) -> read Emoticon? {
-  from self
-  require text.is_boundary(start)
-  claim if result is some(emoticon) {
-    appears_at(text, emoticon.spelling, start)
-      and not is_inside_ascii_word(text, start, start + emoticon.spelling.size)
+// Returns the end of the longest emoticon that begins at `start` and stands alone, or else `start`.
+fn Emoticons.emoticon_end(self, text: Str, start: Size, depth: Size) -> Size {
+  require start < text.size, text.is_boundary(start)
+  claim start <= result <= text.size and text.is_boundary(result)
+  claim result == start or not is_inside_ascii_word(text, start, result)
+  claim result == @longest_end(text, start, text.size, depth)
+
+  if not is_word_start(text[..start]) { return start }
+
+  sizes = @sizes_by_first_byte.get(text[start]) else return start
+  var longest = start
+  for at, size in sizes {
+    invariant start <= longest <= text.size
+    invariant longest == start or @stands_alone(text, start, longest, depth)
+    invariant every tried in sizes[..at] {
+      if longest < start + tried <= text.size {
+        not @stands_alone(text, start, start + tried, depth)
+      }
+    }
+
+    end = start + size
+    if end > longest
+        and text.slice(start, end) is some(typed)
+        and @sequence_by_spelling.has(typed)
+        and is_word_end(text[end..])
+        and not (depth > 0 and could_end_remark(typed)) {
+      longest = end
+    }
   }
 
-  spec end = @longest_end(text, start, text.size, depth)
-  claim if result is some(emoticon) {
-    end == start + emoticon.spelling.size
-      and @meaning(text[start..end]) == some(emoticon.sequence.bytes)
-  } else {
-    end == start
-  }
-
-  if not is_word_start(text[..start]) { return none }
-
-  rest = text[start..]
-  similar = try @by_first_byte.get(try rest.get(0))
-  similar.first_where(
-    each => rest.strip_prefix(each.spelling) is some(after)
-      and is_word_end(after)
-      and not (depth > 0 and could_end_remark(each.spelling))
-  )
+  longest
 }
 
 // Whether `spelling` can also be read as a word or a number and then a parenthesis, as "8)" can.

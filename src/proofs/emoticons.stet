@@ -1,13 +1,17 @@
-// Says which emoticons are converted, without the index's order or the code's own tests.
+// Says which emoticons are converted, without the index of sizes or the code's own tests.
 part of emoticons
 
 // The sequence that this very spelling stands for.
 pub spec fn Emoticons.meaning(self, spelling: [u8]) -> [u8]? {
   claim result is none or (is_utf8(spelling) and spelling.is_boundary(0))
 
-  similar = try @by_first_byte.get(try spelling.first())
-  at = try similar.find_where(emoticon => emoticon.spelling == spelling)
-  similar[at].sequence.bytes
+  if spelling.size <= Size.max_items()
+      and is_utf8(spelling)
+      and @sequence_by_spelling.get(spelling) is some(sequence) {
+    sequence.bytes
+  } else {
+    none
+  }
 }
 
 // What's written for `text[at..]`, inside `depth` parentheses. Each byte is copied unless an
@@ -74,34 +78,6 @@ spec fn closes_word(after: [u8]) -> Bool {
   is_space_point(first_point(after[end..]))
 }
 
-spec fn is_longest_first(similar: [Emoticon]) -> Bool {
-  every j in 0..similar.size {
-    every i in 0..j { similar[i].spelling.size >= similar[j].spelling.size }
-  }
-}
-
-spec fn lists(index: Index, spelling: [u8], sequence: [u8]) -> Bool {
-  spelling.size > 0 and index.get(spelling[0]) is some(similar) and any emoticon in similar {
-    emoticon.spelling == spelling and emoticon.sequence == sequence
-  }
-}
-
-spec fn is_unambiguous(index: Index) -> Bool {
-  every _, similar in index {
-    every one in similar {
-      every other in similar {
-        one.spelling != other.spelling or one.sequence == other.sequence
-      }
-    }
-  }
-}
-
-spec fn is_drawn_from(index: Index, rows: [Entry]) -> Bool {
-  every spelling: Text, sequence: Text {
-    if lists(index, spelling, sequence) { rows.any(entry => entry.emoticons.has(spelling)) }
-  }
-}
-
 // Past its start, a text with no whitespace is copied.
 proof fn Emoticons.rest_of_word_is_kept(self, word: [u8], start: Int, depth: Int) {
   require 0 <= start <= word.size, start > 0 or @longest_end(word, 0, word.size, depth) == 0
@@ -111,16 +87,6 @@ proof fn Emoticons.rest_of_word_is_kept(self, word: [u8], start: Int, depth: Int
 
   if start < word.size {
     @rest_of_word_is_kept(word, start + 1, depth_after(depth, word[start]))
-  }
-}
-
-proof fn Emoticons.meaning_is_from_rows(self, rows: [Entry], spelling: Text) {
-  require is_drawn_from(@by_first_byte, rows), @meaning(spelling) is not none
-  claim rows.any(entry => entry.emoticons.has(spelling))
-
-  if @by_first_byte.get(spelling.bytes[0]) is some(similar)
-      and similar.first_where(each => each.spelling == spelling) is some(emoticon) {
-    prove lists(@by_first_byte, spelling, emoticon.sequence)
   }
 }
 
