@@ -54,6 +54,11 @@ These hold for every table that's accepted and every text, whenever the call ret
 
 **Sequences**
 - `to_names` and `for_device` look at every emoji in a text, and never cut one. A sequence never ends before a skin tone, a joiner, an emoji or text selector, a keycap's frame or a flag's tag, nor between a joiner and the emoji that it joins, nor between the two letters of a flag. Which other characters are pictures or accents comes from Unicode's tables, and is only tested.
+- `scan` lists each of those sequences once, in order, with its entry. It leaves out only a text sign that the table doesn't list.
+
+**Lookups**
+- `find` and `named` return each row as it was given, and the table has no entry, name or emoticon that isn't in a row.
+- An emoji that's spelled with other U+FE0F than the table's is found as the newest of its listed spellings, unless it's a text sign. It's never found as some other emoji. Which sequences are text signs, and the step that drops U+FE0F, are only tested.
 
 **Names**
 - Converting to names and back with the same table restores the text exactly.
@@ -61,8 +66,8 @@ These hold for every table that's accepted and every text, whenever the call ret
 - Each alias is read as its own row's emoji, so none means two, and no other word is read as one.
 
 **Emoticons**
-- `convert_emoticons` goes from left to right, replaces the longest emoticon that stands alone, and copies all the rest. In any script, standing alone means that whitespace or the start of the text comes before it, and only `.,!?)` come between it and the next whitespace or the end. So nothing is converted inside a word, or inside a time or an address that has no spaces.
-- While a parenthesis is open, letters or digits and a `)` after them aren't converted, so `(Apt 8)` is safe. Any other word that's spelled just as an emoticon is converted, whatever its writer meant, as in `open D: now`.
+- `convert_emoticons` goes from left to right, replaces the longest emoticon that stands alone, and copies all the rest. In any script, standing alone means that whitespace or the start of the text comes before it, and only `.,!?)` come between it and the next whitespace or the end, with the exception below. So nothing is converted inside a word, or inside a time or an address that has no spaces.
+- While a parenthesis is open, letters or digits and a `)` after them aren't converted, so `(Apt 8)` is safe. Any other word that's spelled just as one of the table's emoticons is converted, whatever its writer meant, as `D:` would be in `open D: now`.
 - Each emoticon becomes its own row's emoji, so none means two, and nothing else is taken for one.
 
 **Older devices**
@@ -70,14 +75,13 @@ These hold for every table that's accepted and every text, whenever the call ret
 - All plain text, and each emoji that isn't too new, arrives unchanged and in order.
 - Each emoji that's sent, kept or substituted, is still one whole emoji where it stands, so nothing merges.
 - An emoji gets its name only if no substitute was found for it, or if that would have merged with what the device gets beside it.
-- These take two lookups as they are: finding an emoji that's spelled with other U+FE0F than the table's, and choosing its substitute. Of that choice, it's only proved that the device can show it, that a fallback of `"name"` is obeyed, and that so is a fallback to an emoji that the device has.
+- These take the choice of a substitute as it is. Of that choice, it's only proved that the device can show it, that a fallback of `"name"` is obeyed, and that so is a fallback to an emoji that the device has.
 
 No text puts one of the package's indexes out of range.
 
 ## What's only tested
 - Which characters begin an emoji, and which accents stay with one. Both are compared with Unicode's data, the second for every character. Whole emoji are also checked on texts that are built by Unicode's grammar.
 - Which substitute is chosen, and that the search ends when fallbacks lead in a circle. That's compared with a plain model, on drawn tables.
-- That an emoji is found with more or fewer U+FE0F, and that a lone sign is left as text.
-- That `scan` leaves nothing out, and what `named` returns.
+- That spellings are compared by dropping U+FE0F and nothing else, and which signs are text.
 - That a good table is accepted, and which error a bad one gets. A package that refused every table would keep all that's proved.
-- Reading JSON, reading and comparing versions, and that a long text doesn't take long.
+- Reading JSON, reading and comparing versions, and that a long text or a large table doesn't take long.

@@ -75,6 +75,17 @@ pub fn Table.scan(self, text: Str) -> List<Found> {
     }
   }
 
+  // None is left out but a text sign that isn't listed, and none is repeated or out of order.
+  claim if sequences.find_all(text) returns spans {
+    every span in spans {
+      result.any(each => each.start == span.start)
+        or (@find(text[span.start..span.end]) is none
+          and sequences.is_text_sign(text[span.start..span.end]))
+    }
+  }
+
+  claim every i in 1..result.size { result[i - 1].start < result[i].start }
+
   var found = List<Found>()
   for span in sequences.find_all(text) {
     sequence = text[span.start..span.end]

@@ -4,6 +4,26 @@ import ./src/downgrade
 import ./src/proofs/points { first_point, is_space_point }
 import ./src/sequences
 
+// The other claims ask the table for an entry's version and fallback, so those must be the row's.
+pub proof fn every_row_is_found_as_it_was_given(rows: [Entry], entry: Entry, alias: Text) {
+  require rows.has(entry), entry.aliases.has(alias)
+  claim if Table(rows) returns emojis {
+    emojis.find(entry.sequence) == entry and emojis.named(alias) == entry
+  }
+}
+
+// No entry, name or emoticon comes from anywhere but the rows.
+pub proof fn a_table_has_only_its_rows(rows: [Entry], word: Text) {
+  claim if Table(rows) returns emojis and emojis.find(word) is some(entry) { rows.has(entry) }
+  claim if Table(rows) returns emojis and not rows.any(entry => entry.aliases.has(word)) {
+    emojis.named(word) is none and emojis.names.sequence_of(word) is none
+  }
+
+  claim if Table(rows) returns emojis and not rows.any(entry => entry.emoticons.has(word)) {
+    emojis.emoticons.meaning(word) is none
+  }
+}
+
 pub proof fn names_and_back_restores_the_text(emojis: Table, text: Str) {
   claim if emojis.to_names(text) returns named and emojis.to_emoji(named) returns restored {
     restored == text
