@@ -42,7 +42,7 @@ In JSON it's an array of objects with these fields, as in demo/emoji.json.
 | Field | What it holds |
 |-|-|
 | `sequence` | One whole emoji or symbol. Each skin tone needs its own entry. |
-| `aliases` | One or more names, with no colon, backslash or emoji in them. All are read, and the first is written. |
+| `aliases` | One or more names, with no colon, backslash, emoji or symbol such as `°` or `™` in them. All are read, and the first is written. |
 | `version` | The version of Unicode Emoji in which it appeared, such as `"13.1"`. |
 | `emoticons` | Optional, such as `[":)", ":-)"]`. |
 | `fallback` | Optional. `{"emoji": "😕"}` picks another entry for older devices, and `"name"` always gives them the name. In Stet, write `:emoji("😕")` or `:name`. |

@@ -57,7 +57,9 @@ pub TableError is Shown {
       :not_one_sequence(text) => "\"{text}\" isn't one whole emoji"
       :repeated_sequence(sequence) => "{sequence} has more than one entry"
       :no_alias(sequence) => "{sequence} has no alias"
-      :invalid_alias(alias) => "the alias \"{alias}\" is empty, or has a colon, backslash or emoji"
+      :invalid_alias(alias) => {
+        "the alias \"{alias}\" is empty, or has a colon, backslash, emoji or symbol"
+      }
       :ambiguous_alias(alias) => "the alias \"{alias}\" belongs to two emoji"
       :invalid_emoticon(text) => "the emoticon \"{text}\" is empty, or has a space at one end"
       :ambiguous_emoticon(text) => "the emoticon \"{text}\" belongs to two emoji"

@@ -82,7 +82,7 @@ test "an entry needs an alias that can be read back" {
   expect Table([row("👋", "")]) fails :no_alias("👋")
   entry = Entry {
     ..row("👋", "wave"),
-    aliases: ["wave", each("", ":wave:", "a:b", `\wave`, "hi👋")],
+    aliases: ["wave", each("", ":wave:", "a:b", `\wave`, "hi👋", "360°")],
   }
 
   expect Table([entry]) fails :invalid_alias(_)
@@ -146,7 +146,7 @@ test "a refusal says what's at fault" {
     (TableError.no_alias("👋"), "👋 has no alias"),
     (
       TableError.invalid_alias("a:b"),
-      `the alias "a:b" is empty, or has a colon, backslash or emoji`,
+      `the alias "a:b" is empty, or has a colon, backslash, emoji or symbol`,
     ),
     (TableError.ambiguous_alias("wave"), `the alias "wave" belongs to two emoji`),
     (TableError.invalid_emoticon(" :)"), `the emoticon " :)" is empty, or has a space at one end`),
