@@ -1,7 +1,10 @@
 # Notes
 
-## Open question
-Should a table be refused if one emoji's emoticon, such as `:x:`, is another emoji's name? Today it's accepted, since no call reads both: `convert_emoticons` gives the first emoji, and `to_emoji` the second.
+## Open questions
+- Should a table be refused if an emoticon is another emoji's name, as `:x:` can be, or the first word of one, as `:P` is of `:P button:`? Today it's accepted, and rule 6 holds only within each call. A program that calls both `convert_emoticons` and `to_emoji`, as the demo does, gets the meaning of whichever it calls first.
+- Should an emoticon that's also a whole word be left alone, as in `open D: now` or a list item `8) Eggs`? Today it's converted if the table lists it. Leaving it would also lose it where it's meant.
+- Should `for_device` replace a too-new emoji that has U+FE0E, a stray joiner or an unlisted skin tone, or a sign such as `🕵` that lacks the table's U+FE0F? Today those are unknown or text and pass through, so an old device may show a box.
+- Is a version such as `15.10` or `0.60` a decimal, as a spreadsheet would write it? Today its two parts are whole numbers, even in a JSON number, so 15.10 is newer than 15.1. It could be read as 15.1, or refused.
 
 ## Rules that must always hold
 1. My message comes back exactly as I wrote it after it's stored as names, even if I typed something that looks like a name.
