@@ -146,6 +146,8 @@ proof fn plain_start_stays_plain(catalog: Catalog, device: Version, text: [u8], 
     start = sequences.next_start(text, 0)
     plain_text_is_copied(catalog, device, text, 0, previous)
     if start < text.size { emoji_is_written_first(catalog, device, text[start..], []) }
+
+    // What's written next can't turn the plain text's last digit into a keycap.
     sequences.plain_start_is_kept(text[..start], rewritten(catalog, device, text[start..], []))
   }
 }
@@ -216,7 +218,6 @@ proof fn rewritten_is_safe(catalog: Catalog, device: Version, text: [u8], previo
   } else if text.size > 0 {
     plain_start_stays_plain(catalog, device, text, previous)
     rewritten_is_safe(catalog, device, text[1..], [])
-    prove sent[1..] == rewritten(catalog, device, text[1..], [])
   }
 }
 

@@ -106,8 +106,6 @@ proof fn escaped_reads_back(names: Names, plain: [u8], tail: [u8]) {
     } else {
       colon_is_kept(names, before, written)
     }
-  } else {
-    colonless_text_is_kept(names, plain, tail)
   }
 }
 
@@ -145,11 +143,6 @@ proof fn colon_is_kept(names: Names, before: [u8], rest: [u8]) {
   prove if look_up(names.sequence_by_alias, word) is not none {
     word.trim_start_chars("\\") == word
   }
-}
-
-proof fn colonless_text_is_kept(names: Names, plain: [u8], tail: [u8]) {
-  require not plain.has(':'), tail.size == 0 or tail[0] == ':'
-  claim names.decoded(plain + tail) == plain + names.decoded(tail)
 }
 
 // Whether a colon in `text` is followed by any backslashes, an alias and another colon.
