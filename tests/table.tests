@@ -134,11 +134,6 @@ test "a table is refused only if a word means two emoji" (first: Draw, second: D
   }
 }
 
-test "a word can be one emoji's name and another's emoticon" {
-  known = Table([row("❌", "x"), Entry { ..row("😶", "silent"), emoticons: [":x:"] }])
-  expect known.to_emoji(":x:") == "❌" and known.convert_emoticons(":x:") == "😶"
-}
-
 test "a refusal says what's at fault" {
   (problem, message) = each(
     (TableError.not_one_sequence("👋👋"), `"👋👋" isn't one whole emoji`),

@@ -1,0 +1,77 @@
+// Tables in which one conversion would misread a name or an emoticon of the other's.
+import emoji { Entry, Table, TableError, Version }
+import json
+
+const parking = "🅿\u{fe0f}"
+
+fn entry(sequence: Str, aliases: [Text], emoticons: [Text] = []) -> Entry {
+  Entry { sequence, aliases, version: Version(1), emoticons }
+}
+
+fn expect_clash(rows: [Entry], alias: Str, emoticon: Str) {
+  for ordered in [copy rows, rows.reversed()] {
+    expect Table(ordered) fails problem and mentions(problem, alias, emoticon)
+    expect Table.from_json(json.encode(ordered)) fails TableError(read)
+      and mentions(read, alias, emoticon)
+  }
+}
+
+fn mentions(problem: TableError, alias: Str, emoticon: Str) -> Bool {
+  "{problem}".contains("\"{alias}\"") and "{problem}".contains("\"{emoticon}\"")
+}
+
+fn expect_in_both_orders(rows: [Entry], text: Str, converted: Str) {
+  known = Table(rows)
+  expect known.to_emoji(known.convert_emoticons(text)) == converted
+  expect known.convert_emoticons(known.to_emoji(text)) == converted
+}
+
+fn cross_and_no_mouth() -> List<Entry> {
+  [entry("❌", ["cross", "x"]), entry("😶", ["no_mouth"], [":x:"])]
+}
+
+test "an emoticon can't be another emoji's name" { expect_clash(cross_and_no_mouth(), "x", ":x:") }
+
+test "an emoticon can't begin a name, even its own emoji's" {
+  expect_clash([entry(parking, ["P button"]), entry("😛", ["tongue"], [":P"])], "P button", ":P")
+  expect_clash([entry(parking, ["P button"], [":P"])], "P button", ":P")
+}
+
+test "an emoticon can't end a name" {
+  expect_clash([entry("💊", ["vitamin D"]), entry("😧", ["anguished"], ["D:"])], "vitamin D", "D:")
+}
+
+test "an emoticon can't hold a name" {
+  expect_clash([entry("⭕", ["o"]), entry("😠", ["angry"], [">:o:<"])], "o", ">:o:<")
+}
+
+test "an emoticon can be its own emoji's name" {
+  expect_in_both_orders([entry("❌", ["x"], [":x:"])], ":x: (:x:)", "❌ (❌)")
+}
+
+test "an emoticon can begin a name that it doesn't stand alone in" {
+  rows = [
+    entry("❌", ["x"]),
+    entry(parking, ["P_button"]),
+    entry("👍", ["thumbs up"]),
+    entry("😶", ["no_mouth"], [":x"]),
+    entry("😛", ["tongue"], [":P"]),
+  ]
+
+  expect_in_both_orders(rows, ":x :x: :P :P_button: :thumbs up:", "😶 ❌ 😛 {parking} 👍")
+}
+
+test "any other fault is reported before a clash" {
+  (faulty, problem) = each(
+    (entry("✖\u{fe0f}", ["cross"]), TableError.ambiguous_alias("cross")),
+    (entry("👋👋", ["waves"]), TableError.not_one_sequence("👋👋")),
+    (entry("❌", ["no"]), TableError.repeated_sequence("❌")),
+    (entry("👋", []), TableError.no_alias("👋")),
+    (entry("👋", ["a:b"]), TableError.invalid_alias("a:b")),
+    (entry("👋", ["wave"], ["o/ "]), TableError.invalid_emoticon("o/ ")),
+    (entry("👋", ["wave"], [":x:"]), TableError.ambiguous_emoticon(":x:")),
+    (Entry { ..entry("👋", ["wave"]), fallback: :emoji("🎉") }, TableError.unknown_fallback("🎉")),
+  )
+
+  expect Table(cross_and_no_mouth() + [faulty]) fails found and found == problem
+}
