@@ -78,6 +78,21 @@ pub proof fn an_emoticon_becomes_its_own_emoji(rows: [Entry], entry: Entry, type
   }
 }
 
+// A program may make both conversions, so each has to be safe for the other's words too.
+pub proof fn no_name_is_misread_as_an_emoticon(rows: [Entry], entry: Entry, alias: Text, name: Str) {
+  require rows.has(entry), entry.aliases.has(alias), name == ":{alias}:"
+  claim if Table(rows) returns emojis and emojis.convert_emoticons(name) returns converted {
+    converted == name or converted == entry.sequence
+  }
+}
+
+pub proof fn no_emoticon_is_misread_as_a_name(rows: [Entry], entry: Entry, typed: Text) {
+  require rows.has(entry), entry.emoticons.has(typed)
+  claim if Table(rows) returns emojis and emojis.to_emoji(typed) returns converted {
+    converted == typed or converted == entry.sequence
+  }
+}
+
 // A word, a time or an address, in any script, only changes if it's an emoticon from its first
 // character on, with nothing after that but the punctuation that ends a phrase.
 pub proof fn nothing_is_converted_inside_a_word(rows: [Entry], word: Str) {

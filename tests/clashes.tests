@@ -1,6 +1,7 @@
 // Tables in which one conversion would misread a name or an emoticon of the other's.
 import emoji { Entry, Table, TableError, Version }
 import json
+import ./sample { assemble }
 
 const parking = "🅿\u{fe0f}"
 
@@ -74,4 +75,69 @@ test "any other fault is reported before a clash" {
   )
 
   expect Table(cross_and_no_mouth() + [faulty]) fails found and found == problem
+}
+
+// Makes each conversion with a table that lacks the other's words, and so can't be refused for
+// them.
+fn has_clash(rows: [Entry]) -> Bool {
+  names = Table(rows.map(row => Entry { ..row, emoticons: [] }))
+  emoticons = Table(List.filled_by(rows.size, at => Entry { ..rows[at], aliases: ["row{at}"] }))
+  rows.any(row => {
+    row.aliases.any(alias => {
+      converted = emoticons.convert_emoticons(":{alias}:")
+      converted != ":{alias}:" and converted != row.sequence
+    })
+      or row.emoticons.any(typed => {
+        converted = names.to_emoji(typed)
+        converted != typed and converted != row.sequence
+      })
+  })
+}
+
+fn expect_refused_only_for_a_clash(rows: [Entry]) {
+  for ordered in [copy rows, rows.reversed()] {
+    if has_clash(rows) { expect Table(ordered) fails } else { expect Table(ordered) succeeds }
+  }
+}
+
+// Returns every text of one to `count` parts.
+fn all_texts(parts: [Str], count: Size) -> List<Text> {
+  var texts = List<Text>(), longest: List<Text> = [""]
+  for _ in 0..count {
+    longest = longest.flat_map(text => parts.map(part => text + part))
+    texts.extend(longest)
+  }
+
+  texts
+}
+
+test "one short alias and one short emoticon are refused just if they clash" {
+  emoticons = all_texts([":", "a", " ", ")", `\`], 4).filter(text => text.trim() == text)
+  for alias in all_texts(["a", " ", "(", ")"], 3) {
+    for emoticon in emoticons {
+      expect_refused_only_for_a_clash([entry("❌", [alias]), entry("😶", ["z"], [emoticon])])
+      expect_refused_only_for_a_clash([entry("❌", ["z", alias], [emoticon])])
+    }
+  }
+}
+
+type Picks = List<u8> where 1 <= it.size <= 4
+data Word { row: u8, is_alias: Bool, picks: Picks }
+type Words = List<Word> where it.size <= 8
+
+test "a table is refused just if it has a clash" (words: Words) {
+  // Two names together can spell the flag.
+  var rows = [entry("🇺", ["u"]), entry("🇸", ["s"]), entry("🇺🇸", ["us"])]
+  for word in words {
+    at = Int(word.row) % rows.size
+    if word.is_alias {
+      alias = assemble(["u", "é", " ", "\u{a0}", "(", ")", "!"], word.picks)
+      if not rows.any(row => row.aliases.has(alias)) { rows[at].aliases.push(alias) }
+    } else {
+      typed = assemble([":", "u", ":u:", ":s:", "é", "u u", "(", ")", `\`], word.picks)
+      if not rows.any(row => row.emoticons.has(typed)) { rows[at].emoticons.push(typed) }
+    }
+  }
+
+  expect_refused_only_for_a_clash(rows)
 }
