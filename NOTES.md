@@ -1,7 +1,6 @@
 # Notes
 
 ## Open questions
-- Should a table be refused if an emoticon is another emoji's name, as `:x:` can be, or the first word of one, as `:P` is of `:P button:`? Today it's accepted, and rule 6 holds only within each call. A program that calls both `convert_emoticons` and `to_emoji`, as the demo does, gets the meaning of whichever it calls first.
 - Should an emoticon that's also a whole word be left alone, as in `open D: now` or a list item `8) Eggs`? Today it's converted if the table lists it. Leaving it would also lose it where it's meant.
 - Should `for_device` replace a too-new emoji that has U+FE0E, a stray joiner or an unlisted skin tone, or a sign such as `🕵` that lacks the table's U+FE0F? Today those are unknown or text and pass through, so an old device may show a box.
 - Is a version such as `15.10` or `0.60` a decimal, as a spreadsheet would write it? Today its two parts are whole numbers, even in a JSON number, so 15.10 is newer than 15.1. It could be read as 15.1, or refused.
@@ -15,6 +14,8 @@
 6. A name or an emoticon never means two different emoji.
 7. An older device never gets a name where it could safely have had the simpler emoji, whatever stands before or after it.
 8. A substitute never merges with its neighbor into some other emoji.
+9. In any table that loads, neither `convert_emoticons` nor `to_emoji` turns a name or an emoticon, sent by itself, into anything but its own emoji.
+10. A table with no clash is never refused for one.
 
 ## Other rules
 - A skin tone that the table doesn't list passes through, and isn't named after its base emoji.
@@ -22,6 +23,7 @@
 - A name is converted wherever it stands, even inside a word or an address.
 - Only what the table would read as a name is escaped. So if an alias is added later, a stored `:alias:` that was once plain text becomes that emoji.
 - Aliases and emoticons are case-sensitive.
+- Two entries that differ only in U+FE0F count as two emoji, so one's emoticon can clash with the other's name.
 - Where two emoticons fit, the longer one wins. An emoticon may have spaces inside it, but not at its ends.
 - An emoticon that touches a word or an emoji, as in `great:)`, isn't converted.
 - While a parenthesis is open, an emoticon such as `8)` or `B)` isn't converted. That's any that has only letters, digits or characters outside ASCII before its first `)`. A parenthesis in a converted emoticon, such as `:(`, opens and closes nothing.

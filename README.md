@@ -27,7 +27,7 @@ demo/main.stet follows a chat message from the keyboard to three devices.
 
 | Call | What it does |
 |-|-|
-| `Table(entries)`, `Table.from_json(source)` | Checks and indexes a table. It fails on a row that's unusable or ambiguous, and says why. |
+| `Table(entries)`, `Table.from_json(source)` | Checks and indexes a table. It fails on a row that's unusable or ambiguous, or on a clash, and says why. |
 | `to_names(text)` | Replaces emoji with names. Text that would be read as a name gets a backslash, as in `:\wave:`. |
 | `to_emoji(text)` | Replaces names with emoji, and removes those backslashes. |
 | `convert_emoticons(text)` | Replaces each emoticon that stands between spaces or the ends of the text. Any of `.,!?)` may follow it. A word or a number that closes a parenthesis, as in `(see you at 8)`, is left alone. |
@@ -48,6 +48,19 @@ In JSON it's an array of objects with these fields, as in demo/emoji.json.
 | `fallback` | Optional. `{"emoji": "😕"}` picks another entry for older devices, and `"name"` always gives them the name. In Stet, write `:emoji("😕")` or `:name`. |
 
 With no `fallback`, an emoji that's too new is sent with more or fewer U+FE0F, if the table lists such a spelling that the device has. Otherwise it loses its skin tone or its last joined parts, until it's one that both the table and the device have. So 👩🏽‍🚀 tries 👩‍🚀, 👩🏽, 👩 and then its name. A flag is never simplified. An emoji also gets its name if its substitute would merge with the emoji beside it, as 🇬🇧 would after a stray 🇦.
+
+### Clashes
+A table is refused if `convert_emoticons`, given just one of its names with the colons, or `to_emoji`, given just one of its emoticons, would change that into anything but its own emoji. Every alias counts, even against its own entry's emoticons, and the order of the rows doesn't matter.
+
+| Alias | Emoticon | The table |
+|-|-|-|
+| `x` | `:x:` | Clashes, unless both belong to the same entry. |
+| `P button` | `:P` | Clashes, since `:P button:` would lose its first word. |
+| `o` | `>:o:<` | Clashes, since it would become `>⭕<`. |
+| `x` | `:\x:` | Clashes, since it would lose its backslash. |
+| `P_button` | `:P` | Loads, since `:P` doesn't stand alone in `:P_button:`. |
+
+The error is `:clash(alias, emoticon)`, and its message gives both, so that you can rename one. If there are several clashes, it gives one of them. Any other fault in the table is reported first.
 
 ## What's proved
 These hold for every table that's accepted and every text, whenever the call returns. The laws about whole calls are in proved.stet, and the terms that the claims use are in src/proofs/.

@@ -14,6 +14,7 @@ must only panic explicitly
 
 import json
 import ./src/catalog { Catalog }
+import ./src/clashes
 import ./src/downgrade
 import ./src/emoticons { Emoticons }
 import ./src/entry as entries
@@ -39,8 +40,12 @@ pub type Table {
 pub data Found { start: Size, sequence: Str, entry: read Entry? }
 
 // Refuses a table that would make a conversion ambiguous, or has a row that could never be used.
+// That includes a clash, where `convert_emoticons` would turn a name, or `to_emoji` an emoticon,
+// into anything but its own emoji.
 pub fn Table.new(rows: [Entry]) -> Table fails TableError {
-  Table { catalog: Catalog(rows), names: Names(rows), emoticons: Emoticons(rows) }
+  emojis = Table { catalog: Catalog(rows), names: Names(rows), emoticons: Emoticons(rows) }
+  clashes.check(rows, emojis.names, emojis.emoticons)
+  emojis
 }
 
 // Reads a JSON array of objects that have Entry's fields. Any other field is refused, since a

@@ -79,7 +79,12 @@ pub proof fn an_emoticon_becomes_its_own_emoji(rows: [Entry], entry: Entry, type
 }
 
 // A program may make both conversions, so each has to be safe for the other's words too.
-pub proof fn no_name_is_misread_as_an_emoticon(rows: [Entry], entry: Entry, alias: Text, name: Str) {
+pub proof fn no_name_is_misread_as_an_emoticon(
+  rows: [Entry],
+  entry: Entry,
+  alias: Text,
+  name: Str,
+) {
   require rows.has(entry), entry.aliases.has(alias), name == ":{alias}:"
   claim if Table(rows) returns emojis and emojis.convert_emoticons(name) returns converted {
     converted == name or converted == entry.sequence

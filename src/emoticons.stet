@@ -74,8 +74,7 @@ pub fn Emoticons.convert(self, text: Str) -> Text {
     if start < done or not text.is_boundary(start) { continue }
     end = @emoticon_end(text, start, depth)
     if end == start {
-      if text[start] == '(' { depth += 1 }
-      if text[start] == ')' and depth > 0 { depth -= 1 }
+      depth = next_depth(depth, text[start])
       continue
     }
 
@@ -88,8 +87,32 @@ pub fn Emoticons.convert(self, text: Str) -> Text {
   out
 }
 
+// Returns the first emoticon that `convert` would replace.
+pub fn Emoticons.first_in(self, text: Str) -> Str? {
+  from text
+  claim if result is none { @converted(text, 0, 0) == text }
+
+  var depth: Size = 0
+  for start in 0..text.size {
+    invariant text.bytes[..start] + @converted(text, start, depth) == @converted(text, 0, 0)
+
+    if not text.is_boundary(start) { continue }
+    end = @emoticon_end(text, start, depth)
+    if end > start { return text[start..end] }
+    depth = next_depth(depth, text[start])
+  }
+
+  none
+}
+
+fn next_depth(depth: Size, byte: u8) -> Size {
+  if byte == '(' { return depth + 1 }
+  if byte == ')' and depth > 0 { depth - 1 } else { depth }
+}
+
 // Returns the end of the longest emoticon that begins at `start` and stands alone, or else `start`.
-fn Emoticons.emoticon_end(self, text: Str, start: Size, depth: Size) -> Size {
+// It's inline because `convert` calls it for every character.
+inline fn Emoticons.emoticon_end(self, text: Str, start: Size, depth: Size) -> Size {
   require start < text.size, text.is_boundary(start)
   claim start <= result <= text.size and text.is_boundary(result)
   claim result == start or not is_inside_ascii_word(text, start, result)

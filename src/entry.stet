@@ -40,7 +40,7 @@ pub spec fn has_plain_name(entry: Entry) -> Bool {
 // - `name` is its name, for when a simpler emoji would mislead.
 pub type Fallback = automatic | emoji(Text) | name
 
-// Each case holds the sequence or the word that's at fault.
+// Each case holds the sequence or the words that are at fault.
 pub type TableError =
   | not_one_sequence(Text)
   | repeated_sequence(Text)
@@ -50,6 +50,7 @@ pub type TableError =
   | invalid_emoticon(Text)
   | ambiguous_emoticon(Text)
   | unknown_fallback(Text)
+  | clash(alias: Text, emoticon: Text)
 
 pub TableError is Shown {
   fn text(self) -> Text {
@@ -64,6 +65,7 @@ pub TableError is Shown {
       :invalid_emoticon(text) => "the emoticon \"{text}\" is empty, or has a space at one end"
       :ambiguous_emoticon(text) => "the emoticon \"{text}\" belongs to two emoji"
       :unknown_fallback(sequence) => "the fallback \"{sequence}\" isn't in the table"
+      :clash(alias, emoticon) => "the alias \"{alias}\" clashes with the emoticon \"{emoticon}\""
     }
   }
 }

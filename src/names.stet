@@ -154,6 +154,21 @@ pub fn Names.decode(self, text: Str) -> Text {
   }
 }
 
+// Returns the first alias that `decode` would replace or unescape.
+pub fn Names.first_in(self, text: Str) -> Str? {
+  from text
+  claim if result is none { @decoded(text) == text }
+
+  var rest = text
+  loop {
+    invariant @sees_name(rest) == @sees_name(text)
+
+    rest = try rest.cut(':').1
+    (word, closed) = rest.cut(':')
+    if closed is not none and @resembles_alias(word) { return word.trim_start_chars("\\") }
+  }
+}
+
 // Whether `word` is an alias, after any number of backslashes.
 fn Names.resembles_alias(self, word: Str) -> Bool {
   @sequence_by_alias.has(word.trim_start_chars("\\"))

@@ -9,16 +9,11 @@ fn entry(sequence: Str, aliases: [Text], emoticons: [Text] = []) -> Entry {
   Entry { sequence, aliases, version: Version(1), emoticons }
 }
 
-fn expect_clash(rows: [Entry], alias: Str, emoticon: Str) {
+fn expect_clash(rows: [Entry], alias: Text, emoticon: Text) {
   for ordered in [copy rows, rows.reversed()] {
-    expect Table(ordered) fails problem and mentions(problem, alias, emoticon)
-    expect Table.from_json(json.encode(ordered)) fails TableError(read)
-      and mentions(read, alias, emoticon)
+    expect Table(ordered) fails :clash(alias, emoticon)
+    expect Table.from_json(json.encode(ordered)) fails TableError.clash(alias, emoticon)
   }
-}
-
-fn mentions(problem: TableError, alias: Str, emoticon: Str) -> Bool {
-  "{problem}".contains("\"{alias}\"") and "{problem}".contains("\"{emoticon}\"")
 }
 
 fn expect_in_both_orders(rows: [Entry], text: Str, converted: Str) {
@@ -44,6 +39,29 @@ test "an emoticon can't end a name" {
 
 test "an emoticon can't hold a name" {
   expect_clash([entry("⭕", ["o"]), entry("😠", ["angry"], [">:o:<"])], "o", ">:o:<")
+}
+
+test "an emoticon can't be an escaped name, which would lose its backslash" {
+  expect_clash([entry("❌", ["x"], [`:\x:`])], "x", `:\x:`)
+}
+
+test "two spellings of an emoji clash as any two entries do" {
+  expect_clash(
+    [entry("♾", ["sign"]), entry("♾\u{fe0f}", ["infinity"], [":sign:"])],
+    "sign",
+    ":sign:",
+  )
+}
+
+test "the emoticon that's blamed is one that would be converted" {
+  faces = entry("😎", ["cool"], ["8)", "xD"])
+  expect_clash([entry("🎱", ["ball (no 8) xD !"]), faces], "ball (no 8) xD !", "xD")
+  expect Table([entry("🎱", ["ball (no 8) !"]), faces]) succeeds
+}
+
+test "an emoticon can be names that together spell its own emoji" {
+  rows = [entry("👋", ["wave"]), entry("🏽", ["tone3"]), entry("👋🏽", ["hi"], [":wave::tone3:"])]
+  expect_in_both_orders(rows, ":wave::tone3:", "👋🏽")
 }
 
 test "an emoticon can be its own emoji's name" {
@@ -94,9 +112,22 @@ fn has_clash(rows: [Entry]) -> Bool {
   })
 }
 
+// Whether the table has both of these, and would clash with no other word.
+fn are_at_fault(rows: [Entry], alias: Str, emoticon: Str) -> Bool {
+  has_clash(List.filled_by(rows.size, at => Entry {
+    ..rows[at],
+    aliases: rows[at].aliases.filter(each => each == alias) + ["row{at}"],
+    emoticons: rows[at].emoticons.filter(each => each == emoticon),
+  }))
+}
+
 fn expect_refused_only_for_a_clash(rows: [Entry]) {
   for ordered in [copy rows, rows.reversed()] {
-    if has_clash(rows) { expect Table(ordered) fails } else { expect Table(ordered) succeeds }
+    if has_clash(rows) {
+      expect Table(ordered) fails :clash(alias, emoticon) and are_at_fault(rows, alias, emoticon)
+    } else {
+      expect Table(ordered) succeeds
+    }
   }
 }
 

@@ -147,6 +147,7 @@ test "a refusal says what's at fault" {
     (TableError.invalid_emoticon(" :)"), `the emoticon " :)" is empty, or has a space at one end`),
     (TableError.ambiguous_emoticon(":)"), `the emoticon ":)" belongs to two emoji`),
     (TableError.unknown_fallback("🎉"), `the fallback "🎉" isn't in the table`),
+    (TableError.clash("x", ":x:"), `the alias "x" clashes with the emoticon ":x:"`),
   )
 
   expect "{problem}" == message
