@@ -16,6 +16,7 @@ pub type Emoticons {
   sequence_by_spelling: Map<Text, Text>,
 
   // The sizes of the spellings that begin with each byte, which are all that a word is tried at.
+  // They're sorted, so that a short text such as a name isn't tried at those that can't fit.
   sizes_by_first_byte: Map<u8, List<Size>>,
 }
   claim every spelling, _ in @sequence_by_spelling {
@@ -23,6 +24,8 @@ pub type Emoticons {
       and @sizes_by_first_byte.get(spelling[0]) is some(sizes)
       and sizes.has(spelling.size)
   }
+
+  claim every _, sizes in @sizes_by_first_byte { sizes.is_sorted() }
 
 pub fn Emoticons.new(rows: [Entry]) -> Emoticons {
   // Every emoticon is read as its own entry's sequence, so none can mean two.
@@ -54,7 +57,11 @@ fn Emoticons.add(edit self, spelling: Str, sequence: Str) {
   }
 
   @sequence_by_spelling[spelling] = sequence
-  _ = @sizes_by_first_byte.get_or_insert(spelling[0], []).push_unique(spelling.size)
+  edit sizes = @sizes_by_first_byte.get_or_insert(spelling[0], [])
+  if not sizes.has(spelling.size) {
+    sizes.push(spelling.size)
+    sizes.sort()
+  }
 }
 
 // Converting it mustn't swallow the space between two words.
@@ -132,6 +139,7 @@ inline fn Emoticons.emoticon_end(self, text: Str, start: Size, depth: Size) -> S
     }
 
     end = start + size
+    if end > text.size { break }
     if end > longest
         and text.slice(start, end) is some(typed)
         and @sequence_by_spelling.has(typed)

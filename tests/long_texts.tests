@@ -28,6 +28,14 @@ test "a table of many emoticons that begin alike is quick to build and to use" {
   expect known.convert_emoticons(faces.join(" (no) ")) == "🙂 (no) ".repeat(repeats - 1) + "🙂"
 }
 
+test "a table of many names, and emoticons of many sizes, is quick to check for clashes" {
+  aliases = List.filled_by(repeats, at => "o o o o o o o o {at}")
+  faces = List.filled_by(5000, at => "o" + "_".repeat(5000 - at))
+  entry = Entry { ..row("🙂", "smile"), aliases, emoticons: faces }
+  expect Table([entry]) succeeds
+  expect Table([entry, Entry { ..row("⭕", "o"), emoticons: [">:o:<"] }]) fails :clash("o", ">:o:<")
+}
+
 fn private_picture(number: Int) -> Char {
   Char.of(u32(0xe000 + number)) else panic("a private picture is a character")
 }
