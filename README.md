@@ -83,6 +83,10 @@ These hold for every table that's accepted and every text, whenever the call ret
 - While a parenthesis is open, letters or digits and a `)` after them aren't converted, so `(Apt 8)` is safe. Any other word that's spelled just as one of the table's emoticons is converted, whatever its writer meant, as `D:` would be in `open D: now`.
 - Each emoticon becomes its own row's emoji, so none means two, and nothing else is taken for one.
 
+**Clashes**
+- `convert_emoticons` leaves a name that's sent by itself as it is, or turns it into its own emoji. `to_emoji` does the same with an emoticon.
+- A table is refused for a clash only if it has one. Which alias and emoticon the error gives is only tested.
+
 **Older devices**
 - If you scan what `for_device` returns, no emoji in it is listed as too new.
 - All plain text, and each emoji that isn't too new, arrives unchanged and in order.
@@ -96,5 +100,5 @@ No text puts one of the package's indexes out of range.
 - Which characters begin an emoji, and which accents stay with one. Both are compared with Unicode's data, the second for every character. Whole emoji are also checked on texts that are built by Unicode's grammar.
 - Which substitute is chosen, and that the search ends when fallbacks lead in a circle. That's compared with a plain model, on drawn tables.
 - That spellings are compared by dropping U+FE0F and nothing else, and which signs are text.
-- That a good table is accepted, and which error a bad one gets. A package that refused every table would keep all that's proved.
+- That a good table is accepted, and which error a bad one gets, apart from the rule on clashes above. A package that refused every table would keep all that's proved.
 - Reading JSON, reading and comparing versions, and that a long text or a large table doesn't take long.

@@ -1,6 +1,9 @@
 // Laws about several calls of the package. This file is only here for its proofs.
 import ./emoji { Entry, Table, Version }
+import ./src/clashes
 import ./src/downgrade
+import ./src/emoticons { Emoticons }
+import ./src/names { Names }
 import ./src/proofs/points { first_point, is_space_point }
 import ./src/sequences
 
@@ -95,6 +98,15 @@ pub proof fn no_emoticon_is_misread_as_a_name(rows: [Entry], entry: Entry, typed
   require rows.has(entry), entry.emoticons.has(typed)
   claim if Table(rows) returns emojis and emojis.to_emoji(typed) returns converted {
     converted == typed or converted == entry.sequence
+  }
+}
+
+// A refused table can't be asked what it would convert, so this asks its two halves.
+pub proof fn only_a_table_that_clashes_is_refused_for_it(rows: [Entry]) {
+  claim if Table(rows) fails :clash(_, _) {
+    Names(rows) returns names
+      and Emoticons(rows) returns emoticons
+      and not clashes.is_free_of_clashes(rows, names, emoticons)
   }
 }
 

@@ -49,6 +49,8 @@ pub fn Catalog.new(rows: [Entry]) -> Catalog {
     every _, entry in result.entries { rows.has(entry) }
   }
 
+  claim never fails TableError.clash(_, _)
+
   var entries = Map<Text, Entry>(), spellings = Map<Text, List<Text>>()
   for at, entry in rows {
     invariant are_distinct(rows[..at]) and is_indexed(entries, spellings)

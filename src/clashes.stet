@@ -6,8 +6,23 @@ import ./emoticons { Emoticons }
 import ./entry { Entry, TableError }
 import ./names { Names }
 
+// Whether each conversion leaves every word of the other's alone, or gives its own emoji.
+pub spec fn is_free_of_clashes(rows: [Entry], names: Names, emoticons: Emoticons) -> Bool {
+  every entry in rows {
+    (every alias in entry.aliases {
+      name = [':'] + alias.bytes + [':']
+      emoticons.converted(name, 0, 0) == name or emoticons.converted(name, 0, 0) == entry.sequence
+    })
+      and every typed in entry.emoticons {
+        names.decoded(typed) == typed or names.decoded(typed) == entry.sequence
+      }
+  }
+}
+
 // `names` and `emoticons` are those of `rows`.
 pub fn check(rows: [Entry], names: Names, emoticons: Emoticons) {
+  claim succeeds == is_free_of_clashes(rows, names, emoticons)
+
   for entry in rows {
     for alias in entry.aliases {
       name = ":{alias}:"

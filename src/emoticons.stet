@@ -42,6 +42,8 @@ pub fn Emoticons.new(rows: [Entry]) -> Emoticons {
     }
   }
 
+  claim never fails TableError.clash(_, _)
+
   var emoticons = Emoticons { sequence_by_spelling: Map(), sizes_by_first_byte: Map() }
   for entry in rows {
     for spelling in entry.emoticons { emoticons.add(spelling, entry.sequence) }
@@ -113,6 +115,8 @@ pub fn Emoticons.first_in(self, text: Str) -> Str? {
 }
 
 fn next_depth(depth: Size, byte: u8) -> Size {
+  proved require depth < Size.max_items()
+
   if byte == '(' { return depth + 1 }
   if byte == ')' and depth > 0 { depth - 1 } else { depth }
 }

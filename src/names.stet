@@ -40,6 +40,8 @@ pub fn Names.new(rows: [Entry]) -> Names {
     every entry in rows { has_plain_name(entry) }
   }
 
+  claim never fails TableError.clash(_, _)
+
   var names = Names { sequence_by_alias: Map(), name_by_sequence: Map() }
   for at, entry in rows {
     invariant every earlier in rows[..at] { has_plain_name(earlier) }
@@ -158,6 +160,8 @@ pub fn Names.decode(self, text: Str) -> Text {
 pub fn Names.first_in(self, text: Str) -> Str? {
   from text
   claim if result is none { @decoded(text) == text }
+
+  proof if not @sees_name(text) { @other_text_is_kept(text) }
 
   var rest = text
   loop {
