@@ -1,9 +1,7 @@
 # Notes
 
 ## Open questions
-- Should an emoticon that's also a whole word be left alone, as in `open D: now` or a list item `8) Eggs`? Today it's converted if the table lists it. Leaving it would also lose it where it's meant.
-- Should `for_device` replace a too-new emoji that has U+FE0E, a stray joiner or an unlisted skin tone, or a sign such as `🕵` that lacks the table's U+FE0F? Today those are unknown or text and pass through, so an old device may show a box.
-- Is a version such as `15.10` or `0.60` a decimal, as a spreadsheet would write it? Today its two parts are whole numbers, even in a JSON number, so 15.10 is newer than 15.1. It could be read as 15.1, or refused.
+None.
 
 ## Rules that must always hold
 1. My message comes back exactly as I wrote it after it's stored as names, even if I typed something that looks like a name.

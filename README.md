@@ -62,6 +62,11 @@ A table is refused if `convert_emoticons`, given just one of its names with the 
 
 The error is `:clash(alias, emoticon)`, and its message gives both, so that you can rename one. If there are several clashes, it gives one of them. Any other fault in the table is reported first.
 
+## Limits
+- An emoticon that's also a whole word is converted, as in `open D: now` or `8) Eggs`. If you don't want that, leave it out of the table.
+- An emoji that's unknown because of U+FE0E, a stray joiner or an unlisted skin tone passes through `for_device`, and so does a bare text sign such as `🕵` that the table doesn't list that way. An old device may show a box for it.
+- A version's two parts are whole numbers, even in a JSON number. So 15.10 is newer than 15.1, and 0.60 isn't 0.6.
+
 ## What's proved
 These hold for every table that's accepted and every text, whenever the call returns. The laws about whole calls are in proved.stet, and the terms that the claims use are in src/proofs/.
 

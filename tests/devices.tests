@@ -73,6 +73,12 @@ test "an unknown sequence is kept, even if a part of it is too new" {
   expect shown(text, each(0, 1)) == text
 }
 
+test "a bare sign, or an emoji that a mark makes unknown, is kept though it's too new" {
+  known = Table([row("🕵\u{fe0f}", "detective", 2), row("👋", "wave", 2)])
+  text = each("🕵", "👋\u{fe0e}", "👋\u{200d}", "👋🏿")
+  expect known.for_device(text, Version(1)) == text
+}
+
 test "a table's own fallback comes first, and applies to the toned emoji too" {
   expect with_fallbacks([(astronaut, :emoji("🚀"))])
       .for_device(each(astronaut, toned_astronaut), Version(3))

@@ -42,6 +42,12 @@ test "a time or an address is left alone at the end of a remark in parentheses" 
   expect converted(text) == text
 }
 
+test "an emoticon is converted even where it was meant as a word" {
+  known = Table(rows() + [Entry { ..row("😧", "anguished"), emoticons: ["D:"] }])
+  expect known.convert_emoticons("open D: now") == "open 😧 now"
+    and converted("8) Eggs") == "😃 Eggs"
+}
+
 test "a parenthesis in an emoticon neither opens a remark nor closes one" {
   known = Table(rows() + [Entry { ..row("🙁", "frown"), emoticons: [":("] }])
   expect known.convert_emoticons(":( 8) (yes :) xD at 8) 8)") == "🙁 😃 (yes 🙂 😃 at 8) 😃"

@@ -26,6 +26,12 @@ test "a version can be a number or a string" {
   expect known.named("wave")?.version == Version(0, 6)
 }
 
+test "a version's parts are whole numbers, even in a JSON number" {
+  (number, version) = each(("15.10", Version(15, 10)), ("0.60", Version(0, 60)))
+  expect read_wave(`"aliases": ["wave"], "version": ` + number).named("wave")?.version == version
+  expect Version(15, 10) > Version(15, 1)
+}
+
 test "a bad version or a misspelled field is refused" {
   expect read_wave(`"aliases": ["wave"], "version": "old"`) fails json.Error {
     path: "[0].version",
