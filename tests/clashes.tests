@@ -80,6 +80,12 @@ test "an emoticon can begin a name that it doesn't stand alone in" {
   expect_in_both_orders(rows, ":x :x: :P :P_button: :thumbs up:", "😶 ❌ 😛 {parking} 👍")
 }
 
+test "a name and an emoticon that only overlap in a longer text don't clash" {
+  known = Table([entry("💊", ["vitamin D"]), entry("😧", ["anguished"], ["D:)"])])
+  expect known.to_emoji(":vitamin D:)") == "💊)"
+  expect known.convert_emoticons(":vitamin D:)") == ":vitamin 😧"
+}
+
 test "any other fault is reported before a clash" {
   (faulty, problem) = each(
     (entry("✖\u{fe0f}", ["cross"]), TableError.ambiguous_alias("cross")),
