@@ -106,7 +106,10 @@ pub proof fn name_is_plain(alias: [u8], rest: [u8]) {
 
   // The closing colon keeps the alias's last character from joining what follows.
   prove every at in 1..alias.size + 1 { not starts_emoji(text[at..]) } by {
+    // From here, the text is an end of the alias and then the colon.
     prove text[at..] == alias[at - 1..] + ([':'] + rest)
+
+    // That end begins with no emoji, and a colon after it can't make one.
     plain_start_is_kept(alias[at - 1..], [':'] + rest)
   }
 }
