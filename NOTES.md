@@ -4,19 +4,26 @@
 None.
 
 ## Rules that must always hold
-1. My message comes back exactly as I wrote it after it's stored as names, even if I typed something that looks like a name.
+1. My message comes back exactly as I wrote it after it's stored as names, even if I typed something that looks like a name, and whatever I typed next to an emoji.
 2. A family, a flag, a keycap or an emoji with a skin tone is never cut in the middle.
 3. An emoji that the table doesn't know, and the text around any emoji, reach the reader untouched.
 4. A word, a time or an address never has an emoticon converted inside it.
-5. An older device is never sent an emoji that the table says is too new for it. It gets a simpler one or a name, and keeps all that it can show.
+5. An older device is never sent an emoji or a toned form that the table says is too new for it. It gets a simpler one or a name, and keeps all that it can show.
 6. A name or an emoticon never means two different emoji.
 7. An older device never gets a name where it could safely have had the simpler emoji, whatever stands before or after it.
 8. A substitute never merges with its neighbor into some other emoji.
-9. In any table that loads, neither `convert_emoticons` nor `to_emoji` turns a name or an emoticon, sent by itself, into anything but its own emoji.
+9. In any table that loads, neither `convert_emoticons` nor `to_emoji` turns a name, a toned name or an emoticon, sent by itself, into anything but its own emoji.
 10. A table with no clash is never refused for one.
+11. A toned name always becomes its own entry's emoji in that tone, as one whole emoji.
+12. A table that doesn't use `tones` gives no meaning to `:skin-tone-4:` and the like, and may use them as any other alias.
 
 ## Other rules
-- A skin tone that the table doesn't list passes through, and isn't named after its base emoji.
+- A skin tone that the table gives neither by a row nor by `tones` passes through, and isn't named after its base emoji.
+- For `tones`, a keycap is any sequence that begins with a digit, `#` or `*`, since a tone there would cut it in two.
+- Two toned forms are the same only if they're spelled the same, U+FE0F included.
+- Toned forms come after all the rows, in the order of their entries.
+- A toned form that has a row of its own is found as that row, and still tells its tone and the entry with `tones` that it comes from.
+- `named` takes an alias, and not a toned name.
 - Only the table's exact spelling, with or without U+FE0F, is turned into a name by `to_names`.
 - A name is converted wherever it stands, even inside a word or an address.
 - Only what the table would read as a name is escaped. So if an alias is added later, a stored `:alias:` that was once plain text becomes that emoji.
