@@ -20,6 +20,7 @@ import ./src/emoticons { Emoticons }
 import ./src/entry as entries
 import ./src/names { Names }
 import ./src/sequences
+import ./src/tones { Tones, toned_rows }
 import ./src/version as versions
 
 pub type Entry = entries.Entry
@@ -43,7 +44,9 @@ pub data Found { start: Size, sequence: Str, entry: read Entry? }
 // That includes a clash, where `convert_emoticons` would turn a name, or `to_emoji` an emoticon,
 // into anything but its own emoji.
 pub fn Table.new(rows: [Entry]) -> Table fails TableError {
-  emojis = Table { catalog: Catalog(rows), names: Names(rows), emoticons: Emoticons(rows) }
+  _ = Tones(rows)
+  catalog = Catalog(rows, toned_rows(rows))
+  emojis = Table { catalog, names: Names(rows), emoticons: Emoticons(rows) }
   clashes.check(rows, emojis.names, emojis.emoticons)
   emojis
 }

@@ -6,6 +6,7 @@ import ./src/emoticons { Emoticons }
 import ./src/names { Names }
 import ./src/proofs/points { first_point, is_space_point }
 import ./src/sequences
+import ./src/tones { is_toned_row }
 
 // The other claims ask the table for an entry's version and fallback, so those must be the row's.
 pub proof fn every_row_is_found_as_it_was_given(rows: [Entry], entry: Entry, alias: Text) {
@@ -15,9 +16,12 @@ pub proof fn every_row_is_found_as_it_was_given(rows: [Entry], entry: Entry, ali
   }
 }
 
-// No entry, name or emoticon comes from anywhere but the rows.
+// No entry, name or emoticon comes from anywhere but the rows and their toned forms.
 pub proof fn a_table_has_only_its_rows(rows: [Entry], word: Text) {
-  claim if Table(rows) returns emojis and emojis.find(word) is some(entry) { rows.has(entry) }
+  claim if Table(rows) returns emojis and emojis.find(word) is some(found) {
+    rows.has(found) or any entry in rows { is_toned_row(found, entry) }
+  }
+
   claim if Table(rows) returns emojis and not rows.any(entry => entry.aliases.has(word)) {
     emojis.named(word) is none and emojis.names.sequence_of(word) is none
   }

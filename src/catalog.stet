@@ -35,7 +35,8 @@ pub spec fn Catalog.has_plain_names(self) -> Bool {
   every _, entry in @entries { has_plain_name(entry) }
 }
 
-pub fn Catalog.new(rows: [Entry]) -> Catalog {
+// The `implied` rows go at the end, apart from those whose sequences are listed already.
+pub fn Catalog.new(rows: [Entry], implied: [Entry]) -> Catalog {
   claim if succeeds {
     are_distinct(rows) and every entry in rows { sequences.is_whole(entry.sequence) }
   }
@@ -46,25 +47,25 @@ pub fn Catalog.new(rows: [Entry]) -> Catalog {
   }
 
   claim if succeeds {
-    every _, entry in result.entries { rows.has(entry) }
+    every _, entry in result.entries { rows.has(entry) or implied.has(entry) }
   }
 
   claim never fails TableError.clash(_, _)
 
-  var entries = Map<Text, Entry>(), spellings = Map<Text, List<Text>>()
+  var catalog = Catalog { entries: Map(), spellings: Map() }
   for at, entry in rows {
-    invariant are_distinct(rows[..at]) and is_indexed(entries, spellings)
+    invariant are_distinct(rows[..at])
     invariant every earlier in rows[..at] {
-      entries.get(earlier.sequence) == earlier and sequences.is_whole(earlier.sequence)
+      catalog.lists(earlier) and sequences.is_whole(earlier.sequence)
     }
 
-    if not sequences.is_one(entry.sequence) { fail TableError.not_one_sequence(entry.sequence) }
-    if entries.has(entry.sequence) { fail TableError.repeated_sequence(entry.sequence) }
-    entries[entry.sequence] = entry
-    spellings.get_or_insert(sequences.key(entry.sequence), []).push(entry.sequence)
+    catalog.add(entry)
   }
 
-  catalog = Catalog { entries, spellings }
+  for entry in implied {
+    if not catalog.entries.has(entry.sequence) { catalog.add(entry) }
+  }
+
   for entry in rows {
     if entry.fallback is :emoji(sequence) and catalog.find(sequence) is none {
       fail TableError.unknown_fallback(sequence)
@@ -72,6 +73,13 @@ pub fn Catalog.new(rows: [Entry]) -> Catalog {
   }
 
   catalog
+}
+
+fn Catalog.add(edit self, entry: Entry) {
+  if not sequences.is_one(entry.sequence) { fail TableError.not_one_sequence(entry.sequence) }
+  if @entries.has(entry.sequence) { fail TableError.repeated_sequence(entry.sequence) }
+  @entries[entry.sequence] = entry
+  @spellings.get_or_insert(sequences.key(entry.sequence), []).push(entry.sequence)
 }
 
 // Returns the entry with this very spelling, or else the newest that spells the same emoji.

@@ -4,7 +4,7 @@ import ./sequences
 import ./version { Version }
 
 pub data Entry {
-  // One whole emoji. Each skin tone of an emoji is an entry of its own.
+  // One whole emoji.
   sequence: Text,
 
   // Its names, without colons. All of them are read, and the first is the one that's written.
@@ -17,6 +17,9 @@ pub data Entry {
   emoticons: List<Text> = [],
 
   fallback: Fallback = :automatic,
+
+  // The version in which its skin tones appeared. With that, it also stands for five toned forms.
+  tones: Version? = none,
 }
 
 pub Entry is Json
@@ -51,6 +54,9 @@ pub type TableError =
   | ambiguous_emoticon(Text)
   | unknown_fallback(Text)
   | clash(alias: Text, emoticon: Text)
+  | tones_too_old(Text)
+  | cannot_take_tones(Text)
+  | repeated_toned_form(Text)
 
 pub TableError is Shown {
   fn text(self) -> Text {
@@ -66,6 +72,11 @@ pub TableError is Shown {
       :ambiguous_emoticon(text) => "the emoticon \"{text}\" belongs to two emoji"
       :unknown_fallback(sequence) => "the fallback \"{sequence}\" isn't in the table"
       :clash(alias, emoticon) => "the alias \"{alias}\" clashes with the emoticon \"{emoticon}\""
+      :tones_too_old(sequence) => "the tones of {sequence} are older than its version"
+      :cannot_take_tones(sequence) => {
+        "{sequence} can't take tones, since it's a keycap, begins with a flag letter or has a tone"
+      }
+      :repeated_toned_form(form) => "two entries give the toned form {form}"
     }
   }
 }

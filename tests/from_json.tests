@@ -5,7 +5,7 @@ test "every field of an entry is read" {
   known = Table.from_json(
     `[{"sequence": "\ud83d\ude42", "aliases": ["smile"], "version": "1.0", "fallback": "name"},`
       + `{"sequence": "🥲", "aliases": ["tear", "moved"], "version": "13.0",`
-      + `"emoticons": [":')"], "fallback": {"emoji": "🙂"}}]`
+      + `"emoticons": [":')"], "fallback": {"emoji": "🙂"}, "tones": "14.0"}]`
   )
 
   expect known.find("🙂")?.fallback is some(:name)
@@ -15,6 +15,7 @@ test "every field of an entry is read" {
     version: Version(13),
     emoticons: [":')"],
     fallback: :emoji("🙂"),
+    tones: Version(14),
   }
 }
 

@@ -148,6 +148,12 @@ test "a refusal says what's at fault" {
     (TableError.ambiguous_emoticon(":)"), `the emoticon ":)" belongs to two emoji`),
     (TableError.unknown_fallback("🎉"), `the fallback "🎉" isn't in the table`),
     (TableError.clash("x", ":x:"), `the alias "x" clashes with the emoticon ":x:"`),
+    (TableError.tones_too_old("🫶"), "the tones of 🫶 are older than its version"),
+    (
+      TableError.cannot_take_tones("🇺🇳"),
+      "🇺🇳 can't take tones, since it's a keycap, begins with a flag letter or has a tone",
+    ),
+    (TableError.repeated_toned_form("✌🏻"), "two entries give the toned form ✌🏻"),
   )
 
   expect "{problem}" == message

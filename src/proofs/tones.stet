@@ -1,0 +1,26 @@
+// Says what a toned form is, in terms of bytes.
+part of tones
+
+// The tones are U+1F3FB to U+1F3FF.
+pub spec fn tone_bytes(tone: Tone) -> [u8] { [0xf0, 0x9f, 0x8f, u8(0xbb + tone - 2)] }
+
+pub spec fn toned(base: [u8], tone: Tone) -> [u8] {
+  width = if base.size == 0 { 0 } else { min(utf8_width(base[0]), base.size) }
+  rest = base[width..]
+  base[..width] + tone_bytes(tone) + if rest.starts_with("\u{fe0f}") { rest[3..] } else { rest }
+}
+
+// Whether `sequence` is one of the toned forms that `entry` stands for.
+pub spec fn is_form_of(sequence: [u8], entry: Entry) -> Bool {
+  entry.tones is not none and any tone in 2..7 { sequence == toned(entry.sequence, tone) }
+}
+
+// Whether `row` is what one of those counts as.
+pub spec fn is_toned_row(row: Entry, entry: Entry) -> Bool {
+  is_form_of(row.sequence, entry)
+    and entry.tones == row.version
+    and row.aliases == entry.aliases.first_items(1)
+    and row.emoticons.is_empty()
+    and row.fallback is :automatic
+    and row.tones is none
+}

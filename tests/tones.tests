@@ -1,0 +1,107 @@
+// Entries that stand for their five toned forms.
+import emoji { Entry, Table, TableError, Version }
+import json
+import ./sample { astronaut, keycap_one, row, toned_astronaut }
+
+pub const victory = "✌\u{fe0f}"
+pub const detective = "🕵\u{fe0f}\u{200d}♀\u{fe0f}"
+
+pub fn toned_row(sequence: Str, aliases: Str, version: Size = 1, tones: Size = 1) -> Entry {
+  Entry { ..row(sequence, aliases, version), tones: Version(tones) }
+}
+
+pub fn people() -> List<Entry> {
+  [
+    Entry { ..toned_row("👋", "wave hello"), version: Version(0, 6) },
+    Entry { ..toned_row(victory, "v"), version: Version(0, 6) },
+    Entry { ..toned_row("👩", "woman"), version: Version(0, 6) },
+    toned_row(astronaut, "astronaut", 4, 4),
+    toned_row("🤝", "handshake", 3, 14),
+    toned_row(detective, "detective", 4, 4),
+    Entry { ..row("👍", "+1"), version: Version(0, 6) },
+  ]
+}
+
+// The rows of `people`, with `extra` first and with it last.
+pub fn people_and(extra: Entry) -> List<List<Entry>> { [[extra] + people(), people() + [extra]] }
+
+pub fn expect_refusal(extra: Entry, problem: TableError) {
+  for rows in people_and(extra) {
+    expect Table(rows) fails found and found == problem
+    expect Table.from_json(json.encode(rows)) fails TableError(read_back) and read_back == problem
+  }
+}
+
+test "a toned form gets simpler as the device gets older" {
+  (device, shown) = each(
+    (Version(14), "🤝🏽 {toned_astronaut} 👋🏽 👍🏽"),
+    (Version(13), "🤝 {toned_astronaut} 👋🏽 👍🏽"),
+    (Version(3), "🤝 👩🏽 👋🏽 👍🏽"),
+    (Version(0, 6), ":handshake: 👩 👋 👍🏽"),
+  )
+
+  expect Table(people()).for_device("🤝🏽 {toned_astronaut} 👋🏽 👍🏽", device) == shown
+}
+
+test "a toned form is replaced with too many selectors or too few" {
+  known = Table(people())
+  expect known.for_device("{victory}🏽", Version(0, 6)) == victory
+  expect known.for_device("🕵🏽\u{200d}♀", Version(3)) == ":detective:"
+}
+
+test "a toned form's own row gives its version and its fallback" {
+  known = Table(each(people_and(Entry { ..row("👋🏽", "wave_tone3", 2), fallback: :name })))
+  expect known.for_device("👋🏽👋🏿", Version(1)) == ":wave_tone3:👋🏿"
+}
+
+test "a toned form's own row can make it older" {
+  known = Table(each(people_and(row("🤝🏽", "deal", 3))))
+  expect known.for_device("🤝🏽🤝🏿", Version(3)) == "🤝🏽🤝"
+}
+
+test "a toned form can be a fallback, in any spelling" {
+  fingers = Entry { ..row("🫰", "fingers", 14), fallback: :emoji(each("✌🏽", "{victory}🏽")) }
+  known = Table(each(people_and(fingers)))
+  expect known.for_device("🫰", Version(1)) == "✌🏽"
+  expect known.for_device("🫰", Version(0, 6)) == victory
+}
+
+test "an entry's tones can't be older than it is" {
+  expect_refusal(toned_row("🫶", "heart_hands", 14, 1), :tones_too_old("🫶"))
+  expect_refusal(Entry { ..toned_row("👏", "clap"), version: Version(1, 1) }, :tones_too_old("👏"))
+}
+
+test "a keycap, a flag's letters or an emoji with a tone can't take tones" {
+  expect_refusal(toned_row("🇺🇳", "united_nations", 4, 4), :cannot_take_tones("🇺🇳"))
+
+  keycaps: List<Text> = [keycap_one, "#\u{20e3}", "*\u{fe0f}", "{keycap_one}\u{200d}🔥"]
+  sequence = each(keycaps + ["🇺", "👏🏽", "🏽", "👩\u{200d}🤝\u{200d}👨🏿"])
+  expect_refusal(toned_row(sequence, "other"), :cannot_take_tones(sequence))
+}
+
+test "the table is trusted on which other emoji take tones" {
+  (base, form) = each(
+    ("🚀", "🚀🏽"),
+    ("©", "©🏽"),
+    ("🏳\u{fe0f}\u{200d}🌈", "🏳🏽\u{200d}🌈"),
+    ("👋\u{200d}🇺🇳", "👋🏽\u{200d}🇺🇳"),
+    ("👋\u{200d}{keycap_one}", "👋🏽\u{200d}{keycap_one}"),
+    ("✌\u{fe0e}", "✌🏽\u{fe0e}"),
+    ("{victory}\u{fe0f}", "✌🏽\u{fe0f}"),
+    ("🕵\u{200d}♀", "🕵🏽\u{200d}♀"),
+  )
+
+  expect Table(each(people_and(toned_row(base, "other")))).find(form)?.sequence == form
+}
+
+test "two entries can't give the same toned form, even if it has a row of its own" {
+  bare = toned_row("✌", "victory")
+  expect_refusal(bare, :repeated_toned_form("✌🏻"))
+  expect Table([row("✌🏻", "light"), bare] + people()) fails :repeated_toned_form("✌🏻")
+}
+
+test "an entry with tones is checked as any other" {
+  sequence = each("", "a", "👏👏")
+  expect_refusal(toned_row(sequence, "other"), :not_one_sequence(sequence))
+  expect_refusal(toned_row("👏", ""), :no_alias("👏"))
+}
