@@ -20,7 +20,7 @@ import ./src/emoticons { Emoticons }
 import ./src/entry as entries
 import ./src/names { Names }
 import ./src/sequences
-import ./src/tones { Tones, toned_rows }
+import ./src/tones as skin_tones { Tones, toned_rows }
 import ./src/version as versions
 
 pub type Entry = entries.Entry
@@ -44,9 +44,9 @@ pub data Found { start: Size, sequence: Str, entry: read Entry? }
 // That includes a clash, where `convert_emoticons` would turn a name, or `to_emoji` an emoticon,
 // into anything but its own emoji.
 pub fn Table.new(rows: [Entry]) -> Table fails TableError {
-  _ = Tones(rows)
+  tones = Tones(rows)
   catalog = Catalog(rows, toned_rows(rows))
-  emojis = Table { catalog, names: Names(rows), emoticons: Emoticons(rows) }
+  emojis = Table { catalog, names: Names(rows, tones), emoticons: Emoticons(rows) }
   clashes.check(rows, emojis.names, emojis.emoticons)
   emojis
 }
@@ -105,17 +105,19 @@ pub fn Table.scan(self, text: Str) -> List<Found> {
   found
 }
 
-// Replaces each emoji that's spelled as in the table with its first alias, as in ":wave:". If the
-// text already has something that would be read as a name, that's escaped, as in ":\wave:". So
-// `to_emoji`, with the same table, always restores the text.
+// Replaces each emoji that's spelled as in the table with its first alias, as in ":wave:", and
+// each toned form with a suffix too, as in ":wave::skin-tone-4:". If the text already has something
+// that would be read as a name or a suffix, that's escaped, as in ":\wave:". So `to_emoji`, with
+// the same table, always restores the text.
 pub fn Table.to_names(self, text: Str) -> Text {
-  claim result == @names.encoded(text, 0, 0)
+  claim result == @names.encoded(text, 0, 0, false)
 
   @names.encode(text)
 }
 
 // Replaces each ":alias:" with its emoji, and each ":\alias:" with ":alias:". A name that isn't in
-// the table is left as it is.
+// the table is left as it is. If its entry has `tones`, a name may be followed directly by one
+// suffix, from ":skin-tone-2:" to ":skin-tone-6:".
 pub fn Table.to_emoji(self, text: Str) -> Text {
   claim result == @names.decoded(text)
 

@@ -6,7 +6,7 @@ import ./src/emoticons { Emoticons }
 import ./src/names { Names }
 import ./src/proofs/points { first_point, is_space_point }
 import ./src/sequences
-import ./src/tones { is_toned_row }
+import ./src/tones { Tones, is_form_of, is_toned_row }
 
 // The other claims ask the table for an entry's version and fallback, so those must be the row's.
 pub proof fn every_row_is_found_as_it_was_given(rows: [Entry], entry: Entry, alias: Text) {
@@ -54,24 +54,24 @@ pub proof fn a_name_becomes_its_own_emoji(rows: [Entry], entry: Entry, alias: Te
   if Table(rows) returns emojis { emojis.names.lone_name_is_read(alias, entry.sequence) }
 }
 
+spec fn is_given(rows: [Entry], sequence: [u8]) -> Bool {
+  any entry in rows { entry.sequence == sequence or is_form_of(sequence, entry) }
+}
+
 // A text with none of the table's emoji or names passes through, even if an emoji that the table
 // knows is a part of one that it doesn't. So nothing in it is escaped.
 pub proof fn other_text_passes_through(rows: [Entry], text: Str) {
   claim if Table(rows) returns emojis
       and not emojis.names.sees_name(text)
       and sequences.find_all(text) returns spans
-      and every span in spans {
-        not rows.any(entry => entry.sequence == text[span.start..span.end])
-      } {
+      and every span in spans { not is_given(rows, text[span.start..span.end]) } {
     emojis.to_names(text) == text and emojis.to_emoji(text) == text
   }
 
   if Table(rows) returns emojis
       and not emojis.names.sees_name(text)
       and sequences.find_all(text) returns spans
-      and every span in spans {
-        not rows.any(entry => entry.sequence == text[span.start..span.end])
-      } {
+      and every span in spans { not is_given(rows, text[span.start..span.end]) } {
     emojis.names.nameless_text_is_only_escaped(text, spans, 0)
     emojis.names.other_text_is_kept(text)
   }
@@ -108,7 +108,7 @@ pub proof fn no_emoticon_is_misread_as_a_name(rows: [Entry], entry: Entry, typed
 // A refused table can't be asked what it would convert, so this asks its two halves.
 pub proof fn only_a_table_that_clashes_is_refused_for_it(rows: [Entry]) {
   claim if Table(rows) fails :clash(_, _) {
-    Names(rows) returns names
+    Names(rows, Tones(rows)) returns names
       and Emoticons(rows) returns emoticons
       and not clashes.is_free_of_clashes(rows, names, emoticons)
   }

@@ -57,6 +57,7 @@ pub type TableError =
   | tones_too_old(Text)
   | cannot_take_tones(Text)
   | repeated_toned_form(Text)
+  | reserved_alias(Text)
 
 pub TableError is Shown {
   fn text(self) -> Text {
@@ -77,6 +78,7 @@ pub TableError is Shown {
         "{sequence} can't take tones, since it's a keycap, begins with a flag letter or has a tone"
       }
       :repeated_toned_form(form) => "two entries give the toned form {form}"
+      :reserved_alias(alias) => "the alias \"{alias}\" can only belong to that skin tone by itself"
     }
   }
 }

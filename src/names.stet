@@ -3,18 +3,37 @@
 // Text that would be read as a name is escaped by a backslash after its first colon, so ":wave:"
 // becomes ":\wave:", and that becomes ":\\wave:". With the backslash there, and not before the
 // colon, no other backslash in a message ever has to change.
+//
+// A base is an emoji whose entry has `tones`. Right after its name, and nowhere else, a suffix such
+// as ":skin-tone-4:" is read as its tone. So only there is a suffix escaped, in the same way.
 part proofs/names
 
 import ./entry { Entry, TableError, are_distinct, has_plain_name }
 import ./sequences
+import ./tones { Tone, Tones }
 
-pub type Names { sequence_by_alias: Map<Text, Text>, name_by_sequence: Map<Text, Text> }
+const suffix_size = ":skin-tone-4:".size
+
+pub type Names {
+  sequence_by_alias: Map<Text, Text>,
+  name_by_sequence: Map<Text, Text>,
+  pub readonly tones: Tones,
+}
   claim every alias, _ in @sequence_by_alias { not alias.has(':') and not alias.has('\\') }
 
   // The name that's written for a sequence is read as that sequence.
   claim every sequence, name in @name_by_sequence { @sequence_by_alias.get(name) == sequence }
 
-pub fn Names.new(rows: [Entry]) -> Names {
+  // So a name that's written after a base is never taken for a suffix, since a tone that follows an
+  // emoji is a part of it.
+  claim if @tones.are_used() {
+    every alias, sequence in @sequence_by_alias {
+      if tones.tone_named(alias) is some(tone) { sequence == tones.tone_bytes(tone) }
+    }
+  }
+
+// `row_tones` are those of `rows`.
+pub fn Names.new(rows: [Entry], take row_tones: Tones) -> Names {
   // Every alias is read as its own entry's sequence, so none can mean two.
   claim if succeeds {
     every entry in rows {
@@ -42,7 +61,7 @@ pub fn Names.new(rows: [Entry]) -> Names {
 
   claim never fails TableError.clash(_, _)
 
-  var names = Names { sequence_by_alias: Map(), name_by_sequence: Map() }
+  var names = Names { sequence_by_alias: Map(), name_by_sequence: Map(), tones: row_tones }
   for at, entry in rows {
     invariant every earlier in rows[..at] { has_plain_name(earlier) }
     invariant every sequence, _ in names.name_by_sequence {
@@ -75,6 +94,12 @@ fn Names.add(edit self, alias: Str, sequence: Str) {
     fail TableError.ambiguous_alias(alias)
   }
 
+  if @tones.are_used()
+      and tones.read_suffix_word(alias) is some(tone)
+      and sequence != tones.modifier(tone) {
+    fail TableError.reserved_alias(alias)
+  }
+
   @sequence_by_alias[alias] = sequence
   if not @name_by_sequence.has(sequence) { @name_by_sequence[sequence] = alias }
 }
@@ -95,24 +120,47 @@ pub fn Names.sequence_of(self, alias: Str) -> read Text? {
 
 // Replaces each sequence that has a name, and escapes the text between them.
 pub fn Names.encode(self, text: Str) -> Text {
-  claim result == @encoded(text, 0, 0)
+  claim result == @encoded(text, 0, 0, false)
   claim @decoded(result) == text
 
   spans = sequences.find_all(text)
-  proof encoded_reads_back(self, text, 0, 0)
+  proof encoded_reads_back(self, text, 0, 0, false)
 
-  var out = "", done: Size = 0
+  var out = "", done: Size = 0, is_after_base = false
   for at, span in spans {
-    invariant out + @encoded(text, done, sequences.end_of_first(spans, at)) == @encoded(text, 0, 0)
+    invariant out + @encoded(text, done, sequences.end_of_first(spans, at), is_after_base)
+      == @encoded(text, 0, 0, false)
 
-    name = @name_by_sequence.get(text[span.start..span.end]) else continue
-    @add_escaped(edit out, text[done..span.start], is_before_name: true)
-    out.add(":{name}:")
-    done = span.end
+    // A toned form's own row comes first.
+    sequence = text[span.start..span.end]
+    if @name_by_sequence.get(sequence) is some(name) {
+      @add_plain(edit out, text[done..span.start], is_after_base, is_before_name: true)
+      out.add(":{name}:")
+      is_after_base = @tones.is_base(sequence)
+      done = span.end
+    } else if @tones.origin_of(sequence) is some(origin)
+        and @name_by_sequence.get(origin.base) is some(name) {
+      @add_plain(edit out, text[done..span.start], is_after_base, is_before_name: true)
+      out.add(":{name}::{tones.suffix_word(origin.tone)}:")
+      is_after_base = false
+      done = span.end
+    }
   }
 
-  @add_escaped(edit out, text[done..], is_before_name: false)
+  @add_plain(edit out, text[done..], is_after_base, is_before_name: false)
   out
+}
+
+// Adds the text between two names.
+fn Names.add_plain(self, edit out: Text, plain: Str, is_after_base: Bool, is_before_name: Bool) {
+  claim out == old out + @written(plain, is_after_base, is_before_name)
+
+  if is_after_base and leading_suffix(plain, is_before_name) is not none {
+    out.add(`:\`)
+    @add_escaped(edit out, plain[1..], is_before_name)
+  } else {
+    @add_escaped(edit out, plain, is_before_name)
+  }
 }
 
 // If a name comes next, its first colon could close a word that `plain` leaves open, as in
@@ -133,7 +181,7 @@ fn Names.add_escaped(self, edit out: Text, plain: Str, is_before_name: Bool) {
   }
 }
 
-// Replaces each name with its sequence, and removes one backslash from each escaped name.
+// Replaces each name with its sequence, and removes one backslash from each escaped name or suffix.
 pub fn Names.decode(self, text: Str) -> Text {
   claim result == @decoded(text)
 
@@ -146,14 +194,40 @@ pub fn Names.decode(self, text: Str) -> Text {
     rest = after else return out
     (word, closed) = rest.cut(':')
     if closed is some(remainder) and @sequence_of(word) is some(sequence) {
-      out.add(sequence)
-      rest = remainder
+      rest = @add_emoji(edit out, sequence, remainder)
     } else {
       // The closing colon is left to be read again, since it may open a name.
       out.push(':')
       if closed is not none and @resembles_alias(word) { rest = rest[1..] }
     }
   }
+}
+
+// Adds `sequence`, whose name `rest` follows, and reads any suffix. Returns what's left to read.
+fn Names.add_emoji(self, edit out: Text, sequence: Str, rest: Str) -> Str {
+  from rest
+
+  if @tones.is_base(sequence) and leading_suffix(rest, is_before_name: false) is some(tone) {
+    if rest.strip_prefix(`:\`) is some(unescaped) {
+      out.add("{sequence}:")
+      return unescaped
+    }
+
+    out.add(tones.with_tone(sequence, tone))
+    return rest[suffix_size..]
+  }
+
+  out.add(sequence)
+  rest
+}
+
+// Returns the tone of the suffix that `text` begins with, whether or not it's escaped.
+fn leading_suffix(text: Str, is_before_name: Bool) -> Tone? {
+  claim result == suffix_tone(text, is_before_name)
+
+  (word, closed) = (try text.strip_prefix(":")).cut(':')
+  if closed is none and not is_before_name { return none }
+  tones.read_suffix_word(word.trim_start_chars("\\"))
 }
 
 // Returns the first alias that `decode` would replace or unescape.

@@ -36,17 +36,49 @@ pub spec fn Names.escaped(self, plain: [u8], is_before_name: Bool) -> [u8] {
   }
 }
 
+// The tone, if `text` begins with a colon, any backslashes and a suffix's word, which is closed.
+spec fn suffix_tone(text: [u8], is_before_name: Bool) -> Tone? {
+  if text.size == 0 or text[0] != ':' { return none }
+  (word, closed) = text[1..].cut(':')
+  if closed is none and not is_before_name { return none }
+  tones.tone_named(word.trim_start_chars("\\"))
+}
+
+// What's written for the text between two names.
+spec fn Names.written(self, plain: [u8], is_after_base: Bool, is_before_name: Bool) -> [u8] {
+  if is_after_base and suffix_tone(plain, is_before_name) is not none {
+    [':'] + ['\\'] + @escaped(plain[1..], is_before_name)
+  } else {
+    @escaped(plain, is_before_name)
+  }
+}
+
+// The name or the toned name that's written for `sequence`, with its colons.
+pub spec fn Names.full_name_of(self, sequence: [u8]) -> [u8]? {
+  if @name_of(sequence) is some(name) { return [':'] + name + [':'] }
+  origin = try @tones.origin(sequence)
+  name = try @name_of(origin.base)
+  [':'] + name + [':'] + ([':'] + tones.suffix_word(origin.tone).bytes + [':'])
+}
+
 // What's written for `text[done..]`, which has no named sequence before `at`. Each sequence that
 // has a name is replaced by it, and all the rest is escaped.
-pub spec fn Names.encoded(self, text: [u8], done: Int, at: Int) -> [u8] {
+pub spec fn Names.encoded(self, text: [u8], done: Int, at: Int, is_after_base: Bool) -> [u8] {
   require 0 <= done <= at <= text.size
   decreases text.size - at
 
   start = sequences.next_start(text, at)
-  if start == text.size { return @escaped(text[done..], false) }
+  if start == text.size { return @written(text[done..], is_after_base, false) }
   end = start + sequences.sequence_size(text[start..])
-  name = @name_of(text[start..end]) else return @encoded(text, done, end)
-  @escaped(text[done..start], true) + ([':'] + name + [':'] + @encoded(text, end, end))
+  name = @full_name_of(text[start..end]) else return @encoded(text, done, end, is_after_base)
+  @written(text[done..start], is_after_base, true) + (
+    name + @encoded(
+      text,
+      end,
+      end,
+      @tones.has_base(text[start..end]) and @name_of(text[start..end]) is not none,
+    )
+  )
 }
 
 pub spec fn Names.decoded(self, text: [u8]) -> [u8] {
@@ -56,6 +88,11 @@ pub spec fn Names.decoded(self, text: [u8]) -> [u8] {
   rest = after else return before
   (word, closed) = rest.cut(':')
   if closed is some(remainder) and look_up(@sequence_by_alias, word) is some(sequence) {
+    if @tones.has_base(sequence) and suffix_tone(remainder, false) is some(tone) {
+      if remainder[1] == '\\' { return before + sequence + [':'] + @decoded(remainder[2..]) }
+      return before + tones.toned(sequence, tone) + @decoded(remainder[suffix_size..])
+    }
+
     before + sequence + @decoded(remainder)
   } else if closed is not none and @needs_escape(word) {
     before + [':'] + @decoded(rest[1..])
@@ -64,22 +101,22 @@ pub spec fn Names.decoded(self, text: [u8]) -> [u8] {
   }
 }
 
-proof fn encoded_reads_back(names: Names, text: [u8], done: Int, at: Int) {
+proof fn encoded_reads_back(names: Names, text: [u8], done: Int, at: Int, is_after_base: Bool) {
   require 0 <= done <= at <= text.size
   decreases text.size - at
-  claim names.decoded(names.encoded(text, done, at)) == text[done..]
+  claim names.decoded(names.encoded(text, done, at, is_after_base)) == text[done..]
 
   start = sequences.next_start(text, at)
   end = start + sequences.sequence_size(text[start..])
   if start == text.size {
     escaped_reads_back(names, text[done..], [])
   } else if names.name_of(text[start..end]) is some(name) {
-    tail = names.encoded(text, end, end)
-    encoded_reads_back(names, text, end, end)
+    tail = names.encoded(text, end, end, false)
+    encoded_reads_back(names, text, end, end, false)
     name_reads_back(names, text[start..end], name, tail)
     escaped_reads_back(names, text[done..start], [':'] + name + [':'] + tail)
   } else {
-    encoded_reads_back(names, text, done, end)
+    encoded_reads_back(names, text, done, end, is_after_base)
   }
 }
 
@@ -177,9 +214,9 @@ pub proof fn Names.nameless_text_is_only_escaped(
   count: Int,
 ) {
   require 0 <= count <= spans.size, sequences.are_all_sequences(spans, text)
-  require every span in spans { @name_of(text[span.start..span.end]) is none }
+  require every span in spans { @full_name_of(text[span.start..span.end]) is none }
   decreases spans.size - count
-  claim @encoded(text, 0, sequences.end_of_first(spans, count)) == @escaped(text, false)
+  claim @encoded(text, 0, sequences.end_of_first(spans, count), false) == @escaped(text, false)
 
   if count < spans.size { @nameless_text_is_only_escaped(text, spans, count + 1) }
 }

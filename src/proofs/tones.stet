@@ -10,6 +10,14 @@ pub spec fn toned(base: [u8], tone: Tone) -> [u8] {
   base[..width] + tone_bytes(tone) + if rest.starts_with("\u{fe0f}") { rest[3..] } else { rest }
 }
 
+pub spec fn tone_named(word: [u8]) -> Tone? {
+  if word.size == 11 and word.starts_with("skin-tone-") and '2' <= word[10] <= '6' {
+    Int(word[10] - '0')
+  } else {
+    none
+  }
+}
+
 // Whether `sequence` is one of the toned forms that `entry` stands for.
 pub spec fn is_form_of(sequence: [u8], entry: Entry) -> Bool {
   entry.tones is not none and any tone in 2..7 { sequence == toned(entry.sequence, tone) }
@@ -23,4 +31,13 @@ pub spec fn is_toned_row(row: Entry, entry: Entry) -> Bool {
     and row.emoticons.is_empty()
     and row.fallback is :automatic
     and row.tones is none
+}
+
+// `is_base` and `origin_of`, for any bytes.
+pub spec fn Tones.has_base(self, sequence: [u8]) -> Bool {
+  sequence.size <= Size.max_items() and is_utf8(sequence) and @bases.has(sequence)
+}
+
+pub spec fn Tones.origin(self, form: [u8]) -> Origin? {
+  if form.size <= Size.max_items() and is_utf8(form) { @origin_by_form.get(form) } else { none }
 }
