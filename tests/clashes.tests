@@ -2,6 +2,7 @@
 import emoji { Entry, Table, TableError, Version }
 import json
 import ./sample { assemble }
+import ./tones { people, toned_row }
 
 const parking = "🅿\u{fe0f}"
 
@@ -86,6 +87,31 @@ test "a name and an emoticon that only overlap in a longer text don't clash" {
   expect known.convert_emoticons(":vitamin D:)") == ":vitamin 😧"
 }
 
+test "an emoticon can't be a toned name, or an escaped one" {
+  typed = each(":wave::skin-tone-4:", `:wave::\skin-tone-4:`)
+  expect_clash(people() + [entry("🙂", ["smile"], [typed])], "wave", typed)
+  expect_clash([Entry { ..toned_row("👋", "wave"), emoticons: [typed] }], "wave", typed)
+}
+
+test "an emoticon can't end a toned name" {
+  typed = "done::skin-tone-{each(2..7)}:"
+  clap = Entry { ..entry("👏", ["well done"], [typed]), version: Version(0, 6), tones: Version(1) }
+  expect_clash(people() + [clap], "well done", typed)
+  expect_clash([Entry { ..clap, aliases: ["clap", "well done"] }], "well done", typed)
+  expect Table(people() + [Entry { ..clap, tones: none }]) succeeds
+}
+
+test "a toned name can clash where the name without a suffix doesn't" {
+  clap = entry("👏", ["P done"], [":P", ":P done:"])
+  expect Table([clap]) succeeds
+  expect_clash([Entry { ..clap, tones: Version(1) }], "P done", ":P")
+}
+
+test "a toned name can be an emoticon of that form's own row" {
+  rows = people() + [entry("✌🏽", ["v_tone3"], [":v::skin-tone-4:"])]
+  expect_in_both_orders(rows, ":v::skin-tone-4:", "✌🏽")
+}
+
 test "any other fault is reported before a clash" {
   (faulty, problem) = each(
     (entry("✖\u{fe0f}", ["cross"]), TableError.ambiguous_alias("cross")),
@@ -96,6 +122,8 @@ test "any other fault is reported before a clash" {
     (entry("👋", ["wave"], ["o/ "]), TableError.invalid_emoticon("o/ ")),
     (entry("👋", ["wave"], [":x:"]), TableError.ambiguous_emoticon(":x:")),
     (Entry { ..entry("👋", ["wave"]), fallback: :emoji("🎉") }, TableError.unknown_fallback("🎉")),
+    (toned_row("👋", "wave", 2, 1), TableError.tones_too_old("👋")),
+    (toned_row("👋", "skin-tone-2"), TableError.reserved_alias("skin-tone-2")),
   )
 
   expect Table(cross_and_no_mouth() + [faulty]) fails found and found == problem

@@ -58,7 +58,7 @@ pub spec fn Names.full_name_of(self, sequence: [u8]) -> [u8]? {
   if @name_of(sequence) is some(name) { return [':'] + name + [':'] }
   origin = try @tones.origin(sequence)
   name = try @name_of(origin.base)
-  [':'] + name + [':'] + ([':'] + tones.suffix_word(origin.tone).bytes + [':'])
+  [':'] + name + [':'] + tones.suffix(origin.tone)
 }
 
 // What's written for `text[done..]`, which has no named sequence before `at`. Each sequence that
