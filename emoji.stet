@@ -26,6 +26,7 @@ import ./src/version as versions
 pub type Entry = entries.Entry
 pub type Fallback = entries.Fallback
 pub type TableError = entries.TableError
+pub type Tone = skin_tones.Tone
 pub type Version = versions.Version
 
 // A table that has been checked and indexed. Build it once, and use it for every message.
@@ -38,7 +39,11 @@ pub type Table {
   claim @catalog.has_plain_names()
 
 // An emoji in a text. `start` counts bytes, and `entry` is none if the table doesn't know it.
-pub data Found { start: Size, sequence: Str, entry: read Entry? }
+// `entry` and `toned` are what `find` and `find_toned` return for it.
+pub data Found { start: Size, sequence: Str, entry: read Entry?, toned: Toned? = none }
+
+// A toned form: the entry with `tones` that it comes from, its tone, and its own version.
+pub data Toned { base: read Entry, tone: Tone, version: Version }
 
 // Refuses a table that would make a conversion ambiguous, or has a row that could never be used.
 // That includes a clash, where `convert_emoticons` would turn a name, or `to_emoji` an emoticon,
@@ -58,10 +63,27 @@ pub fn Table.from_json(source: [u8]) -> Table fails json.Error | TableError {
 }
 
 // Returns the entry for one whole emoji, even if it has more or fewer U+FE0F than the table's.
+// A toned form with no row of its own is found as the row that it counts as, which has its entry's
+// first alias, and `tones` as its version.
 pub fn Table.find(self, sequence: Str) -> read Entry? {
   from self
 
   @catalog.find(sequence)
+}
+
+// Says where the emoji that `find` returns comes from, if it's a toned form.
+pub fn Table.find_toned(self, sequence: Str) -> Toned? {
+  from self
+
+  @as_toned(try @find(sequence))
+}
+
+fn Table.as_toned(self, row: Entry) -> Toned? {
+  from self
+
+  origin = try @names.tones.origin_of(row.sequence)
+  base = @find(origin.base) else panic("a toned form comes from one of the table's rows")
+  Toned { base, tone: origin.tone, version: row.version }
 }
 
 // Returns the entry that has this alias, which is given without colons.
@@ -83,6 +105,8 @@ pub fn Table.scan(self, text: Str) -> List<Found> {
     }
   }
 
+  claim every each in result { each.toned == @find_toned(each.sequence) }
+
   // None is left out but a text sign that isn't listed, and none is repeated or out of order.
   claim if sequences.find_all(text) returns spans {
     every span in spans {
@@ -99,7 +123,8 @@ pub fn Table.scan(self, text: Str) -> List<Found> {
     sequence = text[span.start..span.end]
     entry = @find(sequence)
     if entry is none and sequences.is_text_sign(sequence) { continue }
-    found.push(Found { start: span.start, sequence, entry })
+    toned = if entry is some(row) { @as_toned(row) } else { none }
+    found.push(Found { start: span.start, sequence, entry, toned })
   }
 
   found

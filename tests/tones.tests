@@ -66,6 +66,41 @@ test "a toned form can be a fallback, in any spelling" {
   expect known.for_device("🫰", Version(0, 6)) == victory
 }
 
+test "a scan and a lookup tell a toned form's entry, tone and version" {
+  known = Table(people())
+  found = known.scan("a 🤝🏽 👋 👍🏽")
+  expect found.map(each => each.start) == [2, 11, 16]
+  expect found.map(each => each.sequence) == ["🤝🏽", "👋", "👍🏽"]
+
+  toned = try found[0].toned
+  expect known.named("handshake") == toned.base and toned.tone == 4 and toned.version == Version(14)
+  expect found[0].entry == row("🤝🏽", "handshake", 14)
+  expect known.find_toned("🤝🏽") == toned and known.find("🤝🏽") == found[0].entry
+
+  expect found[1].entry == people()[0] and found[1].toned is none
+  expect found[2].entry is none and found[2].toned is none
+}
+
+test "a toned form is looked up with too many selectors or too few" {
+  known = Table(people())
+  (spelling, base) = each(("{victory}🏿", victory), ("🕵🏿\u{200d}♀", detective))
+  toned = try known.find_toned(spelling)
+  expect toned.base.sequence == base and toned.tone == 6
+}
+
+test "a toned form with its own row is found as that row, and still tells where it comes from" {
+  own = row("👋🏽", "wave_tone3", 2)
+  known = Table(each(people_and(own)))
+  toned = try known.find_toned("👋🏽")
+  expect known.find("👋🏽") == own
+  expect toned.base.sequence == "👋" and toned.tone == 4 and toned.version == Version(2)
+}
+
+test "an alias is looked up as its entry, and a toned name isn't an alias" {
+  known = Table(people())
+  expect known.named("wave") == people()[0] and known.named("wave::skin-tone-4") is none
+}
+
 test "an entry's tones can't be older than it is" {
   expect_refusal(toned_row("🫶", "heart_hands", 14, 1), :tones_too_old("🫶"))
   expect_refusal(Entry { ..toned_row("👏", "clap"), version: Version(1, 1) }, :tones_too_old("👏"))
