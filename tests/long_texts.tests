@@ -1,5 +1,6 @@
 import emoji { Entry, Table, Version }
 import ./sample { emojis, row, toned_astronaut }
+import ./tones { people, toned_row }
 
 // Enough that a scan which went back over a run would never finish in time.
 const repeats = 200_000
@@ -20,6 +21,15 @@ test "a long text is converted to its end" {
   expect known.for_device(text, Version(1)) == "👩".repeat(repeats)
   expect known.for_device("🪅👋🏽".repeat(repeats), Version(1)) == ":piñata:👋".repeat(repeats)
   expect known.convert_emoticons(":) ".repeat(repeats)) == "🙂 ".repeat(repeats)
+}
+
+test "a long text of toned forms and suffixes is converted to its end" {
+  known = Table(people())
+  backslashes = `\`.repeat(repeats)
+  text = "👋🏽👋:skin-tone-4:".repeat(repeats) + "👋:{backslashes}skin-tone-4:"
+  named =
+    `:wave::skin-tone-4::wave::\skin-tone-4:`.repeat(repeats) + ":wave::\\{backslashes}skin-tone-4:"
+  expect known.to_names(text) == named and known.to_emoji(named) == text
 }
 
 test "a table of many emoticons that begin alike is quick to build and to use" {
@@ -55,4 +65,19 @@ test "every call is quick with a large table, wherever its words differ" {
   expect known.convert_emoticons(rows.map(entry => entry.emoticons[0]).join(" ")) == text
   expect known.to_names(text) == named and known.to_emoji(named) == text
   expect known.for_device(text, Version(0)) == named and known.scan(text).size == rows.size
+}
+
+test "every call is quick with a table of many toned forms" {
+  var rows = List<Entry>(), text = "", named = ""
+  for at in 0..repeats / 5 {
+    (first, last) = (private_picture(at / 1000), private_picture(at % 1000))
+    rows.push(toned_row("{first}\u{200d}{last}", "n{at}", tones: 2))
+    text.add("{first}🏿\u{200d}{last}")
+    named.add(":n{at}::skin-tone-6:")
+  }
+
+  known = Table(rows)
+  expect known.to_names(text) == named and known.to_emoji(named) == text
+  expect known.for_device(text, Version(1)) == rows.map(entry => entry.sequence).join("")
+  expect known.scan(text).count(found => found.toned is not none) == rows.size
 }

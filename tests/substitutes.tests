@@ -56,7 +56,7 @@ pub fn plain_substitute(rows: [Entry], newer: Entry, device: Version) -> Text? {
 }
 
 // Few enough that one is often a simpler form or another spelling of the next.
-const related: List<Text> = [
+pub const related: List<Text> = [
   "👩",
   "👩\u{fe0f}",
   "👩🏽",
@@ -71,10 +71,10 @@ const related: List<Text> = [
   "🏳\u{fe0f}\u{200d}🌈",
 ]
 
-data Draw { sequence: u8, version: u8, fallback: u8 }
+pub data Draw { sequence: u8, version: u8, fallback: u8 }
 
 // Versions are 0 to 2, and half of the fallbacks are automatic.
-fn drawn_rows(draws: [Draw]) -> List<Entry> {
+pub fn drawn_rows(draws: [Draw]) -> List<Entry> {
   var rows = List<Entry>()
   for draw in draws {
     sequence = related[Int(draw.sequence) % related.size]
