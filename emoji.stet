@@ -25,6 +25,7 @@ import ./src/version as versions
 
 pub type Entry = entries.Entry
 pub type Fallback = entries.Fallback
+pub type Origin = skin_tones.Origin
 pub type TableError = entries.TableError
 pub type Tone = skin_tones.Tone
 pub type Version = versions.Version
@@ -39,11 +40,8 @@ pub type Table {
   claim @catalog.has_plain_names()
 
 // An emoji in a text. `start` counts bytes, and `entry` is none if the table doesn't know it.
-// `entry` and `toned` are what `find` and `find_toned` return for it.
-pub data Found { start: Size, sequence: Str, entry: read Entry?, toned: Toned? = none }
-
-// A toned form: the entry with `tones` that it comes from, its tone, and its own version.
-pub data Toned { base: read Entry, tone: Tone, version: Version }
+// `entry` and `origin` are what `find` and `origin_of` return for it.
+pub data Found { start: Size, sequence: Str, entry: read Entry?, origin: read Origin? = none }
 
 // Refuses a table that would make a conversion ambiguous, or has a row that could never be used.
 // That includes a clash, where `convert_emoticons` would turn a name, or `to_emoji` an emoticon,
@@ -71,19 +69,11 @@ pub fn Table.find(self, sequence: Str) -> read Entry? {
   @catalog.find(sequence)
 }
 
-// Says where the emoji that `find` returns comes from, if it's a toned form.
-pub fn Table.find_toned(self, sequence: Str) -> Toned? {
+// If the emoji that `find` returns is a toned form, returns its tone and the entry it comes from.
+pub fn Table.origin_of(self, sequence: Str) -> read Origin? {
   from self
 
-  @as_toned(try @find(sequence))
-}
-
-fn Table.as_toned(self, row: Entry) -> Toned? {
-  from self
-
-  origin = try @names.tones.origin_of(row.sequence)
-  base = @find(origin.base) else panic("a toned form comes from one of the table's rows")
-  Toned { base, tone: origin.tone, version: row.version }
+  @names.tones.origin_of((try @find(sequence)).sequence)
 }
 
 // Returns the entry that has this alias, which is given without colons.
@@ -105,7 +95,7 @@ pub fn Table.scan(self, text: Str) -> List<Found> {
     }
   }
 
-  claim every each in result { each.toned == @find_toned(each.sequence) }
+  claim every each in result { each.origin == @origin_of(each.sequence) }
 
   // None is left out but a text sign that isn't listed, and none is repeated or out of order.
   claim if sequences.find_all(text) returns spans {
@@ -123,8 +113,8 @@ pub fn Table.scan(self, text: Str) -> List<Found> {
     sequence = text[span.start..span.end]
     entry = @find(sequence)
     if entry is none and sequences.is_text_sign(sequence) { continue }
-    toned = if entry is some(row) { @as_toned(row) } else { none }
-    found.push(Found { start: span.start, sequence, entry, toned })
+    origin = if entry is some(row) { @names.tones.origin_of(row.sequence) } else { none }
+    found.push(Found { start: span.start, sequence, entry, origin })
   }
 
   found

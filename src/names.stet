@@ -139,7 +139,7 @@ pub fn Names.encode(self, text: Str) -> Text {
       is_after_base = @tones.is_base(sequence)
       done = span.end
     } else if @tones.origin_of(sequence) is some(origin)
-        and @name_by_sequence.get(origin.base) is some(name) {
+        and @name_by_sequence.get(origin.base.sequence) is some(name) {
       @add_plain(edit out, text[done..span.start], is_after_base, is_before_name: true)
       out.add(":{name}::{tones.suffix_word(origin.tone)}:")
       is_after_base = false
@@ -152,7 +152,13 @@ pub fn Names.encode(self, text: Str) -> Text {
 }
 
 // Adds the text between two names.
-fn Names.add_plain(self, edit out: Text, plain: Str, is_after_base: Bool, is_before_name: Bool) {
+inline fn Names.add_plain(
+  self,
+  edit out: Text,
+  plain: Str,
+  is_after_base: Bool,
+  is_before_name: Bool,
+) {
   claim out == old out + @written(plain, is_after_base, is_before_name)
 
   if is_after_base and leading_suffix(plain, is_before_name) is not none {
@@ -204,16 +210,19 @@ pub fn Names.decode(self, text: Str) -> Text {
 }
 
 // Adds `sequence`, whose name `rest` follows, and reads any suffix. Returns what's left to read.
-fn Names.add_emoji(self, edit out: Text, sequence: Str, rest: Str) -> Str {
+inline fn Names.add_emoji(self, edit out: Text, sequence: Str, rest: Str) -> Str {
   from rest
 
-  if @tones.is_base(sequence) and leading_suffix(rest, is_before_name: false) is some(tone) {
+  // Few names have a suffix, so the lookup comes last.
+  if @tones.are_used()
+      and leading_suffix(rest, is_before_name: false) is some(tone)
+      and @tones.is_base(sequence) {
     if rest.strip_prefix(`:\`) is some(unescaped) {
       out.add("{sequence}:")
       return unescaped
     }
 
-    out.add(tones.with_tone(sequence, tone))
+    tones.add_with_tone(edit out, sequence, tone)
     return rest[suffix_size..]
   }
 
@@ -222,7 +231,7 @@ fn Names.add_emoji(self, edit out: Text, sequence: Str, rest: Str) -> Str {
 }
 
 // Returns the tone of the suffix that `text` begins with, whether or not it's escaped.
-fn leading_suffix(text: Str, is_before_name: Bool) -> Tone? {
+inline fn leading_suffix(text: Str, is_before_name: Bool) -> Tone? {
   claim result == suffix_tone(text, is_before_name)
 
   (word, closed) = (try text.strip_prefix(":")).cut(':')

@@ -24,27 +24,32 @@ pub table suffix_word(tone: Tone) -> Str {
   6 => "skin-tone-6"
 }
 
-pub fn read_suffix_word(word: Str) -> Tone? {
+pub inline fn read_suffix_word(word: Str) -> Tone? {
   claim result == tone_named(word)
 
-  for tone in 2..7 {
-    if word == suffix_word(tone) { return tone }
-  }
-
-  none
+  [digit] = (try word.strip_prefix("skin-tone-")).bytes else return none
+  Tone.of(Int(digit) - '0')
 }
 
-// The tone goes after the first character, in place of a U+FE0F there.
 pub fn with_tone(base: Str, tone: Tone) -> Text {
   claim result == toned(base, tone)
 
-  var rest = base
-  _ = rest.next_char()
-  "{base[..base.size - rest.size]}{modifier(tone)}{rest.trim_prefix("\u{fe0f}")}"
+  var form = ""
+  add_with_tone(edit form, base, tone)
+  form
 }
 
-// What a toned form is made from. Its `base` is the sequence of an entry with `tones`.
-pub data Origin { base: Text, tone: Tone }
+// The tone goes after the first character, in place of a U+FE0F there.
+pub fn add_with_tone(edit out: Text, base: Str, tone: Tone) {
+  claim out == old out + toned(base, tone)
+
+  var rest = base
+  _ = rest.next_char()
+  out.add("{base[..base.size - rest.size]}{modifier(tone)}{rest.trim_prefix("\u{fe0f}")}")
+}
+
+// What a toned form is made from. Its `base` is the entry that has `tones`.
+pub data Origin { base: Entry, tone: Tone }
 
 pub type Tones { bases: Set<Text>, origin_by_form: Map<Text, Origin> }
 
@@ -55,18 +60,18 @@ pub fn Tones.new(rows: [Entry]) -> Tones {
   for entry in rows {
     version = entry.tones else continue
     if version < entry.version { fail TableError.tones_too_old(entry.sequence) }
-    tones.add(entry.sequence)
+    tones.add(entry)
   }
 
   tones
 }
 
-fn Tones.add(edit self, base: Str) {
-  if not sequences.can_take_tone(base) { fail TableError.cannot_take_tones(base) }
+fn Tones.add(edit self, base: Entry) {
+  if not sequences.can_take_tone(base.sequence) { fail TableError.cannot_take_tones(base.sequence) }
 
-  @bases.add(base)
+  @bases.add(base.sequence)
   for tone in 2..7 {
-    form = with_tone(base, tone)
+    form = with_tone(base.sequence, tone)
     if @origin_by_form.has(form) { fail TableError.repeated_toned_form(form) }
     @origin_by_form[form] = Origin { base, tone }
   }
@@ -74,13 +79,15 @@ fn Tones.add(edit self, base: Str) {
 
 pub fn Tones.are_used(self) -> Bool { not @bases.is_empty() }
 
-// Whether this is the sequence of an entry with `tones`.
-pub fn Tones.is_base(self, sequence: Str) -> Bool { @bases.has(sequence) }
+// Whether this is the sequence of an entry with `tones`. This and `origin_of` are asked of every
+// emoji in a text, so they cost a table with no tones neither a call nor a lookup.
+pub inline fn Tones.is_base(self, sequence: Str) -> Bool { @are_used() and @bases.has(sequence) }
 
 // `form` has to be spelled exactly.
-pub fn Tones.origin_of(self, form: Str) -> read Origin? {
+pub inline fn Tones.origin_of(self, form: Str) -> read Origin? {
   from self
 
+  if @origin_by_form.is_empty() { return none }
   @origin_by_form.get(form)
 }
 

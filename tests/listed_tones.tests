@@ -70,7 +70,7 @@ test "every symbol of Unicode but a flag letter can take tones, and stays one em
     known = Table([toned_row(base, "x")])
     for at, form in plain_forms(base) {
       expect known.to_emoji(":x::skin-tone-{at + 2}:") == form
-      expect known.scan(form).map(found => found.toned?.tone) == [at + 2]
+      expect known.scan(form).map(found => found.origin?.tone) == [at + 2]
     }
   }
 }

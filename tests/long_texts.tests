@@ -79,5 +79,5 @@ test "every call is quick with a table of many toned forms" {
   known = Table(rows)
   expect known.to_names(text) == named and known.to_emoji(named) == text
   expect known.for_device(text, Version(1)) == rows.map(entry => entry.sequence).join("")
-  expect known.scan(text).count(found => found.toned is not none) == rows.size
+  expect known.scan(text).count(found => found.origin is not none) == rows.size
 }

@@ -72,28 +72,28 @@ test "a scan and a lookup tell a toned form's entry, tone and version" {
   expect found.map(each => each.start) == [2, 11, 16]
   expect found.map(each => each.sequence) == ["🤝🏽", "👋", "👍🏽"]
 
-  toned = try found[0].toned
-  expect known.named("handshake") == toned.base and toned.tone == 4 and toned.version == Version(14)
+  origin = try found[0].origin
+  expect origin.base == toned_row("🤝", "handshake", 3, 14) and origin.tone == 4
   expect found[0].entry == row("🤝🏽", "handshake", 14)
-  expect known.find_toned("🤝🏽") == toned and known.find("🤝🏽") == found[0].entry
+  expect known.origin_of("🤝🏽") == origin and known.find("🤝🏽") == found[0].entry
 
-  expect found[1].entry == people()[0] and found[1].toned is none
-  expect found[2].entry is none and found[2].toned is none
+  expect found[1].entry == people()[0] and found[1].origin is none
+  expect found[2].entry is none and found[2].origin is none
 }
 
 test "a toned form is looked up with too many selectors or too few" {
   known = Table(people())
   (spelling, base) = each(("{victory}🏿", victory), ("🕵🏿\u{200d}♀", detective))
-  toned = try known.find_toned(spelling)
-  expect toned.base.sequence == base and toned.tone == 6
+  origin = try known.origin_of(spelling)
+  expect origin.base.sequence == base and origin.tone == 6
 }
 
 test "a toned form with its own row is found as that row, and still tells where it comes from" {
   own = row("👋🏽", "wave_tone3", 2)
   known = Table(each(people_and(own)))
-  toned = try known.find_toned("👋🏽")
+  origin = try known.origin_of("👋🏽")
   expect known.find("👋🏽") == own
-  expect toned.base.sequence == "👋" and toned.tone == 4 and toned.version == Version(2)
+  expect origin.base.sequence == "👋" and origin.tone == 4
 }
 
 test "an alias is looked up as its entry, and a toned name isn't an alias" {

@@ -57,7 +57,7 @@ spec fn Names.written(self, plain: [u8], is_after_base: Bool, is_before_name: Bo
 pub spec fn Names.full_name_of(self, sequence: [u8]) -> [u8]? {
   if @name_of(sequence) is some(name) { return [':'] + name + [':'] }
   origin = try @tones.origin(sequence)
-  name = try @name_of(origin.base)
+  name = try @name_of(origin.base.sequence)
   [':'] + name + [':'] + tones.suffix(origin.tone)
 }
 
