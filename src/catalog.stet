@@ -47,6 +47,10 @@ pub fn Catalog.new(rows: [Entry], implied: [Entry]) -> Catalog {
   }
 
   claim if succeeds {
+    every entry in implied { result.entries.has(entry.sequence) }
+  }
+
+  claim if succeeds {
     every _, entry in result.entries { rows.has(entry) or implied.has(entry) }
   }
 

@@ -59,6 +59,7 @@ pub fn Names.new(rows: [Entry], take row_tones: Tones) -> Names {
     every entry in rows { has_plain_name(entry) }
   }
 
+  claim if succeeds { identical(result.tones, row_tones) }
   claim never fails TableError.clash(_, _)
 
   var names = Names { sequence_by_alias: Map(), name_by_sequence: Map(), tones: row_tones }
@@ -122,6 +123,8 @@ pub fn Names.sequence_of(self, alias: Str) -> read Text? {
 pub fn Names.encode(self, text: Str) -> Text {
   claim result == @encoded(text, 0, 0, false)
   claim @decoded(result) == text
+  claim never panics
+  claim terminates
 
   spans = sequences.find_all(text)
   proof encoded_reads_back(self, text, 0, 0, false)

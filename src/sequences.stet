@@ -94,9 +94,12 @@ pub fn simpler_forms(sequence: Str) -> List<Text> {
 
 // Whether a skin tone can go after the first character. It would cut a keycap or a flag in two.
 pub fn can_take_tone(sequence: Str) -> Bool {
-  chars = sequence.char_list()
-  not (chars.first() is some(first) and (first is '0'..='9' | '#' | '*' or is_flag_letter(first)))
-    and not chars.any(is_skin_tone)
+  claim if result { not starts_with_tone(sequence) }
+
+  var rest = sequence
+  first = rest.next_char() else return true
+  if first is '0'..='9' | '#' | '*' or is_flag_letter(first) { return false }
+  not is_skin_tone(first) and not rest.char_list().any(is_skin_tone)
 }
 
 // Whether the sequence `first` would stop being a unit if `second` came right after it.

@@ -52,12 +52,36 @@ pub fn add_with_tone(edit out: Text, base: Str, tone: Tone) {
 pub data Origin { base: Entry, tone: Tone }
 
 pub type Tones { bases: Set<Text>, origin_by_form: Map<Text, Origin> }
+  claim every form, origin in @origin_by_form {
+    form == toned(origin.base.sequence, origin.tone)
+      and @bases.has(origin.base.sequence)
+      and not sequences.starts_with_tone(origin.base.sequence)
+  }
 
 pub fn Tones.new(rows: [Entry]) -> Tones {
+  // It has the forms of each entry with `tones`, and nothing else.
+  claim if succeeds {
+    every entry in rows { entry.tones is none or result.gives(entry) }
+  }
+
+  claim if succeeds {
+    every _, origin in result.origin_by_form {
+      rows.has(origin.base) and origin.base.tones is not none
+    }
+  }
+
+  claim if succeeds {
+    every base in result.bases {
+      rows.any(entry => entry.sequence == base and entry.tones is not none)
+    }
+  }
+
   claim never fails TableError.clash(_, _)
 
   var tones = Tones { bases: Set(), origin_by_form: Map() }
-  for entry in rows {
+  for at, entry in rows {
+    invariant every earlier in rows[..at] { earlier.tones is none or tones.gives(earlier) }
+
     version = entry.tones else continue
     if version < entry.version { fail TableError.tones_too_old(entry.sequence) }
     tones.add(entry)
@@ -67,10 +91,19 @@ pub fn Tones.new(rows: [Entry]) -> Tones {
 }
 
 fn Tones.add(edit self, base: Entry) {
+  // No other entry loses a form to it.
+  claim if succeeds { @gives(base) }
+  claim every other in old @bases { @bases.has(other) }
+  claim every form, origin in old @origin_by_form { @origin_by_form.get(form) == origin }
+
   if not sequences.can_take_tone(base.sequence) { fail TableError.cannot_take_tones(base.sequence) }
 
   @bases.add(base.sequence)
   for tone in 2..7 {
+    invariant every earlier in 2..tone {
+      @origin(toned(base.sequence, earlier)) == Origin { base, tone: earlier }
+    }
+
     form = with_tone(base.sequence, tone)
     if @origin_by_form.has(form) { fail TableError.repeated_toned_form(form) }
     @origin_by_form[form] = Origin { base, tone }
@@ -93,6 +126,16 @@ pub inline fn Tones.origin_of(self, form: Str) -> read Origin? {
 
 // Returns the row that each toned form counts as. Its alias is only for a device that needs a name.
 pub fn toned_rows(rows: [Entry]) -> List<Entry> {
+  claim every row in result {
+    any entry in rows { is_toned_row(row, entry) }
+  }
+
+  claim every entry in rows {
+    entry.tones is none or every tone in 2..7 {
+      any row in result { row.sequence == toned(entry.sequence, tone) }
+    }
+  }
+
   var implied = List<Entry>()
   for entry in rows {
     version = entry.tones else continue

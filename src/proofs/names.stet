@@ -61,6 +61,10 @@ pub spec fn Names.full_name_of(self, sequence: [u8]) -> [u8]? {
   [':'] + name + [':'] + tones.suffix(origin.tone)
 }
 
+spec fn Names.is_named_base(self, sequence: [u8]) -> Bool {
+  @name_of(sequence) is not none and @tones.has_base(sequence)
+}
+
 // What's written for `text[done..]`, which has no named sequence before `at`. Each sequence that
 // has a name is replaced by it, and all the rest is escaped.
 pub spec fn Names.encoded(self, text: [u8], done: Int, at: Int, is_after_base: Bool) -> [u8] {
@@ -71,14 +75,8 @@ pub spec fn Names.encoded(self, text: [u8], done: Int, at: Int, is_after_base: B
   if start == text.size { return @written(text[done..], is_after_base, false) }
   end = start + sequences.sequence_size(text[start..])
   name = @full_name_of(text[start..end]) else return @encoded(text, done, end, is_after_base)
-  @written(text[done..start], is_after_base, true) + (
-    name + @encoded(
-      text,
-      end,
-      end,
-      @tones.has_base(text[start..end]) and @name_of(text[start..end]) is not none,
-    )
-  )
+  @written(text[done..start], is_after_base, true)
+    + (name + @encoded(text, end, end, @is_named_base(text[start..end])))
 }
 
 pub spec fn Names.decoded(self, text: [u8]) -> [u8] {
@@ -101,30 +99,155 @@ pub spec fn Names.decoded(self, text: [u8]) -> [u8] {
   }
 }
 
+// Whether `written` is read as `text`. After a base's name, it mustn't be taken for a suffix.
+spec fn Names.reads_back(self, written: [u8], is_after_base: Bool, text: [u8]) -> Bool {
+  if is_after_base and suffix_tone(written, false) is not none {
+    written[1] == '\\' and [':'] + @decoded(written[2..]) == text
+  } else {
+    @decoded(written) == text
+  }
+}
+
 proof fn encoded_reads_back(names: Names, text: [u8], done: Int, at: Int, is_after_base: Bool) {
   require 0 <= done <= at <= text.size
+  require if is_after_base {
+    names.tones.are_used() and not sequences.starts_with_tone(text[done..])
+  }
+
   decreases text.size - at
-  claim names.decoded(names.encoded(text, done, at, is_after_base)) == text[done..]
+  claim names.reads_back(names.encoded(text, done, at, is_after_base), is_after_base, text[done..])
 
   start = sequences.next_start(text, at)
   end = start + sequences.sequence_size(text[start..])
+  sequence = text[start..end]
   if start == text.size {
-    escaped_reads_back(names, text[done..], [])
-  } else if names.name_of(text[start..end]) is some(name) {
-    tail = names.encoded(text, end, end, false)
-    encoded_reads_back(names, text, end, end, false)
-    name_reads_back(names, text[start..end], name, tail)
-    escaped_reads_back(names, text[done..start], [':'] + name + [':'] + tail)
+    written_reads_back(names, text[done..], is_after_base, [])
+  } else if names.full_name_of(sequence) is some(name) {
+    is_base = names.is_named_base(sequence)
+    tail = names.encoded(text, end, end, is_base)
+    sequences.no_tone_follows(text[start..])
+    encoded_reads_back(names, text, end, end, is_base)
+    full_name_reads_back(names, sequence, name, tail, text[end..])
+    if is_after_base and start == done {
+      prove text[done..] == sequence + text[end..]
+      name_is_no_suffix(names, sequence, name, tail, text[end..])
+    }
+
+    written_reads_back(names, text[done..start], is_after_base, name + tail)
+    prove text[done..start] + (sequence + text[end..]) == text[done..]
   } else {
     encoded_reads_back(names, text, done, end, is_after_base)
   }
 }
 
-proof fn name_reads_back(names: Names, sequence: [u8], name: [u8], tail: [u8]) {
-  require look_up(names.name_by_sequence, sequence) == some(name)
-  claim names.decoded([':'] + name + [':'] + tail) == sequence + names.decoded(tail)
+// `rest` is the text after `sequence`, and `tail` is what's written for it.
+proof fn full_name_reads_back(names: Names, sequence: [u8], name: [u8], tail: [u8], rest: [u8]) {
+  require names.full_name_of(sequence) == some(name)
+  require names.reads_back(tail, names.is_named_base(sequence), rest)
+  claim names.decoded(name + tail) == sequence + rest
 
-  prove look_up(names.sequence_by_alias, name) == some(sequence)
+  if names.name_of(sequence) is some(alias) {
+    prove look_up(names.sequence_by_alias, alias) == some(sequence)
+    name_reads_back(names, sequence, alias, tail, rest)
+  } else if names.tones.origin(sequence) is some(origin)
+      and names.name_of(origin.base.sequence) is some(alias) {
+    prove look_up(names.sequence_by_alias, alias) == some(origin.base.sequence.bytes)
+    toned_name_is_read(names, origin.base.sequence, alias, origin.tone, tail)
+  }
+}
+
+proof fn name_reads_back(names: Names, sequence: [u8], alias: [u8], tail: [u8], rest: [u8]) {
+  require look_up(names.sequence_by_alias, alias) == some(sequence)
+  require names.reads_back(tail, names.tones.has_base(sequence), rest)
+  claim names.decoded([':'] + alias + [':'] + tail) == sequence + rest
+
+  name_is_cut_out(alias, tail)
+}
+
+proof fn toned_name_is_read(names: Names, base: [u8], alias: [u8], tone: Tone, tail: [u8]) {
+  require look_up(names.sequence_by_alias, alias) == some(base), names.tones.has_base(base)
+  claim names.decoded([':'] + alias + [':'] + tones.suffix(tone) + tail)
+    == tones.toned(base, tone) + names.decoded(tail)
+
+  name_is_cut_out(alias, tones.suffix(tone) + tail)
+  suffix_is_read(tone, tail)
+}
+
+proof fn name_is_cut_out(word: [u8], tail: [u8]) {
+  require not word.has(':')
+
+  spec text = [':'] + word + [':'] + tail
+  claim text.cut(':').0 == [] and text.cut(':').1 == some(text[1..])
+  claim text[1..].cut(':').0 == word and text[1..].cut(':').1 == some(tail)
+
+  cut_join(word, ':', tail)
+}
+
+proof fn suffix_is_read(tone: Tone, tail: [u8]) {
+  spec text = tones.suffix(tone) + tail
+  claim suffix_tone(text, false) == tone and text[1] != '\\' and text[suffix_size..] == tail
+
+  name_is_cut_out(tones.suffix_word(tone), tail)
+}
+
+// Only a tone's own name begins like a suffix.
+proof fn name_is_no_suffix(names: Names, sequence: [u8], name: [u8], tail: [u8], rest: [u8]) {
+  require names.full_name_of(sequence) == some(name)
+  require names.tones.are_used(), not sequences.starts_with_tone(sequence + rest)
+  claim suffix_tone(name + tail, false) is none
+
+  if names.name_of(sequence) is some(alias) {
+    alias_is_no_suffix(names, sequence, alias, tail, rest)
+  } else if names.tones.origin(sequence) is some(origin)
+      and names.name_of(origin.base.sequence) is some(alias) {
+    alias_is_no_suffix(names, origin.base.sequence, alias, tones.suffix(origin.tone) + tail, [])
+  }
+}
+
+proof fn alias_is_no_suffix(names: Names, sequence: [u8], alias: [u8], tail: [u8], rest: [u8]) {
+  require names.name_of(sequence) == some(alias)
+  require names.tones.are_used(), not sequences.starts_with_tone(sequence + rest)
+  claim suffix_tone([':'] + alias + [':'] + tail, false) is none
+
+  prove look_up(names.sequence_by_alias, alias) == some(sequence)
+
+  name_is_cut_out(alias, tail)
+  prove alias.trim_start_chars("\\") == alias
+  if tones.tone_named(alias) is some(tone) { tones.is_a_tone(tone, rest) }
+}
+
+proof fn written_reads_back(names: Names, plain: [u8], is_after_base: Bool, tail: [u8]) {
+  require tail.size == 0 or tail[0] == ':'
+  require if is_after_base and plain.size == 0 { suffix_tone(tail, false) is none }
+
+  spec written = names.written(plain, is_after_base, tail.size > 0) + tail
+  claim names.reads_back(written, is_after_base, plain + names.decoded(tail))
+
+  escaped_reads_back(names, plain, tail)
+  if plain.size > 0 and plain[0] == ':' {
+    escaped_reads_back(names, plain[1..], tail)
+    suffix_is_kept(names, plain, tail)
+  }
+}
+
+// The encoder and the decoder agree on whether a colon opens a suffix, even after an escape.
+proof fn suffix_is_kept(names: Names, plain: [u8], tail: [u8]) {
+  require plain.size > 0, plain[0] == ':', tail.size == 0 or tail[0] == ':'
+
+  spec rest = names.escaped(plain[1..], tail.size > 0) + tail
+  claim suffix_tone([':'] + rest, false) == suffix_tone(plain, tail.size > 0)
+  claim suffix_tone([':'] + ['\\'] + rest, false) == suffix_tone(plain, tail.size > 0)
+
+  first_word_is_kept(names, plain[1..], tail)
+  escape_keeps_suffix(rest)
+}
+
+proof fn escape_keeps_suffix(rest: [u8]) {
+  claim suffix_tone([':'] + ['\\'] + rest, false) == suffix_tone([':'] + rest, false)
+
+  (word, closed) = rest.cut(':')
+  cut_join(['\\'] + word, ':', closed else [])
+  backslash_is_trimmed(word)
 }
 
 // `tail` is what's written after the escaped text: either nothing, or a name and all that follows.
@@ -205,6 +328,13 @@ pub proof fn Names.other_text_is_kept(self, text: [u8]) {
 pub proof fn Names.lone_name_is_read(self, alias: Str, sequence: Str) {
   require @sequence_of(alias) == sequence
   claim @decoded([':'] + alias.bytes + [':']) == sequence
+}
+
+pub proof fn Names.lone_toned_name_is_read(self, alias: Str, base: Str, tone: Tone) {
+  require @sequence_of(alias) == base, @tones.is_base(base)
+  claim @decoded([':'] + alias.bytes + [':'] + tones.suffix(tone)) == tones.toned(base, tone)
+
+  toned_name_is_read(self, base, alias, tone, [])
 }
 
 pub proof fn Names.nameless_text_is_only_escaped(

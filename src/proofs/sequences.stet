@@ -119,6 +119,15 @@ proof fn sequence_is_not_cut(text: [u8]) {
   run_is_not_cut(text, 0, :emoji)
 }
 
+pub spec fn starts_with_tone(text: [u8]) -> Bool { is_tone_point(first_point(text)) }
+
+pub proof fn no_tone_follows(text: [u8]) {
+  require starts_emoji(text)
+  claim not starts_with_tone(text[sequence_size(text)..])
+
+  sequence_is_not_cut(text)
+}
+
 // Whether `opening` allows all that the end of `taken` calls for.
 spec fn suits(opening: Opening, taken: [u8]) -> Bool {
   (if point_from_end(taken, 3) == 0x200d { opening is :emoji })

@@ -43,3 +43,14 @@ pub spec fn Tones.has_base(self, sequence: [u8]) -> Bool {
 pub spec fn Tones.origin(self, form: [u8]) -> Origin? {
   if form.size <= Size.max_items() and is_utf8(form) { @origin_by_form.get(form) } else { none }
 }
+
+// Whether it has all five toned forms of `entry`.
+pub spec fn Tones.gives(self, entry: Entry) -> Bool {
+  @is_base(entry.sequence) and every tone in 2..7 {
+    @origin(toned(entry.sequence, tone)) == Origin { base: entry, tone }
+  }
+}
+
+pub proof fn is_a_tone(tone: Tone, rest: [u8]) {
+  claim sequences.starts_with_tone(tone_bytes(tone) + rest)
+}
