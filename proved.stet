@@ -1,12 +1,12 @@
 // Laws about several calls of the package. This file is only here for its proofs.
-import ./emoji { Entry, Table, Version }
+import ./emoji { Entry, Origin, Table, Tone, Version }
 import ./src/clashes
 import ./src/downgrade
 import ./src/emoticons { Emoticons }
 import ./src/names { Names }
 import ./src/proofs/points { first_point, is_space_point }
 import ./src/sequences
-import ./src/tones { Tones, is_form_of, is_toned_row }
+import ./src/tones { Tones, is_form_of, is_toned_row, suffix, toned }
 
 // The other claims ask the table for an entry's version and fallback, so those must be the row's.
 pub proof fn every_row_is_found_as_it_was_given(rows: [Entry], entry: Entry, alias: Text) {
@@ -16,10 +16,26 @@ pub proof fn every_row_is_found_as_it_was_given(rows: [Entry], entry: Entry, ali
   }
 }
 
+// Its own row is found if it has one, by the law above.
+pub proof fn every_toned_form_is_found(rows: [Entry], entry: Entry, tone: Tone, form: Str) {
+  require rows.has(entry), entry.tones is not none, form == toned(entry.sequence, tone)
+  claim if Table(rows) returns emojis { emojis.origin_of(form) == Origin { base: entry, tone } }
+  claim if Table(rows) returns emojis and not rows.any(row => row.sequence == form) {
+    emojis.find(form) is some(row) and row.sequence == form and is_toned_row(row, entry)
+  }
+}
+
 // No entry, name or emoticon comes from anywhere but the rows and their toned forms.
 pub proof fn a_table_has_only_its_rows(rows: [Entry], word: Text) {
   claim if Table(rows) returns emojis and emojis.find(word) is some(found) {
     rows.has(found) or any entry in rows { is_toned_row(found, entry) }
+  }
+
+  claim if Table(rows) returns emojis and emojis.origin_of(word) is some(origin) {
+    rows.has(origin.base)
+      and origin.base.tones is not none
+      and emojis.find(word) is some(found)
+      and found.sequence == toned(origin.base.sequence, origin.tone)
   }
 
   claim if Table(rows) returns emojis and not rows.any(entry => entry.aliases.has(word)) {
@@ -53,6 +69,43 @@ pub proof fn a_name_becomes_its_own_emoji(rows: [Entry], entry: Entry, alias: Te
 
   if Table(rows) returns emojis { emojis.names.lone_name_is_read(alias, entry.sequence) }
 }
+
+pub proof fn a_toned_name_becomes_its_own_emoji_in_that_tone(
+  rows: [Entry],
+  entry: Entry,
+  alias: Text,
+  tone: Tone,
+  name: Str,
+) {
+  require rows.has(entry), entry.tones is not none, entry.aliases.has(alias)
+  require name == toned_name(alias, tone)
+  claim if Table(rows) returns emojis and emojis.to_emoji(name) returns converted {
+    converted == toned(entry.sequence, tone) and sequences.is_whole(converted)
+  }
+
+  if Table(rows) returns emojis {
+    emojis.names.lone_toned_name_is_read(alias, entry.sequence, tone)
+  }
+}
+
+pub proof fn a_toned_form_becomes_its_first_toned_name(
+  rows: [Entry],
+  entry: Entry,
+  tone: Tone,
+  form: Str,
+) {
+  require rows.has(entry), entry.tones is not none, form == toned(entry.sequence, tone)
+  require not rows.any(row => row.sequence == form)
+  claim if Table(rows) returns emojis and emojis.to_names(form) returns named {
+    named == toned_name(entry.aliases[0], tone)
+  }
+
+  if Table(rows) returns emojis {
+    emojis.names.lone_sequence_is_named(form, toned_name(entry.aliases[0], tone))
+  }
+}
+
+spec fn toned_name(alias: [u8], tone: Tone) -> [u8] { [':'] + alias + [':'] + suffix(tone) }
 
 spec fn is_given(rows: [Entry], sequence: [u8]) -> Bool {
   any entry in rows { entry.sequence == sequence or is_form_of(sequence, entry) }
@@ -95,6 +148,20 @@ pub proof fn no_name_is_misread_as_an_emoticon(
   require rows.has(entry), entry.aliases.has(alias), name == ":{alias}:"
   claim if Table(rows) returns emojis and emojis.convert_emoticons(name) returns converted {
     converted == name or converted == entry.sequence
+  }
+}
+
+pub proof fn no_toned_name_is_misread_as_an_emoticon(
+  rows: [Entry],
+  entry: Entry,
+  alias: Text,
+  tone: Tone,
+  name: Str,
+) {
+  require rows.has(entry), entry.tones is not none, entry.aliases.has(alias)
+  require name == toned_name(alias, tone)
+  claim if Table(rows) returns emojis and emojis.convert_emoticons(name) returns converted {
+    converted == name or converted == toned(entry.sequence, tone)
   }
 }
 
@@ -151,6 +218,31 @@ pub proof fn a_device_gets_nothing_too_new(rows: [Entry], text: Str, device: Ver
     }
   }
 
+  if Table(rows) returns emojis
+      and emojis.for_device(text, device) returns sent
+      and sequences.find_all(sent) returns spans {
+    downgrade.nothing_sent_is_too_new(emojis.catalog, device, text, sent, spans)
+  }
+}
+
+// This goes by the rows too. A toned form that has a row of its own is covered by the law above.
+pub proof fn a_device_gets_no_toned_form_too_new(
+  rows: [Entry],
+  entry: Entry,
+  tone: Tone,
+  form: Str,
+  text: Str,
+  device: Version,
+) {
+  require rows.has(entry), entry.tones is some(version) and version > device
+  require form == toned(entry.sequence, tone), not rows.any(row => row.sequence == form)
+  claim if Table(rows) returns emojis
+      and emojis.for_device(text, device) returns sent
+      and sequences.find_all(sent) returns spans {
+    every span in spans { sent[span.start..span.end] != form }
+  }
+
+  every_toned_form_is_found(rows, entry, tone, form)
   if Table(rows) returns emojis
       and emojis.for_device(text, device) returns sent
       and sequences.find_all(sent) returns spans {

@@ -337,6 +337,11 @@ pub proof fn Names.lone_toned_name_is_read(self, alias: Str, base: Str, tone: To
   toned_name_is_read(self, base, alias, tone, [])
 }
 
+pub proof fn Names.lone_sequence_is_named(self, sequence: [u8], name: [u8]) {
+  require sequences.is_whole(sequence), @full_name_of(sequence) == some(name)
+  claim @encoded(sequence, 0, 0, false) == name
+}
+
 pub proof fn Names.nameless_text_is_only_escaped(
   self,
   text: [u8],

@@ -10,7 +10,11 @@ pub spec fn toned(base: [u8], tone: Tone) -> [u8] {
   base[..width] + tone_bytes(tone) + if rest.starts_with("\u{fe0f}") { rest[3..] } else { rest }
 }
 
-pub spec fn suffix(tone: Tone) -> [u8] { [':'] + suffix_word(tone).bytes + [':'] }
+pub spec fn suffix(tone: Tone) -> [u8] {
+  claim result == [':'] + suffix_word(tone).bytes + [':']
+
+  ":skin-tone-".bytes + [u8('0' + tone)] + [':']
+}
 
 pub spec fn tone_named(word: [u8]) -> Tone? {
   if word.size == 11 and word.starts_with("skin-tone-") and '2' <= word[10] <= '6' {
