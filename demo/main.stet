@@ -1,5 +1,5 @@
 // A program that uses the package. It follows one chat message from the keyboard to the database,
-// and from there to three devices.
+// and from there to three devices. Its table has no row for a skin tone, since `tones` gives those.
 import emoji { Table, Version }
 
 const table_json: [u8] = embed "emoji.json"
@@ -7,7 +7,8 @@ const table_json: [u8] = embed "emoji.json"
 fn main() {
   emojis = Table.from_json(table_json)
 
-  typed = `:hello: :astronaut_tone3: at 🇺🇳 12:30 🫤 see http://example.com :) or type :\wave:`
+  typed =
+    `:hello: :astronaut::skin-tone-4: at 🇺🇳 12:30 🫤 ` + `see http://example.com :) or type :\wave:`
   message = emojis.to_emoji(emojis.convert_emoticons(typed))
   Console.print("sent:   {message}")
 
