@@ -154,6 +154,10 @@ test "a refusal says what's at fault" {
       "🇺🇳 can't take tones, since it's a keycap, begins with a flag letter or has a tone",
     ),
     (TableError.repeated_toned_form("✌🏻"), "two entries give the toned form ✌🏻"),
+    (
+      TableError.reserved_alias("skin-tone-4"),
+      `the alias "skin-tone-4" can only belong to that skin tone by itself`,
+    ),
   )
 
   expect "{problem}" == message
