@@ -15,7 +15,7 @@ None.
 9. In any table that loads, neither `convert_emoticons` nor `to_emoji` turns a name, a toned name or an emoticon, sent by itself, into anything but its own emoji.
 10. A table with no clash is never refused for one.
 11. A toned name always becomes its own entry's emoji in that tone, as one whole emoji.
-12. A table that doesn't use `tones` gives no meaning to `:skin-tone-4:` and the like, and may use them as any other alias.
+12. In a table that doesn't use `tones`, `skin-tone-2` to `skin-tone-6` are words like any other.
 
 ## Other rules
 - A skin tone that the table gives neither by a row nor by `tones` passes through, and isn't named after its base emoji.

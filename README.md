@@ -1,5 +1,5 @@
 # emoji
-A Stet package that converts between emoji and short names such as `:wave:`, turns emoticons into emoji, and rewrites text for older devices. You supply the table. A joined sequence, a flag, a keycap or an emoji with a skin tone is always one unit, and if the table doesn't list it whole, it passes through as it is.
+A Stet package that converts between emoji and short names such as `:wave:`, turns emoticons into emoji, and rewrites text for older devices. You supply the table. A joined sequence, a flag, a keycap or an emoji with a skin tone is always one unit, and if the table doesn't give it whole, it passes through as it is.
 
 **A name is converted wherever it stands, even inside a word or an address.** `to_emoji` turns `https://example.com/a:wave:b` into `https://example.com/a👋b`. To keep a name as text, escape it with a backslash after its first colon: `https://example.com/a:\wave:b` comes out as `https://example.com/a:wave:b`. `to_names` adds that backslash for you.
 
@@ -10,13 +10,12 @@ import chat/emoji { Entry, Table, Version }
 
 fn main() {
   emojis = Table([
-    Entry { sequence: "👋", aliases: ["wave", "hello"], version: Version(0, 6) },
-    Entry { sequence: "👋🏽", aliases: ["wave_tone3"], version: Version(1) },
+    Entry { sequence: "👋", aliases: ["wave", "hello"], version: Version(0, 6), tones: Version(1) },
     Entry { sequence: "🙂", aliases: ["smile"], version: Version(1), emoticons: [":)"] },
   ])
 
   stored = emojis.to_names("👋🏽 type :wave:")
-  Console.print(stored)                                   // :wave_tone3: type :\wave:
+  Console.print(stored)                                   // :wave::skin-tone-4: type :\wave:
   Console.print(emojis.to_emoji(stored))                  // 👋🏽 type :wave:
   Console.print(emojis.convert_emoticons("f(x:) :)"))     // f(x:) 🙂
   Console.print(emojis.for_device("👋🏽🙂", Version(0, 6)))  // 👋:smile:
@@ -32,8 +31,9 @@ demo/main.stet follows a chat message from the keyboard to three devices.
 | `to_emoji(text)` | Replaces names with emoji, and removes those backslashes. |
 | `convert_emoticons(text)` | Replaces each emoticon that stands between spaces or the ends of the text. Any of `.,!?)` may follow it. A word or a number that closes a parenthesis, as in `(see you at 8)`, is left alone. |
 | `for_device(text, version)` | Replaces each emoji that's newer than `version` with a simpler one or its name. Show the result, but don't store it. |
-| `scan(text)` | Lists every emoji, with its byte offset, and its entry if it has one. |
+| `scan(text)` | Lists every emoji, with its byte offset, its entry if it has one, and its origin if it's a toned form. |
 | `find(sequence)`, `named(alias)` | Looks up one entry. |
+| `origin_of(sequence)` | Looks up a toned form's tone, and the entry that it comes from. |
 | `Version(13, 1)`, `Version.read("13.1")` | Makes a version. `read` returns none if the text is not one. |
 
 ## The table
@@ -41,16 +41,46 @@ In JSON it's an array of objects with these fields, as in demo/emoji.json.
 
 | Field | What it holds |
 |-|-|
-| `sequence` | One whole emoji or symbol. Each skin tone needs its own entry. |
+| `sequence` | One whole emoji or symbol. |
 | `aliases` | One or more names, with no colon, backslash, emoji or symbol such as `°` or `™` in them. All are read, and the first is written. |
 | `version` | The version of Unicode Emoji in which it appeared, such as `"13.1"`. |
 | `emoticons` | Optional, such as `[":)", ":-)"]`. |
 | `fallback` | Optional. `{"emoji": "😕"}` picks another entry for older devices, and `"name"` always gives them the name. In Stet, write `:emoji("😕")` or `:name`. |
+| `tones` | Optional. The version in which its skin tones appeared, such as `"1.0"`. See Skin tones, below. |
 
 With no `fallback`, an emoji that's too new is sent with more or fewer U+FE0F, if the table lists such a spelling that the device has. Otherwise it loses its skin tone or its last joined parts, until it's one that both the table and the device have. So 👩🏽‍🚀 tries 👩‍🚀, 👩🏽, 👩 and then its name. A flag is never simplified. An emoji also gets its name if its substitute would merge with the emoji beside it, as 🇬🇧 would after a stray 🇦.
 
+### Skin tones
+An entry with `tones` also stands for five *toned forms*. Tones 2 to 6 are 🏻, 🏼, 🏽, 🏾 and 🏿. The tone goes after the sequence's first character, and takes the place of a U+FE0F there.
+
+**Adding `tones`, like adding an alias, changes how stored text is read.** A stored `:wave::skin-tone-4:` that used to come out as `👋:skin-tone-4:` then comes out as 👋🏽.
+
+A *toned name* is any of the entry's names, directly followed by one suffix, from `:skin-tone-2:` to `:skin-tone-6:`. It's read as the toned form, and a toned form that's spelled exactly is written that way, with the first alias. Anywhere else a suffix is plain text, unless the table has it as an alias. Text that would be read as a suffix is escaped as a name is.
+
+| Text | As names, if 👋 has `tones` and 👍 doesn't |
+|-|-|
+| `👋🏽` | `:wave::skin-tone-4:` |
+| `👋:skin-tone-4:` | `:wave::\skin-tone-4:` |
+| `👍:skin-tone-4:` | `:+1::skin-tone-4:` |
+
+In all else a toned form counts as a row at the end of the table, with `tones` as its version, and no emoticon or fallback of its own. So it's found with more or fewer U+FE0F, it's simplified for an older device, and it can be a substitute or a fallback. A device that needs a name gets the entry's first alias, with no suffix.
+
+`find`, and a scan's `entry`, give that row, so its `version` is the toned form's own. `origin_of`, and a scan's `origin`, give an `Origin`, whose `base` is the entry that it comes from, and whose `tone` is from 2 to 6.
+
+If the table also lists a toned form, spelled exactly, that row's name, version and fallback win. The toned name is still read, and the form still has its origin.
+
+A table that uses `tones` is also refused in these cases.
+
+| Error | Cause |
+|-|-|
+| `:tones_too_old(sequence)` | An entry's `tones` is older than its `version`. |
+| `:cannot_take_tones(sequence)` | An entry with `tones` begins with a keycap or a flag letter, or has a skin tone already. Beyond that, the table is trusted on which emoji take tones. |
+| `:repeated_toned_form(form)` | Two entries would give the same toned form, as ✌ would with and without U+FE0F. |
+| `:reserved_alias(alias)` | One of `skin-tone-2` to `skin-tone-6` is an alias of anything but that very tone, listed by itself. |
+| `:clash(alias, emoticon)` | A toned name that's made from `alias` clashes with an emoticon, as below. |
+
 ### Clashes
-A table is refused if `convert_emoticons`, given just one of its names with the colons, or `to_emoji`, given just one of its emoticons, would change that into anything but its own emoji. Every alias counts, even against its own entry's emoticons, and the order of the rows doesn't matter.
+A table is refused if `convert_emoticons`, given just one of its names with the colons, or `to_emoji`, given just one of its emoticons, would change that into anything but its own emoji. Every alias counts, with each suffix too if its entry has `tones`, even against its own entry's emoticons, and the order of the rows doesn't matter.
 
 | Alias | Emoticon | The table |
 |-|-|-|
@@ -63,27 +93,30 @@ A table is refused if `convert_emoticons`, given just one of its names with the 
 The error is `:clash(alias, emoticon)`, and its message gives both, so that you can rename one. If there are several clashes, it gives one of them. Any other fault in the table is reported first.
 
 ## Limits
+- An emoji with two tones, such as two people holding hands, needs its own row, since `tones` only puts one, after the first character.
 - An emoticon that's also a whole word is converted, as in `open D: now` or `8) Eggs`. If you don't want that, leave it out of the table.
 - An emoji that's unknown because of U+FE0E, a stray joiner or an unlisted skin tone passes through `for_device`, and so does a bare text sign such as `🕵` that the table doesn't list that way. An old device may show a box for it.
 - A version's two parts are whole numbers, even in a JSON number. So 15.10 is newer than 15.1, and 0.60 isn't 0.6.
 - A clash is looked for in each name and emoticon by itself. The two can still overlap in a longer text: with the alias `vitamin D` and the emoticon `D:)`, the conversion that you call first decides what `:vitamin D:)` becomes.
-- Loading a table takes the time of converting each of its names and emoticons once. That's slow only where very long aliases with spaces in them meet long emoticons: one alias of 200,000 words, with emoticons of 1,000 different sizes, takes about 8 seconds.
+- Loading a table takes the time of converting each of its names, toned names and emoticons once. That's slow only where very long aliases with spaces in them meet long emoticons: one alias of 200,000 words, with emoticons of 1,000 different sizes, takes about 8 seconds.
 
 ## What's proved
 These hold for every table that's accepted and every text, whenever the call returns. The laws about whole calls are in proved.stet, and the terms that the claims use are in src/proofs/.
 
 **Sequences**
 - `to_names` and `for_device` look at every emoji in a text, and never cut one. A sequence never ends before a skin tone, a joiner, an emoji or text selector, a keycap's frame or a flag's tag, nor between a joiner and the emoji that it joins, nor between the two letters of a flag. Which other characters are pictures or accents comes from Unicode's tables, and is only tested.
-- `scan` lists each of those sequences once, in order, with its entry. It leaves out only a text sign that the table doesn't list.
+- `scan` lists each of those sequences once, in order, with its entry and its origin. It leaves out only a text sign that the table doesn't list.
 
 **Lookups**
-- `find` and `named` return each row as it was given, and the table has no entry, name or emoticon that isn't in a row.
+- `find` and `named` return each row as it was given, and the table has no entry, name or emoticon that isn't in a row, apart from the toned forms and their names.
+- A toned form that's spelled exactly is found with its entry and its tone, and with `tones` as its version unless it has a row of its own. Only what's found as a toned form has an origin.
 - An emoji that's spelled with other U+FE0F than the table's is found as the newest of its listed spellings, unless it's a text sign. It's never found as some other emoji. Which sequences are text signs, and the step that drops U+FE0F, are only tested.
 
 **Names**
 - Converting to names and back with the same table restores the text exactly.
-- `to_names` replaces each whole sequence that's spelled as in the table with its first alias. It copies all the rest, unknown emoji included, and adds a backslash only where an alias, after any backslashes, would stand between two colons.
+- `to_names` replaces each whole sequence that's spelled as in the table with its first alias, and any other toned form with its first toned name. It copies all the rest, unknown emoji included. It adds a backslash only where an alias, after any backslashes, would stand between two colons, or where a suffix would, right after the name of an entry with `tones`.
 - Each alias is read as its own row's emoji, so none means two, and no other word is read as one.
+- Each toned name is read as its own entry's emoji in that tone, whatever follows it. That this is one whole emoji is checked each time a table is loaded.
 
 **Emoticons**
 - `convert_emoticons` goes from left to right, replaces the longest emoticon that stands alone, and copies all the rest. In any script, standing alone means that whitespace or the start of the text comes before it, and only `.,!?)` come between it and the next whitespace or the end, with the exception below. So nothing is converted inside a word, or inside a time or an address that has no spaces.
@@ -91,11 +124,11 @@ These hold for every table that's accepted and every text, whenever the call ret
 - Each emoticon becomes its own row's emoji, so none means two, and nothing else is taken for one.
 
 **Clashes**
-- `convert_emoticons` leaves a name that's sent by itself as it is, or turns it into its own emoji. `to_emoji` does the same with an emoticon.
+- `convert_emoticons` leaves a name or a toned name that's sent by itself as it is, or turns it into its own emoji. `to_emoji` does the same with an emoticon.
 - A table is refused for a clash only if it has one. Which alias and emoticon the error gives is only tested.
 
 **Older devices**
-- If you scan what `for_device` returns, no emoji in it is listed as too new.
+- If you scan what `for_device` returns, no emoji in it is listed as too new, or is a toned form that's too new.
 - All plain text, and each emoji that isn't too new, arrives unchanged and in order.
 - Each emoji that's sent, kept or substituted, is still one whole emoji where it stands, so nothing merges.
 - An emoji gets its name only if no substitute was found for it, or if that would have merged with what the device gets beside it.
@@ -106,6 +139,8 @@ No text puts one of the package's indexes out of range.
 ## What's only tested
 - Which characters begin an emoji, and which accents stay with one. Both are compared with Unicode's data, the second for every character. Whole emoji are also checked on texts that are built by Unicode's grammar.
 - Which substitute is chosen, and that the search ends when fallbacks lead in a circle. That's compared with a plain model, on drawn tables.
+- That toned forms come after the rows when a spelling or a substitute is chosen. That's compared with a table that lists them, on drawn tables.
+- That a toned form with more or fewer U+FE0F has its origin.
 - That spellings are compared by dropping U+FE0F and nothing else, and which signs are text.
 - That a good table is accepted, and which error a bad one gets, apart from the rule on clashes above. A package that refused every table would keep all that's proved.
 - Reading JSON, reading and comparing versions, and that a long text or a large table doesn't take long.
