@@ -58,7 +58,6 @@ pub fn Catalog.new(rows: [Entry], implied: [Entry]) -> Catalog {
 
   var catalog = Catalog { entries: Map(), spellings: Map() }
   for at, entry in rows {
-    invariant are_distinct(rows[..at])
     invariant every earlier in rows[..at] {
       catalog.lists(earlier) and sequences.is_whole(earlier.sequence)
     }

@@ -129,12 +129,10 @@ proof fn encoded_reads_back(names: Names, text: [u8], done: Int, at: Int, is_aft
     encoded_reads_back(names, text, end, end, is_base)
     full_name_reads_back(names, sequence, name, tail, text[end..])
     if is_after_base and start == done {
-      prove text[done..] == sequence + text[end..]
       name_is_no_suffix(names, sequence, name, tail, text[end..])
     }
 
     written_reads_back(names, text[done..start], is_after_base, name + tail)
-    prove text[done..start] + (sequence + text[end..]) == text[done..]
   } else {
     encoded_reads_back(names, text, done, end, is_after_base)
   }
@@ -151,7 +149,6 @@ proof fn full_name_reads_back(names: Names, sequence: [u8], name: [u8], tail: [u
     name_reads_back(names, sequence, alias, tail, rest)
   } else if names.tones.origin(sequence) is some(origin)
       and names.name_of(origin.base.sequence) is some(alias) {
-    prove look_up(names.sequence_by_alias, alias) == some(origin.base.sequence.bytes)
     toned_name_is_read(names, origin.base.sequence, alias, origin.tone, tail)
   }
 }
@@ -179,15 +176,11 @@ proof fn name_is_cut_out(word: [u8], tail: [u8]) {
   spec text = [':'] + word + [':'] + tail
   claim text.cut(':').0 == [] and text.cut(':').1 == some(text[1..])
   claim text[1..].cut(':').0 == word and text[1..].cut(':').1 == some(tail)
-
-  cut_join(word, ':', tail)
 }
 
 proof fn suffix_is_read(tone: Tone, tail: [u8]) {
   spec text = tones.suffix(tone) + tail
   claim suffix_tone(text, false) == tone and text[1] != '\\' and text[suffix_size..] == tail
-
-  name_is_cut_out(tones.suffix_word(tone), tail)
 }
 
 // Only a tone's own name begins like a suffix.
@@ -213,7 +206,6 @@ proof fn alias_is_no_suffix(names: Names, sequence: [u8], alias: [u8], tail: [u8
 
   name_is_cut_out(alias, tail)
   prove alias.trim_start_chars("\\") == alias
-  if tones.tone_named(alias) is some(tone) { tones.is_a_tone(tone, rest) }
 }
 
 proof fn written_reads_back(names: Names, plain: [u8], is_after_base: Bool, tail: [u8]) {
@@ -245,9 +237,7 @@ proof fn suffix_is_kept(names: Names, plain: [u8], tail: [u8]) {
 proof fn escape_keeps_suffix(rest: [u8]) {
   claim suffix_tone([':'] + ['\\'] + rest, false) == suffix_tone([':'] + rest, false)
 
-  (word, closed) = rest.cut(':')
-  cut_join(['\\'] + word, ':', closed else [])
-  backslash_is_trimmed(word)
+  backslash_is_trimmed(rest.cut(':').0)
 }
 
 // `tail` is what's written after the escaped text: either nothing, or a name and all that follows.

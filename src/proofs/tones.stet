@@ -54,7 +54,3 @@ pub spec fn Tones.gives(self, entry: Entry) -> Bool {
     @origin(toned(entry.sequence, tone)) == Origin { base: entry, tone }
   }
 }
-
-pub proof fn is_a_tone(tone: Tone, rest: [u8]) {
-  claim sequences.starts_with_tone(tone_bytes(tone) + rest)
-}
