@@ -116,7 +116,7 @@ These hold for every table that's accepted and every text, whenever the call ret
 - Converting to names and back with the same table restores the text exactly.
 - `to_names` replaces each whole sequence that's spelled as in the table with its first alias, and any other toned form with its first toned name. It copies all the rest, unknown emoji included. It adds a backslash only where an alias, after any backslashes, would stand between two colons, or where a suffix would, right after the name of an entry with `tones`.
 - Each alias is read as its own row's emoji, so none means two, and no other word is read as one.
-- Each toned name is read as its own entry's emoji in that tone, whatever follows it. That this is one whole emoji is checked each time a table is loaded.
+- Each toned name is read as its own entry's emoji in that tone, whatever follows it. That the toned form is one whole emoji is checked each time a table is loaded.
 
 **Emoticons**
 - `convert_emoticons` goes from left to right, replaces the longest emoticon that stands alone, and copies all the rest. In any script, standing alone means that whitespace or the start of the text comes before it, and only `.,!?)` come between it and the next whitespace or the end, with the exception below. So nothing is converted inside a word, or inside a time or an address that has no spaces.
