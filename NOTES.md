@@ -1,7 +1,7 @@
 # Notes
 
 ## Open questions
-None.
+- Is it right to refuse a table that loaded before names were read in any capitals, if it would now break rule 1 or 9? The ticket doesn't say, so the old refusals apply to the new spellings: the alias `x` clashes with another emoji's emoticon `:X:`, `vitamin d` clashes with `D:`, and a table with `tones` can't give `Skin-Tone-4` to anything but 🏽.
 
 ## Rules that must always hold
 1. My message comes back exactly as I wrote it after it's stored as names, even if I typed something that looks like a name, and whatever I typed next to an emoji.
@@ -12,10 +12,12 @@ None.
 6. A name or an emoticon never means two different emoji.
 7. An older device never gets a name where it could safely have had the simpler emoji, whatever stands before or after it.
 8. A substitute never merges with its neighbor into some other emoji.
-9. In any table that loads, neither `convert_emoticons` nor `to_emoji` turns a name, a toned name or an emoticon, sent by itself, into anything but its own emoji.
+9. In any table that loads, neither `convert_emoticons` nor `to_emoji` turns a name, a toned name or an emoticon, sent by itself, into anything but its own emoji. That goes for a name in any capitals that it's read in.
 10. A table with no clash is never refused for one.
 11. A toned name always becomes its own entry's emoji in that tone, as one whole emoji.
 12. In a table that doesn't use `tones`, `skin-tone-2` to `skin-tone-6` are words like any other.
+13. A name gives the same emoji however I capitalize its letters A to Z, unless the table uses those capitals to tell two emoji apart.
+14. Text that isn't converted keeps its capitals.
 
 ## Other rules
 - A skin tone that the table gives neither by a row nor by `tones` passes through, and isn't named after its base emoji.
@@ -27,8 +29,8 @@ None.
 - Only the table's exact spelling, with or without U+FE0F, is turned into a name by `to_names`.
 - A name is converted wherever it stands, even inside a word or an address.
 - Only what the table would read as a name is escaped. So if an alias is added later, a stored `:alias:` that was once plain text becomes that emoji.
-- Aliases and emoticons are case-sensitive.
-- Two entries that differ only in U+FE0F count as two emoji, so one's emoticon can clash with the other's name.
+- A suffix is read in any capitals, even after an alias that's read only as the table spells it.
+- Two entries that differ only in U+FE0F count as two emoji, so one's emoticon can clash with the other's name, and capitals can tell their aliases apart.
 - Where two emoticons fit, the longer one wins. An emoticon may have spaces inside it, but not at its ends.
 - An emoticon that touches a word or an emoji, as in `great:)`, isn't converted.
 - While a parenthesis is open, an emoticon such as `8)` or `B)` isn't converted. That's any that has only letters, digits or characters outside ASCII before its first `)`. A parenthesis in a converted emoticon, such as `:(`, opens and closes nothing.
