@@ -76,7 +76,8 @@ pub fn Table.origin_of(self, sequence: Str) -> read Origin? {
   @names.tones.origin_of((try @find(sequence)).sequence)
 }
 
-// Returns the entry that has this alias, which is given without colons.
+// Returns the entry that has this alias, which is given without colons. Its capitals count only
+// where they do for `to_emoji`.
 pub fn Table.named(self, alias: Str) -> read Entry? {
   from self
 
@@ -133,6 +134,9 @@ pub fn Table.to_names(self, text: Str) -> Text {
 // Replaces each ":alias:" with its emoji, and each ":\alias:" with ":alias:". A name that isn't in
 // the table is left as it is. If its entry has `tones`, a name may be followed directly by one
 // suffix, from ":skin-tone-2:" to ":skin-tone-6:".
+//
+// The letters A to Z count as a to z, so ":WAVE:" is read too. But if two emoji have aliases that
+// differ only in those capitals, these aliases are read only as the table spells them.
 pub fn Table.to_emoji(self, text: Str) -> Text {
   claim result == @names.decoded(text)
 

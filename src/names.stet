@@ -4,6 +4,9 @@
 // becomes ":\wave:", and that becomes ":\\wave:". With the backslash there, and not before the
 // colon, no other backslash in a message ever has to change.
 //
+// An alias is read in any capitals from A to Z, unless two emoji have aliases that differ only in
+// those. Such aliases are exact: each is read only as the table spells it.
+//
 // A base is an emoji whose entry has `tones`. Right after its name, and nowhere else, a suffix such
 // as ":skin-tone-4:" is read as its tone. So only there is a suffix escaped, in the same way.
 part proofs/names
@@ -14,8 +17,13 @@ import ./tones { Tone, Tones }
 
 const suffix_size = ":skin-tone-4:".size
 
+// How the aliases that differ only in capitals are read. If they all belong to one emoji, the first
+// of them stands for the rest.
+type Reading = like(Text) | exact
+
 pub type Names {
   sequence_by_alias: Map<Text, Text>,
+  reading_by_lowercase: Map<Text, Reading>,
   name_by_sequence: Map<Text, Text>,
   pub readonly tones: Tones,
 }
@@ -62,7 +70,13 @@ pub fn Names.new(rows: [Entry], take row_tones: Tones) -> Names {
   claim if succeeds { identical(result.tones, row_tones) }
   claim never fails TableError.clash(_, _)
 
-  var names = Names { sequence_by_alias: Map(), name_by_sequence: Map(), tones: row_tones }
+  var names = Names {
+    sequence_by_alias: Map(),
+    reading_by_lowercase: Map(),
+    name_by_sequence: Map(),
+    tones: row_tones,
+  }
+
   for at, entry in rows {
     invariant every earlier in rows[..at] { has_plain_name(earlier) }
     invariant every sequence, _ in names.name_by_sequence {
@@ -101,7 +115,9 @@ fn Names.add(edit self, alias: Str, sequence: Str) {
     fail TableError.reserved_alias(alias)
   }
 
+  edit reading = @reading_by_lowercase.get_or_insert(alias.lower_ascii(), :like(alias))
   @sequence_by_alias[alias] = sequence
+  if reading is :like(first) and @sequence_by_alias.get(first) != sequence { reading = :exact }
   if not @name_by_sequence.has(sequence) { @name_by_sequence[sequence] = alias }
 }
 
@@ -113,10 +129,21 @@ fn is_valid_alias(alias: Str) -> Bool {
     and sequences.find_all(alias).is_empty()
 }
 
-pub fn Names.sequence_of(self, alias: Str) -> read Text? {
+// Returns the sequence that `word` is read as, between two colons.
+pub fn Names.sequence_of(self, word: Str) -> read Text? {
+  from self
+  claim result == @meaning(word)
+
+  if @sequence_by_alias.get(word) is some(sequence) { return sequence }
+  @sequence_by_alias.get(try @alias_like(word))
+}
+
+// Returns an alias that differs from `word` at most in capitals, and isn't exact.
+fn Names.alias_like(self, word: Str) -> Str? {
   from self
 
-  @sequence_by_alias.get(alias)
+  :like(alias) = try @reading_by_lowercase.get(word.lower_ascii()) else return none
+  alias
 }
 
 // Replaces each sequence that has a name, and escapes the text between them.
@@ -242,9 +269,9 @@ inline fn leading_suffix(text: Str, is_before_name: Bool) -> Tone? {
   tones.read_suffix_word(word.trim_start_chars("\\"))
 }
 
-// Returns the first alias that `decode` would replace or unescape.
+// Returns the first alias that `decode` would replace or unescape, as the table spells it.
 pub fn Names.first_in(self, text: Str) -> Str? {
-  from text
+  from self, text
   claim if result is none { @decoded(text) == text }
 
   proof if not @sees_name(text) { @other_text_is_kept(text) }
@@ -255,11 +282,20 @@ pub fn Names.first_in(self, text: Str) -> Str? {
 
     rest = try rest.cut(':').1
     (word, closed) = rest.cut(':')
-    if closed is not none and @resembles_alias(word) { return word.trim_start_chars("\\") }
+    if closed is not none and @alias_in(word) is some(alias) { return alias }
   }
 }
 
-// Whether `word` is an alias, after any number of backslashes.
 fn Names.resembles_alias(self, word: Str) -> Bool {
-  @sequence_by_alias.has(word.trim_start_chars("\\"))
+  claim result == @needs_escape(word)
+
+  @alias_in(word) is not none
+}
+
+// Returns the alias that `word` is read as, after any number of backslashes.
+fn Names.alias_in(self, word: Str) -> Str? {
+  from self, word
+
+  bare = word.trim_start_chars("\\")
+  if @sequence_by_alias.has(bare) { bare } else { @alias_like(bare) }
 }

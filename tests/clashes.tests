@@ -46,6 +46,17 @@ test "an emoticon can't be an escaped name, which would lose its backslash" {
   expect_clash([entry("❌", ["x"], [`:\x:`])], "x", `:\x:`)
 }
 
+test "an emoticon can't be or hold a name in other capitals" {
+  typed = each(":X:", ">:X:<", `:\X:`)
+  expect_clash([entry("❌", ["cross", "x"]), entry("😶", ["no_mouth"], [typed])], "x", typed)
+}
+
+test "an emoticon can be its own emoji's name in other capitals, or a spelling that isn't read" {
+  expect_in_both_orders([entry("❌", ["x"], [":X:"])], ":x: :X:", "❌ ❌")
+  rows = [entry("🆗", ["OK"]), entry("🙆", ["ok"]), entry("👌", ["hand"], [":Ok:"])]
+  expect_in_both_orders(rows, ":OK: :ok: :Ok:", "🆗 🙆 👌")
+}
+
 test "two spellings of an emoji clash as any two entries do" {
   expect_clash(
     [entry("♾", ["sign"]), entry("♾\u{fe0f}", ["infinity"], [":sign:"])],

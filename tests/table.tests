@@ -65,8 +65,8 @@ test "two spellings can have an entry each" {
 
 test "an entry is found by any of its aliases" {
   known = emojis()
-  expect known.named(each("wave", "hello"))?.sequence == "👋"
-  expect known.named(each("", "Wave", ":wave:")) is none
+  expect known.named(each("wave", "hello", "Wave"))?.sequence == "👋"
+  expect known.named(each("", "Waves", ":wave:")) is none
 }
 
 test "a row has to be one whole emoji" {

@@ -11,6 +11,19 @@ spec fn look_up(map: Map<Text, Text>, key: [u8]) -> [u8]? {
   }
 }
 
+// The sequence that `word` is read as.
+pub spec fn Names.meaning(self, word: [u8]) -> [u8]? {
+  if look_up(@sequence_by_alias, word) is some(sequence) { return sequence }
+  lower = word.lower_ascii()
+  if lower.size <= Size.max_items()
+      and is_utf8(lower)
+      and @reading_by_lowercase.get(lower) is some(:like(alias)) {
+    look_up(@sequence_by_alias, alias)
+  } else {
+    none
+  }
+}
+
 pub spec fn Names.name_of(self, sequence: [u8]) -> [u8]? { look_up(@name_by_sequence, sequence) }
 
 pub spec fn Names.writes_first_aliases(self, rows: [Entry]) -> Bool {
@@ -20,7 +33,7 @@ pub spec fn Names.writes_first_aliases(self, rows: [Entry]) -> Bool {
 }
 
 spec fn Names.needs_escape(self, word: [u8]) -> Bool {
-  look_up(@sequence_by_alias, word.trim_start_chars("\\")) is not none
+  @meaning(word.trim_start_chars("\\")) is not none
 }
 
 pub spec fn Names.escaped(self, plain: [u8], is_before_name: Bool) -> [u8] {
@@ -85,7 +98,7 @@ pub spec fn Names.decoded(self, text: [u8]) -> [u8] {
   (before, after) = text.cut(':')
   rest = after else return before
   (word, closed) = rest.cut(':')
-  if closed is some(remainder) and look_up(@sequence_by_alias, word) is some(sequence) {
+  if closed is some(remainder) and @meaning(word) is some(sequence) {
     if @tones.has_base(sequence) and suffix_tone(remainder, false) is some(tone) {
       if remainder[1] == '\\' { return before + sequence + [':'] + @decoded(remainder[2..]) }
       return before + tones.toned(sequence, tone) + @decoded(remainder[suffix_size..])
@@ -145,7 +158,7 @@ proof fn full_name_reads_back(names: Names, sequence: [u8], name: [u8], tail: [u
   claim names.decoded(name + tail) == sequence + rest
 
   if names.name_of(sequence) is some(alias) {
-    prove look_up(names.sequence_by_alias, alias) == some(sequence)
+    prove names.meaning(alias) == some(sequence)
     name_reads_back(names, sequence, alias, tail, rest)
   } else if names.tones.origin(sequence) is some(origin)
       and names.name_of(origin.base.sequence) is some(alias) {
@@ -154,7 +167,7 @@ proof fn full_name_reads_back(names: Names, sequence: [u8], name: [u8], tail: [u
 }
 
 proof fn name_reads_back(names: Names, sequence: [u8], alias: [u8], tail: [u8], rest: [u8]) {
-  require look_up(names.sequence_by_alias, alias) == some(sequence)
+  require names.meaning(alias) == some(sequence)
   require names.reads_back(tail, names.tones.has_base(sequence), rest)
   claim names.decoded([':'] + alias + [':'] + tail) == sequence + rest
 
@@ -162,7 +175,7 @@ proof fn name_reads_back(names: Names, sequence: [u8], alias: [u8], tail: [u8], 
 }
 
 proof fn toned_name_is_read(names: Names, base: [u8], alias: [u8], tone: Tone, tail: [u8]) {
-  require look_up(names.sequence_by_alias, alias) == some(base), names.tones.has_base(base)
+  require names.meaning(alias) == some(base), names.tones.has_base(base)
   claim names.decoded([':'] + alias + [':'] + tones.suffix(tone) + tail)
     == tones.toned(base, tone) + names.decoded(tail)
 
@@ -202,7 +215,7 @@ proof fn alias_is_no_suffix(names: Names, sequence: [u8], alias: [u8], tail: [u8
   require names.tones.are_used(), not sequences.starts_with_tone(sequence + rest)
   claim suffix_tone([':'] + alias + [':'] + tail, false) is none
 
-  prove look_up(names.sequence_by_alias, alias) == some(sequence)
+  prove names.meaning(alias) == some(sequence)
 
   name_is_cut_out(alias, tail)
   prove alias.trim_start_chars("\\") == alias
@@ -276,7 +289,7 @@ proof fn escape_is_removed(names: Names, before: [u8], rest: [u8]) {
   remainder = closed else []
   cut_join(before, ':', ['\\'] + rest)
   cut_join(['\\'] + word, ':', remainder)
-  prove look_up(names.sequence_by_alias, ['\\'] + word) is none
+  prove names.meaning(['\\'] + word) is none
   backslash_is_trimmed(word)
 }
 
@@ -290,9 +303,7 @@ proof fn colon_is_kept(names: Names, before: [u8], rest: [u8]) {
   claim names.decoded(before + [':'] + rest) == before + [':'] + names.decoded(rest)
 
   word = rest.cut(':').0
-  prove if look_up(names.sequence_by_alias, word) is not none {
-    word.trim_start_chars("\\") == word
-  }
+  prove if names.meaning(word) is not none { word.trim_start_chars("\\") == word }
 }
 
 // Whether a colon in `text` is followed by any backslashes, an alias and another colon.

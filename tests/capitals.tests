@@ -1,0 +1,90 @@
+// Names that are typed in other capitals than the table's.
+import emoji { Entry, Table, Version }
+import ./sample { row }
+
+fn early_row(sequence: Str, aliases: Str) -> Entry {
+  Entry { ..row(sequence, aliases), version: Version(0, 6) }
+}
+
+fn rows() -> List<Entry> {
+  [
+    Entry { ..early_row("👋", "wave hello"), tones: Version(1) },
+    Entry { ..early_row("👌", "OK_hand"), tones: Version(1) },
+    early_row("👍", "+1 thumbsup"),
+    Entry { ..early_row("😃", "smiley"), emoticons: [":D"] },
+    row("🇨🇼", "curaçao", 2),
+    row("🦖", "T-Rex", 5),
+  ]
+}
+
+fn two_oks() -> List<Entry> { rows() + [early_row("🆗", "OK"), early_row("🙆", "ok fine")] }
+
+test "a name is read in any capitals" {
+  expect Table(rows()).to_emoji(":Wave: :WAVE: :hElLo: :ThumbsUp: :ok_hand: :t-rex:")
+    == "👋 👋 👋 👍 👌 🦖"
+}
+
+test "any character but A to Z has to match exactly, and other text keeps its capitals" {
+  known = Table(rows())
+  expect known.to_emoji("Hi :Waves: NOTE:Wave: :CURAçAO: :CURAÇAO:")
+    == "Hi :Waves: NOTE👋 🇨🇼 :CURAÇAO:"
+
+  // Unicode's lowercase of the Kelvin sign is k, and the others differ as a letter's two cases do.
+  text = each(":O\u{212a}_hand:", ":OK\u{7f}hand:", ":T\rRex:")
+  expect known.to_emoji(text) == text
+}
+
+test "an entry is looked up in any capitals, and keeps its aliases" {
+  known = Table(rows())
+  expect known.named("HELLO") == rows()[0]
+  expect known.named("ok_hand") == rows()[1] and known.named("ok_hand")?.aliases == ["OK_hand"]
+  expect known.named("Waves") is none
+}
+
+test "a name is written as the table spells it" {
+  known = Table(rows())
+  expect known.to_names("Hi 👋 👌🏽 🦖") == "Hi :wave: :OK_hand::skin-tone-4: :T-Rex:"
+  expect known.for_device("🦖", Version(1)) == ":T-Rex:"
+}
+
+test "an emoticon has to match exactly" {
+  expect Table(rows()).convert_emoticons(":D :d") == "😃 :d"
+}
+
+test "aliases whose capitals tell two emoji apart are read only as they're spelled" {
+  known = Table(each(two_oks(), two_oks().reversed()))
+  expect known.to_emoji(":OK: :ok: :Ok: :Fine:") == "🆗 🙆 :Ok: 🙆"
+  expect known.named("OK")?.sequence == "🆗" and known.named("Ok") is none
+}
+
+test "one emoji's aliases can differ only in capitals" {
+  expect Table(rows() + [early_row("🆗", "OK ok")]).to_emoji(":OK: :ok: :Ok:") == "🆗 🆗 🆗"
+}
+
+test "text is escaped in just the capitals that would be read, and keeps them" {
+  (text, named) = each(
+    (":Wave: is 👋", `:\Wave: is :wave:`),
+    (`:\WAVE: :t-rex👋`, `:\\WAVE: :\t-rex:wave:`),
+    (`:OK: :ok: :Ok: :\Ok:`, `:\OK: :\ok: :Ok: :\Ok:`),
+    (":CURAçAO: :CURAÇAO:", `:\CURAçAO: :CURAÇAO:`),
+  )
+
+  known = Table(two_oks())
+  expect known.to_names(text) == named and known.to_emoji(named) == text
+}
+
+test "every way to share four spellings among three emoji is read by the rule" {
+  spellings = ["ok", "oK", "Ok", "OK"]
+  var entries = [row("🆗", "first"), row("🆗\u{fe0f}", "second"), row("🙆", "third")]
+  for spelling in spellings {
+    if edit entries.get(each(0..4)) is some(entry) { entry.aliases.push(spelling) }
+  }
+
+  known = Table(entries)
+  owners = entries.filter(entry => entry.aliases.size > 1)
+  for typed in spellings {
+    meant = owners.first_where(entry => owners.size == 1 or entry.aliases.has(typed))
+    expect known.named(typed) == meant
+    expect known.to_emoji(":{typed}:") == (meant?.sequence else ":{typed}:")
+  }
+}
