@@ -135,7 +135,7 @@ pub fn Table.to_names(self, text: Str) -> Text {
 // the table is left as it is. If its entry has `tones`, a name may be followed directly by one
 // suffix, from ":skin-tone-2:" to ":skin-tone-6:".
 //
-// The letters A to Z count as a to z, so ":WAVE:" is read too. But if two emoji have aliases that
+// The letters A to Z count as a to z, in a name and in a suffix. But if two emoji have aliases that
 // differ only in those capitals, these aliases are read only as the table spells them.
 pub fn Table.to_emoji(self, text: Str) -> Text {
   claim result == @names.decoded(text)

@@ -24,10 +24,12 @@ pub table suffix_word(tone: Tone) -> Str {
   6 => "skin-tone-6"
 }
 
+// Reads it in any capitals.
 pub inline fn read_suffix_word(word: Str) -> Tone? {
   claim result == tone_named(word)
 
-  [digit] = (try word.strip_prefix("skin-tone-")).bytes else return none
+  digit = try word.bytes.last()
+  if not word.bytes[..word.size - 1].equals_no_case_ascii("skin-tone-") { return none }
   Tone.of(Int(digit) - '0')
 }
 

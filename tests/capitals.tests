@@ -1,6 +1,7 @@
 // Names that are typed in other capitals than the table's.
 import emoji { Entry, Table, Version }
-import ./sample { row }
+import ./sample { assemble, row }
+import ./toned_names { Picks, expect_restored_with_no_needless_escape }
 
 fn early_row(sequence: Str, aliases: Str) -> Entry {
   Entry { ..row(sequence, aliases), version: Version(0, 6) }
@@ -22,6 +23,11 @@ fn two_oks() -> List<Entry> { rows() + [early_row("🆗", "OK"), early_row("🙆
 test "a name is read in any capitals" {
   expect Table(rows()).to_emoji(":Wave: :WAVE: :hElLo: :ThumbsUp: :ok_hand: :t-rex:")
     == "👋 👋 👋 👍 👌 🦖"
+}
+
+test "a suffix is read in any capitals, and keeps them where it's plain text" {
+  text = ":Wave::skin-tone-4: :ok_hand::SKIN-TONE-6: :THUMBSUP::Skin-Tone-4:"
+  expect Table(rows()).to_emoji(text) == "👋🏽 👌🏿 👍:Skin-Tone-4:"
 }
 
 test "any character but A to Z has to match exactly, and other text keeps its capitals" {
@@ -57,6 +63,12 @@ test "aliases whose capitals tell two emoji apart are read only as they're spell
   expect known.named("OK")?.sequence == "🆗" and known.named("Ok") is none
 }
 
+test "a suffix is read in any capitals after such an alias too" {
+  known = Table(rows() + [early_row("🌊", "Wave")])
+  expect known.to_emoji(":wave::SKIN-TONE-4: :Wave::SKIN-TONE-4: :WAVE::SKIN-TONE-4:")
+    == "👋🏽 🌊:SKIN-TONE-4: :WAVE::SKIN-TONE-4:"
+}
+
 test "one emoji's aliases can differ only in capitals" {
   expect Table(rows() + [early_row("🆗", "OK ok")]).to_emoji(":OK: :ok: :Ok:") == "🆗 🆗 🆗"
 }
@@ -66,6 +78,8 @@ test "text is escaped in just the capitals that would be read, and keeps them" {
     (":Wave: is 👋", `:\Wave: is :wave:`),
     (`:\WAVE: :t-rex👋`, `:\\WAVE: :\t-rex:wave:`),
     (`:OK: :ok: :Ok: :\Ok:`, `:\OK: :\ok: :Ok: :\Ok:`),
+    ("👋:SKIN-TONE-4: 👍:SKIN-TONE-4:", `:wave::\SKIN-TONE-4: :+1::SKIN-TONE-4:`),
+    (`👋:\Skin-Tone-4👋`, `:wave::\\Skin-Tone-4:wave:`),
     (":CURAçAO: :CURAÇAO:", `:\CURAçAO: :CURAÇAO:`),
   )
 
@@ -87,4 +101,25 @@ test "every way to share four spellings among three emoji is read by the rule" {
     expect known.named(typed) == meant
     expect known.to_emoji(":{typed}:") == (meant?.sequence else ":{typed}:")
   }
+}
+
+// Otherwise "👋🟫" would come back from its names as 👋🏽.
+test "in a table with tones, a suffix in any capitals can only be an alias of its tone" {
+  alias = each("Skin-Tone-4", "SKIN-TONE-4")
+  brown = row("🟫", alias)
+  expect Table(rows() + [brown]) fails :reserved_alias(found) and found == alias
+  expect Table(rows() + [row("🏽", "skin-tone-4"), brown]) fails :reserved_alias(_)
+
+  text = ":wave::{alias}: :skin-tone-4:"
+  expect Table(rows() + [row("🏽", alias)]).to_emoji(text) == "👋🏽 🏽"
+  expect Table([row("👋", "wave"), brown]).to_emoji(text) == "👋🟫 🟫"
+}
+
+test "a text of near misses in capitals is restored, and needs each backslash" (picks: Picks) {
+  known = Table(two_oks() + [row("🏽", "Skin-Tone-4")])
+  text = assemble(
+    ["👌", "🆗", "🏽", ":", `\`, "WAVE", ":OK", ":Ok", ":SKIN-tone-4", "sKIN-TONE-6"],
+    picks,
+  )
+  expect_restored_with_no_needless_escape(known, text)
 }

@@ -83,7 +83,7 @@ test "in a table with no tones, a suffix is an alias like any other" {
 }
 
 // The check converts the whole text for each backslash, so a text is kept short.
-type Picks = List<u8> where it.size <= 30
+pub type Picks = List<u8> where it.size <= 30
 
 const near_misses: [Str] = [
   "👋",
@@ -97,7 +97,7 @@ const near_misses: [Str] = [
   ":wave",
 ]
 
-fn expect_restored_with_no_needless_escape(known: Table, text: Str) {
+pub fn expect_restored_with_no_needless_escape(known: Table, text: Str) {
   named = known.to_names(text)
   expect known.to_emoji(named) == text
   for at, byte in named.bytes {

@@ -17,7 +17,7 @@ pub spec fn suffix(tone: Tone) -> [u8] {
 }
 
 pub spec fn tone_named(word: [u8]) -> Tone? {
-  if word.size == 11 and word.starts_with("skin-tone-") and '2' <= word[10] <= '6' {
+  if word.size == 11 and word[..10].equals_no_case_ascii("skin-tone-") and '2' <= word[10] <= '6' {
     Int(word[10] - '0')
   } else {
     none
