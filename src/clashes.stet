@@ -1,8 +1,8 @@
 // Finds a name or an emoticon that the other conversion would misread.
 //
-// Each word is put through the real conversion, so there's no second account here of when an
-// emoticon stands alone or a name is read.
-import ./emoticons { Emoticons }
+// A table is refused only for a word that the real conversion has misread. A name has too many
+// spellings in capitals to convert them all, so only those with an emoticon in them are tried.
+import ./emoticons { Emoticons, next_depth }
 import ./entry { Entry, TableError }
 import ./names { Names }
 import ./tones
@@ -39,11 +39,12 @@ pub fn check(rows: [Entry], names: Names, emoticons: Emoticons) {
 
   for entry in rows {
     for alias in entry.aliases {
-      check_name(emoticons, alias, ":{alias}:", entry.sequence)
+      fixed = if names.is_exact(alias) { alias.size + 2 } else { 0 }
+      check_name(emoticons, alias, ":{alias}:", fixed, entry.sequence)
       if entry.tones is none { continue }
       for tone in 2..7 {
         name = ":{alias}::{tones.suffix_word(tone)}:"
-        check_name(emoticons, alias, name, tones.with_tone(entry.sequence, tone))
+        check_name(emoticons, alias, name, fixed, tones.with_tone(entry.sequence, tone))
       }
     }
 
@@ -56,14 +57,63 @@ pub fn check(rows: [Entry], names: Names, emoticons: Emoticons) {
   }
 }
 
-// `name` is made from `alias`, and stands for `sequence`.
-fn check_name(emoticons: Emoticons, alias: Str, name: Str, sequence: Str) {
-  claim succeeds == is_kept_or_becomes(emoticons, name, sequence)
+// `name` is made from `alias`, and stands for `sequence`. Past its first `fixed` bytes, it's read
+// in any capitals.
+fn check_name(emoticons: Emoticons, alias: Str, name: Str, fixed: Size, sequence: Str) {
+  lower = name.lower_ascii()
+  var depth: Size = 0
+  for start in 0..name.size {
+    for emoticon in emoticons.alike_at(lower, start, depth) {
+      if misread_with(emoticons, name, fixed, start, emoticon, sequence) is not none {
+        fail TableError.clash(alias, emoticon)
+      }
+    }
 
-  if emoticons.first_in(name) is some(emoticon)
-      and is_misread(sequence, name, emoticons.convert(name)) {
-    fail TableError.clash(alias, emoticon)
+    depth = next_depth(depth, name[start])
   }
+}
+
+// Returns a spelling of `name` that has `emoticon` at `start`, and is misread.
+fn misread_with(
+  emoticons: Emoticons,
+  name: Str,
+  fixed: Size,
+  start: Size,
+  emoticon: Str,
+  sequence: Str,
+) -> Text? {
+  end = start + emoticon.size
+  for at in start..min(end, fixed) {
+    if name[at] != emoticon[at - start] { return none }
+  }
+
+  var letters = List<Size>()
+  for at in fixed..name.size {
+    if name[at].is_letter() and not (start <= at < end) { letters.push(at) }
+  }
+
+  first_misread(emoticons, "{name[..start]}{emoticon}{name[end..]}", letters, sequence)
+}
+
+// Tries `typed` with the letters at these positions in either case. Each of those spellings has an
+// emoticon in it, so it's misread unless the table lists all of it as an emoticon. That limits the
+// tries to one more than the table has emoticons, and the depth to their logarithm.
+fn first_misread(emoticons: Emoticons, typed: Str, letters: [Size], sequence: Str) -> Text? {
+  if is_misread(sequence, typed, emoticons.convert(typed)) { return typed }
+  for count, at in letters {
+    if first_misread(emoticons, with_other_case(typed, at), letters[..count], sequence)
+        is some(found) {
+      return found
+    }
+  }
+
+  none
+}
+
+fn with_other_case(text: Str, at: Size) -> Text {
+  letter = text[at..at + 1]
+  other = if text[at] is 'a'..='z' { letter.upper_ascii() } else { letter.lower_ascii() }
+  "{text[..at]}{other}{text[at + 1..]}"
 }
 
 fn is_misread(sequence: Str, word: Str, converted: Str) -> Bool {

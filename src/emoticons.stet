@@ -15,6 +15,9 @@ const closing_punctuation = ascii_set(".,!?)")
 pub type Emoticons {
   sequence_by_spelling: Map<Text, Text>,
 
+  // This is only for finding clashes, since a name may be typed in any capitals.
+  spellings_by_lowercase: Map<Text, List<Text>>,
+
   // The sizes of the spellings that begin with each byte, which are all that a word is tried at.
   // They're sorted, so that a short text such as a name isn't tried at those that can't fit.
   sizes_by_first_byte: Map<u8, List<Size>>,
@@ -44,7 +47,12 @@ pub fn Emoticons.new(rows: [Entry]) -> Emoticons {
 
   claim never fails TableError.clash(_, _)
 
-  var emoticons = Emoticons { sequence_by_spelling: Map(), sizes_by_first_byte: Map() }
+  var emoticons = Emoticons {
+    sequence_by_spelling: Map(),
+    spellings_by_lowercase: Map(),
+    sizes_by_first_byte: Map(),
+  }
+
   for entry in rows {
     for spelling in entry.emoticons { emoticons.add(spelling, entry.sequence) }
   }
@@ -59,6 +67,7 @@ fn Emoticons.add(edit self, spelling: Str, sequence: Str) {
   }
 
   @sequence_by_spelling[spelling] = sequence
+  @spellings_by_lowercase.get_or_insert(spelling.lower_ascii(), []).push(spelling)
   edit sizes = @sizes_by_first_byte.get_or_insert(spelling[0], [])
   if not sizes.has(spelling.size) {
     sizes.push(spelling.size)
@@ -96,25 +105,34 @@ pub fn Emoticons.convert(self, text: Str) -> Text {
   out
 }
 
-// Returns the first emoticon that `convert` would replace.
-pub fn Emoticons.first_in(self, text: Str) -> Str? {
-  from text
-  claim if result is none { @converted(text, 0, 0) == text }
+// Returns each emoticon that would stand alone at `start`, if the lowercase text `lower` had that
+// emoticon's capitals there. It's inline because it's asked of every byte of every name.
+pub inline fn Emoticons.alike_at(self, lower: Str, start: Size, depth: Size) -> List<Text> {
+  require start < lower.size
 
-  var depth: Size = 0
-  for start in 0..text.size {
-    invariant text.bytes[..start] + @converted(text, start, depth) == @converted(text, 0, 0)
+  var alike = List<Text>()
+  if not lower.is_boundary(start) or not is_word_start(lower[..start]) { return alike }
 
-    if not text.is_boundary(start) { continue }
-    end = @emoticon_end(text, start, depth)
-    if end > start { return text[start..end] }
-    depth = next_depth(depth, text[start])
+  for first in [lower[start], lower[start].upper_ascii()] {
+    sizes = @sizes_by_first_byte.get(first) else continue
+    for size in sizes {
+      end = start + size
+      if end > lower.size { break }
+      if lower.slice(start, end) is some(typed)
+          and @spellings_by_lowercase.get(typed) is some(spellings)
+          and is_word_end(lower[end..])
+          and not (depth > 0 and could_end_remark(typed)) {
+        alike.extend(spellings)
+      }
+    }
+
+    if not first.is_letter() { break }
   }
 
-  none
+  alike
 }
 
-fn next_depth(depth: Size, byte: u8) -> Size {
+pub fn next_depth(depth: Size, byte: u8) -> Size {
   proved require depth < Size.max_items()
 
   if byte == '(' { return depth + 1 }

@@ -138,6 +138,9 @@ pub fn Names.sequence_of(self, word: Str) -> read Text? {
   @sequence_by_alias.get(try @alias_like(word))
 }
 
+// Whether this alias is read only as the table spells it.
+pub fn Names.is_exact(self, alias: Str) -> Bool { @alias_like(alias) is none }
+
 // Returns an alias that differs from `word` at most in capitals, and isn't exact.
 fn Names.alias_like(self, word: Str) -> Str? {
   from self

@@ -57,6 +57,45 @@ test "an emoticon can be its own emoji's name in other capitals, or a spelling t
   expect_in_both_orders(rows, ":OK: :ok: :Ok:", "🆗 🙆 👌")
 }
 
+test "a name clashes in any capitals that it's read in" {
+  (alias, typed) = each(
+    ("vitamin d", "D:"),
+    ("P button", ":p"),
+    ("big xd face", "XD"),
+    ("big XD face", "xD"),
+    ("(plan a) b) c", "B)"),
+  )
+
+  expect_clash([entry("💊", ["pill", alias]), entry("😧", ["anguished"], [typed])], alias, typed)
+}
+
+test "a name doesn't clash in other capitals where the emoticon wouldn't stand alone" {
+  alias = each("p_button", "a very long name for my (plan b) of old", "vitamin ad")
+  expect Table([entry("💊", [alias]), entry("😧", ["anguished"], [":P", "B)", "D:"])]) succeeds
+}
+
+test "an alias that's read only as it's spelled clashes only so" {
+  rows = [entry("💊", ["vitamin d"]), entry("🌞", ["Vitamin d"])]
+  expect_in_both_orders(
+    rows + [entry("😧", ["anguished"], ["D:"])],
+    ":Vitamin d: :vitamin D:",
+    "🌞 :vitamin 😧",
+  )
+  expect_clash(rows + [entry("😧", ["anguished"], [":Vitamin"])], "Vitamin d", ":Vitamin")
+}
+
+test "a name that holds an emoticon needs each such spelling as its own emoticon" {
+  whole: List<Text> = [":P ab:", ":P aB:", ":P Ab:", ":P AB:"]
+  expect Table([entry(parking, ["p ab"], whole + [":P"])]) succeeds
+
+  missing = each(whole)
+  expect_clash(
+    [entry(parking, ["p ab"], whole.filter(typed => typed != missing) + [":P"])],
+    "p ab",
+    ":P",
+  )
+}
+
 test "two spellings of an emoji clash as any two entries do" {
   expect_clash(
     [entry("♾", ["sign"]), entry("♾\u{fe0f}", ["infinity"], [":sign:"])],
@@ -113,9 +152,25 @@ test "an emoticon can't end a toned name" {
 }
 
 test "a toned name can clash where the name without a suffix doesn't" {
-  clap = entry("👏", ["P done"], [":P", ":P done:"])
+  clap = entry("👏", ["P 100"], [":P", ":P 100:"])
   expect Table([clap]) succeeds
+  expect_clash([Entry { ..clap, tones: Version(1) }], "P 100", ":P")
+}
+
+test "a name that's its own emoticon can still clash in other capitals" {
+  // ":P DONE:" would become "👏 DONE:".
+  clap = entry("👏", ["P done"], [":P", ":P done:"])
+  expect_clash([clap], "P done", ":P")
   expect_clash([Entry { ..clap, tones: Version(1) }], "P done", ":P")
+}
+
+test "a suffix clashes in any capitals, even after an alias that's read only as it's spelled" {
+  clap = Entry { ..entry("👏", ["well done"]), tones: Version(1) }
+  steak = entry("🥩", ["WELL DONE"])
+  (typed, unread) = ("done::SKIN-tone-4:", "Done::SKIN-tone-4:")
+  expect_clash([clap, entry("🙂", ["smile"], [unread])], "well done", unread)
+  expect_clash([clap, steak, entry("🙂", ["smile"], [typed])], "well done", typed)
+  expect Table([clap, steak, entry("🙂", ["smile"], [unread])]) succeeds
 }
 
 test "a toned name can be an emoticon of that form's own row" {
@@ -140,15 +195,26 @@ test "any other fault is reported before a clash" {
   expect Table(cross_and_no_mouth() + [faulty]) fails found and found == problem
 }
 
+// Returns `word` in every mix of capitals.
+fn all_spellings(word: Str) -> List<Text> {
+  var spellings: List<Text> = [""]
+  for char in word.chars {
+    cases = Set.of(["{char}".lower_ascii(), "{char}".upper_ascii()]).keys()
+    spellings = spellings.flat_map(start => cases.map(next => start + next))
+  }
+
+  spellings
+}
+
 // Makes each conversion with a table that lacks the other's words, and so can't be refused for
 // them.
 fn has_clash(rows: [Entry]) -> Bool {
   names = Table(rows.map(row => Entry { ..row, emoticons: [] }))
   emoticons = Table(List.filled_by(rows.size, at => Entry { ..rows[at], aliases: ["row{at}"] }))
   rows.any(row => {
-    row.aliases.any(alias => {
-      converted = emoticons.convert_emoticons(":{alias}:")
-      converted != ":{alias}:" and converted != row.sequence
+    row.aliases.flat_map(alias => all_spellings(":{alias}:")).any(name => {
+      converted = emoticons.convert_emoticons(name)
+      names.to_emoji(name) == row.sequence and converted != name and converted != row.sequence
     })
       or row.emoticons.any(typed => {
         converted = names.to_emoji(typed)
@@ -207,13 +273,29 @@ test "a table is refused just if it has a clash" (words: Words) {
   for word in words {
     at = Int(word.row) % rows.size
     if word.is_alias {
-      alias = assemble(["u", "é", " ", "\u{a0}", "(", ")", "!"], word.picks)
+      alias = assemble(["u", "U", "é", " ", "\u{a0}", "(", ")", "!"], word.picks)
       if not rows.any(row => row.aliases.has(alias)) { rows[at].aliases.push(alias) }
     } else {
-      typed = assemble([":", "u", ":u:", ":s:", "é", "u u", "(", ")", `\`], word.picks)
+      typed = assemble([":", "u", "U", ":u:", ":s:", ":S:", "é", "u u", "(", ")", `\`], word.picks)
       if not rows.any(row => row.emoticons.has(typed)) { rows[at].emoticons.push(typed) }
     }
   }
 
   expect_refused_only_for_a_clash(rows)
+}
+
+test "a short alias and emoticon with capitals are refused just if they clash" {
+  emoticons = all_texts([":", "a", "A", ")"], 3)
+  for alias in all_texts(["a", "A", " ", "(", ")"], 3) {
+    for emoticon in emoticons {
+      expect_refused_only_for_a_clash([entry("❌", [alias]), entry("😶", ["z"], [emoticon])])
+      expect_refused_only_for_a_clash([entry("❌", [alias], [emoticon, ":{alias}:"])])
+      if alias != alias.upper_ascii() {
+        expect_refused_only_for_a_clash([
+          entry("❌", [alias]),
+          entry("😶", [alias.upper_ascii()], [emoticon]),
+        ])
+      }
+    }
+  }
 }

@@ -46,6 +46,13 @@ test "a table of many names, and emoticons of many sizes, is quick to check for 
   expect Table([entry, Entry { ..row("⭕", "o"), emoticons: [">:o:<"] }]) fails :clash("o", ">:o:<")
 }
 
+test "a long name is quick to check for clashes in all its capitals" {
+  alias = "(b) ".repeat(repeats) + "d"
+  long = Entry { ..row("💊", "pill"), aliases: [alias], emoticons: ["B)", ":{alias}:"] }
+  expect Table([long]).to_emoji(":{alias.upper_ascii()}:") == "💊"
+  expect Table([long, Entry { ..row("😧", "anguished"), emoticons: ["D:"] }]) fails :clash(_, "D:")
+}
+
 fn private_picture(number: Int) -> Char {
   Char.of(u32(0xe000 + number)) else panic("a private picture is a character")
 }
