@@ -24,6 +24,7 @@ type Reading = like(Text) | exact
 pub type Names {
   sequence_by_alias: Map<Text, Text>,
   reading_by_lowercase: Map<Text, Reading>,
+  longest_alias_size: Size,
   name_by_sequence: Map<Text, Text>,
   pub readonly tones: Tones,
 }
@@ -73,6 +74,7 @@ pub fn Names.new(rows: [Entry], take row_tones: Tones) -> Names {
   var names = Names {
     sequence_by_alias: Map(),
     reading_by_lowercase: Map(),
+    longest_alias_size: 0,
     name_by_sequence: Map(),
     tones: row_tones,
   }
@@ -118,6 +120,7 @@ fn Names.add(edit self, alias: Str, sequence: Str) {
   edit reading = @reading_by_lowercase.get_or_insert(alias.lower_ascii(), :like(alias))
   @sequence_by_alias[alias] = sequence
   if reading is :like(first) and @sequence_by_alias.get(first) != sequence { reading = :exact }
+  @longest_alias_size = max(@longest_alias_size, alias.size)
   if not @name_by_sequence.has(sequence) { @name_by_sequence[sequence] = alias }
 }
 
@@ -145,6 +148,8 @@ pub fn Names.is_exact(self, alias: Str) -> Bool { @alias_like(alias) is none }
 fn Names.alias_like(self, word: Str) -> Str? {
   from self
 
+  // What stands between two colons is often whole sentences, which aren't worth copying.
+  if word.size > @longest_alias_size { return none }
   :like(alias) = try @reading_by_lowercase.get(word.lower_ascii()) else return none
   alias
 }
@@ -237,7 +242,9 @@ pub fn Names.decode(self, text: Str) -> Text {
     } else {
       // The closing colon is left to be read again, since it may open a name.
       out.push(':')
-      if closed is not none and @resembles_alias(word) { rest = rest[1..] }
+      if closed is not none and word.starts_with(`\`) and @resembles_alias(word) {
+        rest = rest[1..]
+      }
     }
   }
 }
