@@ -3,7 +3,9 @@ import ./emoji { Entry, Origin, Table, Tone, Version }
 import ./src/clashes
 import ./src/downgrade
 import ./src/emoticons { Emoticons }
+import ./src/entry { has_alias_like, needs_capitals, spells_alias }
 import ./src/names { Names }
+import ./src/proofs/capitals { are_alike }
 import ./src/proofs/points { first_point, is_space_point }
 import ./src/sequences
 import ./src/tones { Tones, is_form_of, is_toned_row, suffix, toned }
@@ -38,7 +40,7 @@ pub proof fn a_table_has_only_its_rows(rows: [Entry], word: Text) {
       and found.sequence == toned(origin.base.sequence, origin.tone)
   }
 
-  claim if Table(rows) returns emojis and not rows.any(entry => entry.aliases.has(word)) {
+  claim if Table(rows) returns emojis and not any entry in rows { has_alias_like(entry, word) } {
     emojis.named(word) is none and emojis.names.sequence_of(word) is none
   }
 
@@ -61,30 +63,68 @@ pub proof fn an_emoji_becomes_its_first_alias(rows: [Entry], entry: Entry) {
 }
 
 // This holds for every row, so no name can mean two emoji.
-pub proof fn a_name_becomes_its_own_emoji(rows: [Entry], entry: Entry, alias: Text, name: Str) {
-  require rows.has(entry), entry.aliases.has(alias), name == ":{alias}:"
+pub proof fn a_name_becomes_its_own_emoji(
+  rows: [Entry],
+  entry: Entry,
+  alias: Text,
+  typed: Text,
+  name: Str,
+) {
+  require spells_alias(rows, entry, alias, typed), name == ":{typed}:"
+  claim if Table(rows) returns emojis { emojis.named(typed) == entry }
   claim if Table(rows) returns emojis and emojis.to_emoji(name) returns converted {
     converted == entry.sequence
   }
 
-  if Table(rows) returns emojis { emojis.names.lone_name_is_read(alias, entry.sequence) }
+  if Table(rows) returns emojis {
+    emojis.names.capitals_are_read(rows, entry, alias, typed)
+    emojis.names.lone_name_is_read(typed, entry.sequence)
+  }
+}
+
+// The table never guesses which of two emoji was meant.
+pub proof fn capitals_that_tell_emoji_apart_have_to_match(
+  rows: [Entry],
+  entry: Entry,
+  alias: Text,
+  typed: Text,
+) {
+  require rows.has(entry), entry.aliases.has(alias), needs_capitals(rows, entry, alias)
+  require are_alike(typed, alias), not rows.any(row => row.aliases.has(typed))
+  claim if Table(rows) returns emojis {
+    emojis.named(typed) is none and emojis.names.sequence_of(typed) is none
+  }
+
+  if Table(rows) returns emojis { emojis.names.capitals_are_read(rows, entry, alias, typed) }
+}
+
+// A word between colons isn't converted if it's no name, or if it's escaped.
+pub proof fn an_unconverted_word_keeps_its_capitals(emojis: Table, word: Str, text: Str) {
+  require not word.has(':'), not word.has('\\')
+  require text == if emojis.names.sequence_of(word) is none { ":{word}:" } else { ":\\{word}:" }
+  claim if emojis.to_emoji(text) returns converted { converted == ":{word}:" }
+
+  emojis.names.lone_word_is_kept(word)
 }
 
 pub proof fn a_toned_name_becomes_its_own_emoji_in_that_tone(
   rows: [Entry],
   entry: Entry,
   alias: Text,
+  typed: Text,
   tone: Tone,
+  typed_suffix: Str,
   name: Str,
 ) {
-  require rows.has(entry), entry.tones is not none, entry.aliases.has(alias)
-  require name == toned_name(alias, tone)
+  require spells_alias(rows, entry, alias, typed), entry.tones is not none
+  require are_alike(typed_suffix, suffix(tone)), name == ":{typed}:{typed_suffix}"
   claim if Table(rows) returns emojis and emojis.to_emoji(name) returns converted {
     converted == toned(entry.sequence, tone) and sequences.is_whole(converted)
   }
 
   if Table(rows) returns emojis {
-    emojis.names.lone_toned_name_is_read(alias, entry.sequence, tone)
+    emojis.names.capitals_are_read(rows, entry, alias, typed)
+    emojis.names.lone_toned_name_is_read(typed, entry.sequence, tone, typed_suffix)
   }
 }
 

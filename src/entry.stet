@@ -1,5 +1,6 @@
 // The rows that a user supplies, and what can be wrong with them.
 import json { Json }
+import ./proofs/capitals { are_alike }
 import ./sequences
 import ./version { Version }
 
@@ -29,6 +30,25 @@ pub spec fn are_distinct(rows: [Entry]) -> Bool {
   every j in 0..rows.size {
     every i in 0..j { rows[i].sequence != rows[j].sequence }
   }
+}
+
+// Whether one of the entry's aliases differs from `word` at most in capitals.
+pub spec fn has_alias_like(entry: Entry, word: [u8]) -> Bool {
+  any alias in entry.aliases { are_alike(word, alias) }
+}
+
+// Whether the table uses the capitals of this alias of `entry` to tell it from another emoji.
+pub spec fn needs_capitals(rows: [Entry], entry: Entry, alias: [u8]) -> Bool {
+  any other in rows {
+    other.sequence != entry.sequence and has_alias_like(other, alias)
+  }
+}
+
+// Whether `typed` is a way to write this alias of `entry`.
+pub spec fn spells_alias(rows: [Entry], entry: Entry, alias: Text, typed: [u8]) -> Bool {
+  rows.has(entry)
+    and entry.aliases.has(alias)
+    and (typed == alias or (are_alike(typed, alias) and not needs_capitals(rows, entry, alias)))
 }
 
 // Whether the entry has a name to write, with no emoji in it.

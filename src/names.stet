@@ -11,7 +11,8 @@
 // as ":skin-tone-4:" is read as its tone. So only there is a suffix escaped, in the same way.
 part proofs/names
 
-import ./entry { Entry, TableError, are_distinct, has_plain_name }
+import ./entry { Entry, TableError, are_distinct, has_plain_name, needs_capitals, spells_alias }
+import ./proofs/capitals { alike_in_lowercase, are_alike }
 import ./sequences
 import ./tones { Tone, Tones }
 
@@ -30,6 +31,20 @@ pub type Names {
 }
   claim every alias, _ in @sequence_by_alias { not alias.has(':') and not alias.has('\\') }
 
+  // Each alias has a reading, and one that isn't exact gives the alias's own sequence.
+  claim every alias, sequence in @sequence_by_alias {
+    alias.size <= @longest_alias_size
+      and @reading_by_lowercase.get(alias.lower_ascii()) is some(reading)
+      and if reading is :like(first) { @sequence_by_alias.get(first) == sequence }
+  }
+
+  claim every lower, reading in @reading_by_lowercase {
+    match reading {
+      :like(first) => @sequence_by_alias.has(first) and first.lower_ascii() == lower
+      :exact => has_two_sequences(@sequence_by_alias, lower)
+    }
+  }
+
   // The name that's written for a sequence is read as that sequence.
   claim every sequence, name in @name_by_sequence { @sequence_by_alias.get(name) == sequence }
 
@@ -46,7 +61,7 @@ pub fn Names.new(rows: [Entry], take row_tones: Tones) -> Names {
   // Every alias is read as its own entry's sequence, so none can mean two.
   claim if succeeds {
     every entry in rows {
-      every alias in entry.aliases { result.sequence_of(alias) == entry.sequence }
+      every alias in entry.aliases { result.sequence_by_alias.get(alias) == entry.sequence }
     }
   }
 
@@ -59,9 +74,7 @@ pub fn Names.new(rows: [Entry], take row_tones: Tones) -> Names {
   }
 
   claim if succeeds {
-    every alias: Text {
-      result.sequence_of(alias) is none or rows.any(entry => entry.aliases.has(alias))
-    }
+    every alias, _ in result.sequence_by_alias { rows.any(entry => entry.aliases.has(alias)) }
   }
 
   claim if succeeds {
@@ -147,6 +160,7 @@ pub fn Names.is_exact(self, alias: Str) -> Bool { @alias_like(alias) is none }
 // Returns an alias that differs from `word` at most in capitals, and isn't exact.
 fn Names.alias_like(self, word: Str) -> Str? {
   from self
+  claim result == @first_like(word)
 
   // What stands between two colons is often whole sentences, which aren't worth copying.
   if word.size > @longest_alias_size { return none }

@@ -11,17 +11,35 @@ spec fn look_up(map: Map<Text, Text>, key: [u8]) -> [u8]? {
   }
 }
 
-// The sequence that `word` is read as.
-pub spec fn Names.meaning(self, word: [u8]) -> [u8]? {
-  if look_up(@sequence_by_alias, word) is some(sequence) { return sequence }
+// Whether two aliases that are `lower` in lowercase belong to different emoji.
+spec fn has_two_sequences(sequence_by_alias: Map<Text, Text>, lower: Str) -> Bool {
+  any alias, sequence in sequence_by_alias {
+    alias.lower_ascii() == lower and any other, other_sequence in sequence_by_alias {
+      other.lower_ascii() == lower and other_sequence != sequence
+    }
+  }
+}
+
+// `alias_like`, for any bytes.
+spec fn Names.first_like(self, word: [u8]) -> Text? {
+  claim if result is some(alias) { @sequence_by_alias.has(alias) and are_alike(word, alias) }
+
   lower = word.lower_ascii()
   if lower.size <= Size.max_items()
       and is_utf8(lower)
       and @reading_by_lowercase.get(lower) is some(:like(alias)) {
-    look_up(@sequence_by_alias, alias)
+    alias
   } else {
     none
   }
+}
+
+// The sequence that `word` is read as.
+pub spec fn Names.meaning(self, word: [u8]) -> [u8]? {
+  claim result is none or not (word.has(':') or word.has('\\'))
+
+  if look_up(@sequence_by_alias, word) is some(sequence) { return sequence }
+  look_up(@sequence_by_alias, try @first_like(word))
 }
 
 pub spec fn Names.name_of(self, sequence: [u8]) -> [u8]? { look_up(@name_by_sequence, sequence) }
@@ -162,7 +180,14 @@ proof fn full_name_reads_back(names: Names, sequence: [u8], name: [u8], tail: [u
     name_reads_back(names, sequence, alias, tail, rest)
   } else if names.tones.origin(sequence) is some(origin)
       and names.name_of(origin.base.sequence) is some(alias) {
-    toned_name_is_read(names, origin.base.sequence, alias, origin.tone, tail)
+    toned_name_is_read(
+      names,
+      origin.base.sequence,
+      alias,
+      origin.tone,
+      tones.suffix(origin.tone),
+      tail,
+    )
   }
 }
 
@@ -174,13 +199,21 @@ proof fn name_reads_back(names: Names, sequence: [u8], alias: [u8], tail: [u8], 
   name_is_cut_out(alias, tail)
 }
 
-proof fn toned_name_is_read(names: Names, base: [u8], alias: [u8], tone: Tone, tail: [u8]) {
+proof fn toned_name_is_read(
+  names: Names,
+  base: [u8],
+  alias: [u8],
+  tone: Tone,
+  suffix: [u8],
+  tail: [u8],
+) {
+  require are_alike(suffix, tones.suffix(tone))
   require names.meaning(alias) == some(base), names.tones.has_base(base)
-  claim names.decoded([':'] + alias + [':'] + tones.suffix(tone) + tail)
+  claim names.decoded([':'] + alias + [':'] + suffix + tail)
     == tones.toned(base, tone) + names.decoded(tail)
 
-  name_is_cut_out(alias, tones.suffix(tone) + tail)
-  suffix_is_read(tone, tail)
+  name_is_cut_out(alias, suffix + tail)
+  suffix_is_read(tone, suffix, tail)
 }
 
 proof fn name_is_cut_out(word: [u8], tail: [u8]) {
@@ -191,8 +224,10 @@ proof fn name_is_cut_out(word: [u8], tail: [u8]) {
   claim text[1..].cut(':').0 == word and text[1..].cut(':').1 == some(tail)
 }
 
-proof fn suffix_is_read(tone: Tone, tail: [u8]) {
-  spec text = tones.suffix(tone) + tail
+proof fn suffix_is_read(tone: Tone, suffix: [u8], tail: [u8]) {
+  require are_alike(suffix, tones.suffix(tone))
+
+  spec text = suffix + tail
   claim suffix_tone(text, false) == tone and text[1] != '\\' and text[suffix_size..] == tail
 }
 
@@ -326,16 +361,51 @@ pub proof fn Names.other_text_is_kept(self, text: [u8]) {
   }
 }
 
+pub spec fn Names.has_aliases_of(self, rows: [Entry]) -> Bool {
+  (every entry in rows {
+    every alias in entry.aliases { @sequence_by_alias.get(alias) == entry.sequence }
+  }) and every alias, _ in @sequence_by_alias { rows.any(entry => entry.aliases.has(alias)) }
+}
+
+pub proof fn Names.capitals_are_read(self, rows: [Entry], entry: Entry, alias: Text, typed: Text) {
+  require @has_aliases_of(rows), rows.has(entry), entry.aliases.has(alias), are_alike(typed, alias)
+  claim @is_exact(alias) == needs_capitals(rows, entry, alias)
+  claim if spells_alias(rows, entry, alias, typed) { @sequence_of(typed) == entry.sequence }
+  claim if @is_exact(alias) and not rows.any(row => row.aliases.has(typed)) {
+    @sequence_of(typed) is none
+  }
+
+  prove every word: Text {
+    are_alike(alias, word) == (alias.lower_ascii() == word.lower_ascii())
+  } by {
+    alike_in_lowercase(alias, word)
+  }
+}
+
+pub proof fn Names.lone_word_is_kept(self, word: Str) {
+  require not word.has(':'), not word.has('\\')
+  claim @decoded(
+    [':'] + (if @sequence_of(word) is none { [] } else { ['\\'] }) + word.bytes + [':']
+  ) == [':'] + word.bytes + [':']
+
+  name_is_cut_out(word, [])
+  if @sequence_of(word) is none {
+    colon_is_kept(self, [], word.bytes + [':'])
+  } else {
+    escape_is_removed(self, [], word.bytes + [':'])
+  }
+}
+
 pub proof fn Names.lone_name_is_read(self, alias: Str, sequence: Str) {
   require @sequence_of(alias) == sequence
   claim @decoded([':'] + alias.bytes + [':']) == sequence
 }
 
-pub proof fn Names.lone_toned_name_is_read(self, alias: Str, base: Str, tone: Tone) {
-  require @sequence_of(alias) == base, @tones.is_base(base)
-  claim @decoded([':'] + alias.bytes + [':'] + tones.suffix(tone)) == tones.toned(base, tone)
+pub proof fn Names.lone_toned_name_is_read(self, alias: Str, base: Str, tone: Tone, suffix: [u8]) {
+  require @sequence_of(alias) == base, @tones.is_base(base), are_alike(suffix, tones.suffix(tone))
+  claim @decoded([':'] + alias.bytes + [':'] + suffix) == tones.toned(base, tone)
 
-  toned_name_is_read(self, base, alias, tone, [])
+  toned_name_is_read(self, base, alias, tone, suffix, [])
 }
 
 pub proof fn Names.lone_sequence_is_named(self, sequence: [u8], name: [u8]) {
