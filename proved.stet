@@ -183,11 +183,17 @@ pub proof fn no_name_is_misread_as_an_emoticon(
   rows: [Entry],
   entry: Entry,
   alias: Text,
-  name: Str,
+  typed: Text,
+  name: Text,
 ) {
-  require rows.has(entry), entry.aliases.has(alias), name == ":{alias}:"
+  require spells_alias(rows, entry, alias, typed), name == ":{typed}:"
   claim if Table(rows) returns emojis and emojis.convert_emoticons(name) returns converted {
     converted == name or converted == entry.sequence
+  }
+
+  if Table(rows) returns emojis {
+    emojis.names.capitals_are_read(rows, entry, alias, typed)
+    clashes.name_is_not_misread(rows, emojis.names, emojis.emoticons, entry, alias, typed, name)
   }
 }
 
@@ -195,13 +201,22 @@ pub proof fn no_toned_name_is_misread_as_an_emoticon(
   rows: [Entry],
   entry: Entry,
   alias: Text,
+  typed: Text,
   tone: Tone,
-  name: Str,
+  typed_suffix: Str,
+  name: Text,
 ) {
-  require rows.has(entry), entry.tones is not none, entry.aliases.has(alias)
-  require name == toned_name(alias, tone)
+  require spells_alias(rows, entry, alias, typed), entry.tones is not none
+  require are_alike(typed_suffix, suffix(tone)), name == ":{typed}:{typed_suffix}"
   claim if Table(rows) returns emojis and emojis.convert_emoticons(name) returns converted {
     converted == name or converted == toned(entry.sequence, tone)
+  }
+
+  if Table(rows) returns emojis {
+    emojis.names.capitals_are_read(rows, entry, alias, typed)
+    clashes.toned_name_is_not_misread(
+      rows, emojis.names, emojis.emoticons, entry, alias, typed, tone, typed_suffix, name,
+    )
   }
 }
 

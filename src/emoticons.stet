@@ -7,6 +7,7 @@ part proofs/emoticons
 
 import unicode
 import ./entry { Entry, TableError }
+import ./proofs/capitals { are_alike }
 import ./proofs/points { first_point, is_space_point, point_from_end }
 
 // What may come between an emoticon and the space after it, as in "(see you :))."
@@ -29,6 +30,13 @@ pub type Emoticons {
   }
 
   claim every _, sizes in @sizes_by_first_byte { sizes.is_sorted() }
+  claim every spelling, _ in @sequence_by_spelling {
+    @spellings_by_lowercase.get(spelling.lower_ascii()) is some(listed) and listed.has(spelling)
+  }
+
+  claim every lower, listed in @spellings_by_lowercase {
+    every spelling in listed { spelling.lower_ascii() == lower }
+  }
 
 pub fn Emoticons.new(rows: [Entry]) -> Emoticons {
   // Every emoticon is read as its own entry's sequence, so none can mean two.
@@ -109,24 +117,55 @@ pub fn Emoticons.convert(self, text: Str) -> Text {
 // emoticon's capitals there. It's inline because it's asked of every byte of every name.
 pub inline fn Emoticons.alike_at(self, lower: Str, start: Size, depth: Size) -> List<Text> {
   require start < lower.size
+  claim every spelling in result {
+    lower.slice(start, start + spelling.size) == spelling.lower_ascii()
+  }
 
+  claim @lists_all_alike(lower, start, depth, result)
+
+  if not lower.is_boundary(start) or not is_word_start(lower[..start]) { return [] }
+
+  first = lower[start]
+  alike = @alike_by_first_byte(lower, start, depth, first)
+  if not first.is_letter() { return alike }
+  alike + @alike_by_first_byte(lower, start, depth, first.upper_ascii())
+}
+
+// Tries just the sizes of the emoticons that begin with `first`.
+fn Emoticons.alike_by_first_byte(
+  self,
+  lower: Str,
+  start: Size,
+  depth: Size,
+  first: u8,
+) -> List<Text> {
+  claim every spelling in result {
+    lower.slice(start, start + spelling.size) == spelling.lower_ascii()
+  }
+
+  claim every spelling, _ in @sequence_by_spelling {
+    if spelling[0] == first and could_stand_alone(spelling, lower, start, depth) {
+      result.has(spelling)
+    }
+  }
+
+  sizes = @sizes_by_first_byte.get(first) else return []
   var alike = List<Text>()
-  if not lower.is_boundary(start) or not is_word_start(lower[..start]) { return alike }
-
-  for first in [lower[start], lower[start].upper_ascii()] {
-    sizes = @sizes_by_first_byte.get(first) else continue
-    for size in sizes {
-      end = start + size
-      if end > lower.size { break }
-      if lower.slice(start, end) is some(typed)
-          and @spellings_by_lowercase.get(typed) is some(spellings)
-          and is_word_end(lower[end..])
-          and not (depth > 0 and could_end_remark(typed)) {
-        alike.extend(spellings)
+  for at, size in sizes {
+    invariant every spelling, _ in @sequence_by_spelling {
+      if sizes[..at].has(spelling.size) and could_stand_alone(spelling, lower, start, depth) {
+        alike.has(spelling)
       }
     }
 
-    if not first.is_letter() { break }
+    end = start + size
+    if end > lower.size { break }
+    if lower.slice(start, end) is some(typed)
+        and @spellings_by_lowercase.get(typed) is some(spellings)
+        and is_word_end(lower[end..])
+        and not (depth > 0 and could_end_remark(typed)) {
+      alike.extend(spellings)
+    }
   }
 
   alike

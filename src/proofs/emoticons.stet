@@ -102,3 +102,67 @@ pub proof fn Emoticons.word_is_kept_or_whole(self, word: Str) {
 
   if end == 0 { @rest_of_word_is_kept(word, 0, 0) } else { utf8_match(word, word.bytes[..end], 0) }
 }
+
+// Whether `spelling` would stand alone at `start`, if `lower` had its capitals there.
+spec fn could_stand_alone(spelling: Str, lower: Str, start: Size, depth: Int) -> Bool {
+  end = start + spelling.size
+  lower.slice(start, end) is some(typed)
+    and typed == spelling.lower_ascii()
+    and ends_in_space(lower.bytes[..start])
+    and closes_word(lower.bytes[end..])
+    and not (depth > 0 and is_word_then_parenthesis(typed))
+}
+
+pub spec fn Emoticons.lists_all_alike(
+  self,
+  lower: Str,
+  start: Size,
+  depth: Int,
+  alike: [Text],
+) -> Bool {
+  every spelling, _ in @sequence_by_spelling {
+    if could_stand_alone(spelling, lower, start, depth) { alike.has(spelling) }
+  }
+}
+
+// In any capitals, either the byte at `start` is copied, or one of `alike` is there.
+pub proof fn Emoticons.byte_is_kept_or_listed(
+  self,
+  text: Str,
+  lower: Str,
+  start: Size,
+  depth: Size,
+  alike: [Text],
+) {
+  require start < text.size, depth < Size.max_items(), lower == text.lower_ascii()
+  require @lists_all_alike(lower, start, depth, alike)
+  claim @converted(text, start, depth)
+      == [text[start]] + @converted(text, start + 1, next_depth(depth, lower[start]))
+    or any spelling in alike { text.bytes[start..].starts_with(spelling) }
+
+  end = @longest_end(text, start, text.size, depth)
+  if end > start {
+    spelling = text.bytes[start..end]
+    utf8_match(text, spelling, start)
+    capitals_are_no_space(text.bytes[..start], lower.bytes[..start])
+    capitals_close_no_word(text.bytes[end..], lower.bytes[end..])
+    prove is_word_then_parenthesis(spelling) == is_word_then_parenthesis(lower.bytes[start..end])
+    prove could_stand_alone(text[start..end], lower, start, depth)
+    prove alike.has(text[start..end])
+  }
+}
+
+proof fn capitals_are_no_space(text: [u8], other: [u8]) {
+  require are_alike(text, other)
+  claim if is_space_point(first_point(text)) { first_point(other) == first_point(text) }
+  claim if ends_in_space(text) { ends_in_space(other) }
+}
+
+proof fn capitals_close_no_word(text: [u8], other: [u8]) {
+  require are_alike(text, other), closes_word(text)
+  claim closes_word(other)
+
+  if text.find_where(byte => byte is not ('.' | ',' | '!' | '?' | ')')) is some(end) {
+    capitals_are_no_space(text[end..], other[end..])
+  }
+}
