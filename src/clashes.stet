@@ -82,15 +82,12 @@ fn check_name(emoticons: Emoticons, alias: Str, name: Str, fixed: Size, sequence
   var depth: Size = 0
   for start in 0..name.size {
     invariant depth <= start
+
+    // A spelling that's misread is found where its first emoticon begins.
     invariant is_clear_up_to(emoticons, name, fixed, sequence, start, depth)
 
     alike = emoticons.alike_at(lower, start, depth)
-    for count, emoticon in alike {
-      invariant every tried in alike[..count] {
-        is_harmless(emoticons, name, fixed, start, tried, sequence)
-      }
-
-      proof fits_in_any_capitals(name, start, emoticon)
+    for emoticon in alike {
       if misread_with(emoticons, name, fixed, start, emoticon, sequence) is not none {
         fail TableError.clash(alias, emoticon)
       }

@@ -98,8 +98,6 @@ pub fn Names.new(rows: [Entry], take row_tones: Tones) -> Names {
       any i in 0..at { rows[i].sequence == sequence }
     }
 
-    invariant if are_distinct(rows) { names.writes_first_aliases(rows[..at]) }
-
     // An older device may need the name, so there has to be one.
     if entry.aliases.is_empty() { fail TableError.no_alias(entry.sequence) }
     for count, alias in entry.aliases {
@@ -256,6 +254,9 @@ pub fn Names.decode(self, text: Str) -> Text {
     } else {
       // The closing colon is left to be read again, since it may open a name.
       out.push(':')
+
+      // A word with no backslash has been looked up already.
+      prove word.starts_with(`\`) or word.bytes.trim_start_chars("\\") == word.bytes
       if closed is not none and word.starts_with(`\`) and @resembles_alias(word) {
         rest = rest[1..]
       }

@@ -64,7 +64,6 @@ proof fn next_byte_is_clear(
         == [typed[start]] + emoticons.converted(typed, start + 1, next)
     }
   } by {
-    alike_in_lowercase(typed, name)
     emoticons.byte_is_kept_or_listed(typed, lower, start, depth, alike)
   }
 }
@@ -72,11 +71,6 @@ proof fn next_byte_is_clear(
 // Whether `name` has `emoticon` at `start`, apart from capitals.
 spec fn fits(name: Str, start: Size, emoticon: Str) -> Bool {
   name.slice(start, start + emoticon.size) is some(there) and are_alike(emoticon, there)
-}
-
-proof fn fits_in_any_capitals(name: Str, start: Size, emoticon: Str) {
-  require name.lower_ascii().slice(start, start + emoticon.size) == emoticon.lower_ascii()
-  claim fits(name, start, emoticon)
 }
 
 spec fn differs_only_at(one: [u8], other: [u8], letters: [Size]) -> Bool {
@@ -108,16 +102,6 @@ proof fn both_cases_are_safe(
   require is_safe_at(emoticons, typed, letters[..count], sequence)
   require is_safe_at(emoticons, other, letters[..count], sequence)
   claim is_safe_at(emoticons, typed, letters[..count + 1], sequence)
-
-  prove every text: Text {
-    if differs_only_at(text, typed, letters[..count + 1]) {
-      if text[letters[count]] == typed[letters[count]] {
-        differs_only_at(text, typed, letters[..count])
-      } else {
-        differs_only_at(text, other, letters[..count])
-      }
-    }
-  }
 }
 
 pub proof fn name_is_not_misread(

@@ -146,9 +146,7 @@ pub proof fn Emoticons.byte_is_kept_or_listed(
     utf8_match(text, spelling, start)
     capitals_are_no_space(text.bytes[..start], lower.bytes[..start])
     capitals_close_no_word(text.bytes[end..], lower.bytes[end..])
-    prove is_word_then_parenthesis(spelling) == is_word_then_parenthesis(lower.bytes[start..end])
     prove could_stand_alone(text[start..end], lower, start, depth)
-    prove alike.has(text[start..end])
   }
 }
 
@@ -161,8 +159,4 @@ proof fn capitals_are_no_space(text: [u8], other: [u8]) {
 proof fn capitals_close_no_word(text: [u8], other: [u8]) {
   require are_alike(text, other), closes_word(text)
   claim closes_word(other)
-
-  if text.find_where(byte => byte is not ('.' | ',' | '!' | '?' | ')')) is some(end) {
-    capitals_are_no_space(text[end..], other[end..])
-  }
 }

@@ -253,7 +253,6 @@ proof fn alias_is_no_suffix(names: Names, sequence: [u8], alias: [u8], tail: [u8
   prove names.meaning(alias) == some(sequence)
 
   name_is_cut_out(alias, tail)
-  prove alias.trim_start_chars("\\") == alias
 }
 
 proof fn written_reads_back(names: Names, plain: [u8], is_after_base: Bool, tail: [u8]) {
@@ -284,8 +283,6 @@ proof fn suffix_is_kept(names: Names, plain: [u8], tail: [u8]) {
 
 proof fn escape_keeps_suffix(rest: [u8]) {
   claim suffix_tone([':'] + ['\\'] + rest, false) == suffix_tone([':'] + rest, false)
-
-  backslash_is_trimmed(rest.cut(':').0)
 }
 
 // `tail` is what's written after the escaped text: either nothing, or a name and all that follows.
@@ -324,7 +321,6 @@ proof fn escape_is_removed(names: Names, before: [u8], rest: [u8]) {
   remainder = closed else []
   cut_join(before, ':', ['\\'] + rest)
   cut_join(['\\'] + word, ':', remainder)
-  prove names.meaning(['\\'] + word) is none
   backslash_is_trimmed(word)
 }
 
