@@ -28,11 +28,11 @@ demo/main.stet follows a chat message from the keyboard to three devices.
 |-|-|
 | `Table(entries)`, `Table.from_json(source)` | Checks and indexes a table. It fails on a row that's unusable or ambiguous, or on a clash, and says why. |
 | `to_names(text)` | Replaces emoji with names. Text that would be read as a name gets a backslash, as in `:\wave:`. |
-| `to_emoji(text)` | Replaces names with emoji, and removes those backslashes. |
+| `to_emoji(text)` | Replaces names, in any capitals from A to Z, with emoji, and removes those backslashes. |
 | `convert_emoticons(text)` | Replaces each emoticon that stands between spaces or the ends of the text. Any of `.,!?)` may follow it. A word or a number that closes a parenthesis, as in `(see you at 8)`, is left alone. |
 | `for_device(text, version)` | Replaces each emoji that's newer than `version` with a simpler one or its name. Show the result, but don't store it. |
 | `scan(text)` | Lists every emoji, with its byte offset, its entry if it has one, and its origin if it's a toned form. |
-| `find(sequence)`, `named(alias)` | Looks up one entry. |
+| `find(sequence)`, `named(alias)` | Looks up one entry. `named` reads capitals as `to_emoji` does. |
 | `origin_of(sequence)` | Looks up a toned form's tone, and the entry that it comes from. |
 | `Version(13, 1)`, `Version.read("13.1")` | Makes a version. `read` returns none if the text is not one. |
 
@@ -49,6 +49,13 @@ In JSON it's an array of objects with these fields, as in demo/emoji.json.
 | `tones` | Optional. The version in which its skin tones appeared, such as `"1.0"`. See Skin tones, below. |
 
 With no `fallback`, an emoji that's too new is sent with more or fewer U+FE0F, if the table lists such a spelling that the device has. Otherwise it loses its skin tone or its last joined parts, until it's one that both the table and the device have. So 👩🏽‍🚀 tries 👩‍🚀, 👩🏽, 👩 and then its name. A flag is never simplified. An emoji also gets its name if its substitute would merge with the emoji beside it, as 🇬🇧 would after a stray 🇦.
+
+### Capitals
+In a name, and in a toned name's suffix, the letters A to Z count the same as a to z. So `:Wave:` and `:WAVE:` are 👋, and `named("ok_hand")` finds the alias `OK_hand`. **Every other character has to match exactly,** so `Ç` isn't `ç`. So does an emoticon, since `:D` and `:d` are different faces.
+
+If two emoji have aliases that differ only in those capitals, these aliases are read only as the table spells them. With `OK` for 🆗 and `ok` for 🙆, `:Ok:` is plain text.
+
+A name is written as the table spells it, and text that isn't converted keeps its capitals. `to_names` escapes a name in any capitals that would be read, as in `:\Wave:`. A `:Wave:` that was stored before this package read capitals has no backslash, and now comes out as 👋.
 
 ### Skin tones
 An entry with `tones` also stands for five *toned forms*. Tones 2 to 6 are 🏻, 🏼, 🏽, 🏾 and 🏿. The tone goes after the sequence's first character, and takes the place of a U+FE0F there.
@@ -76,21 +83,23 @@ A table that uses `tones` is also refused in these cases.
 | `:tones_too_old(sequence)` | An entry's `tones` is older than its `version`. |
 | `:cannot_take_tones(sequence)` | An entry with `tones` begins with a keycap or a flag letter, or has a skin tone already. Beyond that, the table is trusted on which emoji take tones. |
 | `:repeated_toned_form(form)` | Two entries would give the same toned form, as ✌ would with and without U+FE0F. |
-| `:reserved_alias(alias)` | One of `skin-tone-2` to `skin-tone-6` is an alias of anything but that very tone, listed by itself. |
+| `:reserved_alias(alias)` | One of `skin-tone-2` to `skin-tone-6`, in any capitals, is an alias of anything but that very tone, listed by itself. |
 | `:clash(alias, emoticon)` | A toned name that's made from `alias` clashes with an emoticon, as below. |
 
 ### Clashes
-A table is refused if `convert_emoticons`, given just one of its names with the colons, or `to_emoji`, given just one of its emoticons, would change that into anything but its own emoji. Every alias counts, with each suffix too if its entry has `tones`, even against its own entry's emoticons, and the order of the rows doesn't matter.
+A table is refused if `convert_emoticons`, given just one of its names with the colons, or `to_emoji`, given just one of its emoticons, would change that into anything but its own emoji. Every alias counts, in all the capitals that it's read in, with each suffix too if its entry has `tones`, even against its own entry's emoticons, and the order of the rows doesn't matter.
 
 | Alias | Emoticon | The table |
 |-|-|-|
 | `x` | `:x:` | Clashes, unless both belong to the same entry. |
+| `x` | `:X:` | The same, since `:X:` is that name too. |
 | `P button` | `:P` | Clashes, since `:P button:` would lose its first word. |
+| `vitamin d` | `D:` | Clashes, since `:vitamin D:` would lose its last word. |
 | `o` | `>:o:<` | Clashes, since it would become `>⭕<`. |
 | `x` | `:\x:` | Clashes, since it would lose its backslash. |
 | `P_button` | `:P` | Loads, since `:P` doesn't stand alone in `:P_button:`. |
 
-The error is `:clash(alias, emoticon)`, and its message gives both, so that you can rename one. If there are several clashes, it gives one of them. Any other fault in the table is reported first.
+The error is `:clash(alias, emoticon)`, and its message gives both as the table spells them, so that you can rename one. If there are several clashes, it gives one of them. Any other fault in the table is reported first.
 
 ## Limits
 - An emoji with two tones, such as two people holding hands, needs its own row, since `tones` only puts one, after the first character.
@@ -98,7 +107,7 @@ The error is `:clash(alias, emoticon)`, and its message gives both, so that you 
 - An emoji that's unknown because of U+FE0E, a stray joiner or an unlisted skin tone passes through `for_device`, and so does a bare text sign such as `🕵` that the table doesn't list that way. An old device may show a box for it.
 - A version's two parts are whole numbers, even in a JSON number. So 15.10 is newer than 15.1, and 0.60 isn't 0.6.
 - A clash is looked for in each name and emoticon by itself. The two can still overlap in a longer text: with the alias `vitamin D` and the emoticon `D:)`, the conversion that you call first decides what `:vitamin D:)` becomes.
-- Loading a table takes the time of converting each of its names, toned names and emoticons once. That's slow only where very long aliases with spaces in them meet long emoticons: one alias of 200,000 words, with emoticons of 1,000 different sizes, takes about 8 seconds.
+- Loading a table takes about the time of converting each of its names, toned names and emoticons once. That's slow where very long aliases with spaces in them meet long emoticons: one alias of 200,000 words, with emoticons of 1,000 different sizes, takes about 8 seconds. Words that differ only in capitals are also compared in pairs: 10,000 spellings of one alias, each with its name as an emoticon, take about a second.
 
 ## What's proved
 These hold for every table that's accepted and every text, whenever the call returns. The laws about whole calls are in proved.stet, and the terms that the claims use are in src/proofs/.
@@ -108,15 +117,16 @@ These hold for every table that's accepted and every text, whenever the call ret
 - `scan` lists each of those sequences once, in order, with its entry and its origin. It leaves out only a text sign that the table doesn't list.
 
 **Lookups**
-- `find` and `named` return each row as it was given, and the table has no entry, name or emoticon that isn't in a row, apart from the toned forms and their names.
+- `find` and `named` return each row as it was given, and the table has no entry, name or emoticon that isn't in a row, apart from the toned forms, their names, and names in other capitals.
 - A toned form that's spelled exactly is found with its entry and its tone, and with `tones` as its version unless it has a row of its own. Only what's found as a toned form has an origin.
 - An emoji that's spelled with other U+FE0F than the table's is found as the newest of its listed spellings, unless it's a text sign. It's never found as some other emoji. Which sequences are text signs, and the step that drops U+FE0F, are only tested.
 
 **Names**
 - Converting to names and back with the same table restores the text exactly.
-- `to_names` replaces each whole sequence that's spelled as in the table with its first alias, and any other toned form with its first toned name. It copies all the rest, unknown emoji included. It adds a backslash only where an alias, after any backslashes, would stand between two colons, or where a suffix would, right after the name of an entry with `tones`.
-- Each alias is read as its own row's emoji, so none means two, and no other word is read as one.
-- Each toned name is read as its own entry's emoji in that tone, whatever follows it. That the toned form is one whole emoji is checked each time a table is loaded.
+- `to_names` replaces each whole sequence that's spelled as in the table with its first alias, and any other toned form with its first toned name. It copies all the rest, unknown emoji included. It adds a backslash only where an alias, after any backslashes, would stand between two colons, or where a suffix would, right after the name of an entry with `tones`. Both count in any capitals that they're read in.
+- Each alias is read as its own row's emoji, so none means two. `to_emoji` and `named` read it in any capitals from A to Z, unless another emoji has an alias that differs from it only in those, and then just as it's spelled. No other word is read as one.
+- Text that isn't converted keeps its capitals, even if it's a word between colons, or a name that loses its backslash.
+- Each toned name is read as its own entry's emoji in that tone, whatever its suffix's capitals and whatever follows it. That the toned form is one whole emoji is checked each time a table is loaded.
 
 **Emoticons**
 - `convert_emoticons` goes from left to right, replaces the longest emoticon that stands alone, and copies all the rest. In any script, standing alone means that whitespace or the start of the text comes before it, and only `.,!?)` come between it and the next whitespace or the end, with the exception below. So nothing is converted inside a word, or inside a time or an address that has no spaces.
@@ -124,7 +134,7 @@ These hold for every table that's accepted and every text, whenever the call ret
 - Each emoticon becomes its own row's emoji, so none means two, and nothing else is taken for one.
 
 **Clashes**
-- `convert_emoticons` leaves a name or a toned name that's sent by itself as it is, or turns it into its own emoji. `to_emoji` does the same with an emoticon.
+- `convert_emoticons` leaves a name or a toned name that's sent by itself as it is, or turns it into its own emoji, in any capitals that it's read in. `to_emoji` does the same with an emoticon.
 - A table is refused for a clash only if it has one. Which alias and emoticon the error gives is only tested.
 
 **Older devices**
