@@ -1,0 +1,25 @@
+# Reviews
+
+## 2027-01-07, at 35dab48: no bug found
+README.md promised too much about parentheses, which is the first item for the owner below.
+
+### What was tried
+All of it went through the public calls, from a caller that isn't committed.
+- The ticket's eight cases.
+- 12,000 drawn tables, against a separate model in Python. They had aliases that differ only in capitals, `ç`, `İ`, the bytes next to A to Z, spaces, suffixes as aliases, and emoticons that look like names. The same 5,997 loaded, and the same 1,701 clashed. `to_emoji`, `convert_emoticons` and `named` agreed on 72,000 inputs each, and every text came back from its names.
+- 144,000 calls of `for_device` on 3,000 drawn tables, with tied versions, several spellings, `tones` and fallbacks in a circle. All agreed with a model.
+- A real table of 2,810 emoji, from Python's `rich`. It loads, and each of its 3,608 aliases is read in capitals.
+- JSON that's empty, cut short or deeply nested, or has odd versions, nulls, or a repeated or misspelled field.
+- Texts of about 10 MB: colons, backslashes, names, one joined sequence, flag letters and chat. Each goes through every conversion and `scan` in under a second. 60,000 entries with `tones` load in a second, and the two slow tables under README.md's Limits take about what it says.
+
+### For the owner to decide
+README.md or NOTES.md names each of these gaps, and each could hurt a user.
+1. **A word before `)` is safe only if the `)` is part of the emoticon, and a parenthesis is open.** With the emoticon `XD`, `(made in Adobe XD)` becomes `(made in Adobe 😆)`. That fits NOTES.md, and is right for `(lol XD)`. But README.md said that a word that closes a parenthesis is left alone, and the comment on `convert_emoticons` still does. Also, the `:)` in `(great:) see you at 8)` closes the parenthesis, so that becomes `(great:) see you at 😎`.
+2. **Names are converted inside addresses and code, now in capitals too.** With the real table, `to_emoji` turns `00:1A:AB:3F:CD:9E` into `00:1A🆎3F💿9E`, `2001:DB8:A:1::1` into `2001:DB8🅰1::1`, and `std::Key::new` into `std:🔑:new`. Text that went through `to_names` first is safe.
+3. **Stored text changes when the table does.** With `ok` for 🙆, a typed `:Ok:` is stored as `:\Ok:`. Add `OK` for 🆗, and it comes back with the backslash still in it. A `:Wave:` that was stored as plain text before capitals were read now comes back as 👋.
+4. **Some tables that loaded before capitals were read are now refused,** such as one with the alias `P button` and the emoticon `:p`. This is the open question in NOTES.md.
+5. **Ordinary text that's spelled as an emoticon is converted, and can't be restored.** `A) yes B) no` becomes `A) yes 😎 no`, `open D: now` becomes `open 🙁 now`, and `if x <3 then` becomes `if x ❤️ then`.
+6. **An old device can get an emoji that it can't show.** With 🫶 at 14.0 and no `tones`, a device of 0.6 gets 🫶🏽 as it is. It also gets 🫶 if U+FE0E or a stray joiner follows it.
+7. **A simpler emoji can say something else,** unless its row has a `fallback`. On a device of 15.0, the head that shakes "no" becomes 🙂, and the lime becomes 🍋.
+8. **`tones` is accepted on an emoji that needs two.** For people holding hands, a toned name gives a sequence with just the first person toned, which isn't one of Unicode's emoji.
+9. **A name and an emoticon can overlap.** With `vitamin d` and `D:)`, the text `:vitamin D:)` becomes `💊)` or `:vitamin 🙁`, depending on which conversion comes first.
