@@ -29,7 +29,7 @@ demo/main.stet follows a chat message from the keyboard to three devices.
 | `Table(entries)`, `Table.from_json(source)` | Checks and indexes a table. It fails on a row that's unusable or ambiguous, or on a clash, and says why. |
 | `to_names(text)` | Replaces emoji with names. Text that would be read as a name gets a backslash, as in `:\wave:`. |
 | `to_emoji(text)` | Replaces names, in any capitals from A to Z, with emoji, and removes those backslashes. |
-| `convert_emoticons(text)` | Replaces each emoticon that stands between spaces or the ends of the text. Any of `.,!?)` may follow it. A word or a number that closes a parenthesis, as in `(see you at 8)`, is left alone. |
+| `convert_emoticons(text)` | Replaces each emoticon that stands between spaces or the ends of the text. Any of `.,!?)` may follow it. One such as `8)` or `B)` is left alone while a parenthesis is open, as in `(see you at 8)`. |
 | `for_device(text, version)` | Replaces each emoji that's newer than `version` with a simpler one or its name. Show the result, but don't store it. |
 | `scan(text)` | Lists every emoji, with its byte offset, its entry if it has one, and its origin if it's a toned form. |
 | `find(sequence)`, `named(alias)` | Looks up one entry. `named` reads capitals as `to_emoji` does. |
@@ -112,29 +112,35 @@ The error is `:clash(alias, emoticon)`, and its message gives both as the table 
 ## What's proved
 These hold for every table that's accepted and every text, whenever the call returns. The laws about whole calls are in proved.stet, and the terms that the claims use are in src/proofs/.
 
+They rest on a few things that are only tested: which characters are emoji, accents or text signs such as `©`, which spellings count as the same emoji, and which of two versions is newer.
+
 **Sequences**
-- `to_names` and `for_device` look at every emoji in a text, and never cut one. A sequence never ends before a skin tone, a joiner, an emoji or text selector, a keycap's frame or a flag's tag, nor between a joiner and the emoji that it joins, nor between the two letters of a flag. Which other characters are pictures or accents comes from Unicode's tables, and is only tested.
+- `to_names` and `for_device` look at every emoji in a text, and never cut one. A sequence never ends before a skin tone, a joiner, an emoji or text selector, a keycap's frame or a flag's tag, nor between a joiner and the emoji that it joins, nor between the two letters of a flag.
 - `scan` lists each of those sequences once, in order, with its entry and its origin. It leaves out only a text sign that the table doesn't list.
 
 **Lookups**
 - `find` and `named` return each row as it was given, and the table has no entry, name or emoticon that isn't in a row, apart from the toned forms, their names, and names in other capitals.
 - A toned form that's spelled exactly is found with its entry and its tone, and with `tones` as its version unless it has a row of its own. Only what's found as a toned form has an origin.
-- An emoji that's spelled with other U+FE0F than the table's is found as the newest of its listed spellings, unless it's a text sign. It's never found as some other emoji. Which sequences are text signs, and the step that drops U+FE0F, are only tested.
+- An emoji with more or fewer U+FE0F than the table's is found as the newest of its listed spellings, unless it's a text sign. It's never found as some other emoji.
 
 **Names**
 - Converting to names and back with the same table restores the text exactly.
-- `to_names` replaces each whole sequence that's spelled as in the table with its first alias, and any other toned form with its first toned name. It copies all the rest, unknown emoji included. It adds a backslash only where an alias, after any backslashes, would stand between two colons, or where a suffix would, right after the name of an entry with `tones`. Both count in any capitals that they're read in.
-- Each alias is read as its own row's emoji, so none means two. `to_emoji` and `named` read it in any capitals from A to Z, unless another emoji has an alias that differs from it only in those, and then just as it's spelled. No other word is read as one.
+- `to_names` replaces each whole sequence that's spelled as in the table with its first alias, and any other toned form with its first toned name. It copies all the rest, unknown emoji included.
+- `to_names` adds a backslash only to text that could be read as a name or as a toned name's suffix, or as one that's already escaped.
+- `to_emoji` and `named` read each alias as its own row's emoji, in any capitals from A to Z. Where only capitals tell two emoji's aliases apart, they have to match exactly. No other word is read as an alias.
+- `to_emoji` goes from left to right, so of two names that share a colon, only the first is converted: `:wave:hello:` becomes `👋hello:`.
 - Text that isn't converted keeps its capitals, even if it's a word between colons, or a name that loses its backslash.
 - Each toned name is read as its own entry's emoji in that tone, whatever its suffix's capitals and whatever follows it. That the toned form is one whole emoji is checked each time a table is loaded.
 
 **Emoticons**
 - `convert_emoticons` goes from left to right, replaces the longest emoticon that stands alone, and copies all the rest. In any script, standing alone means that whitespace or the start of the text comes before it, and only `.,!?)` come between it and the next whitespace or the end, with the exception below. So nothing is converted inside a word, or inside a time or an address that has no spaces.
-- While a parenthesis is open, letters or digits and a `)` after them aren't converted, so `(Apt 8)` is safe. Any other word that's spelled just as one of the table's emoticons is converted, whatever its writer meant, as `D:` would be in `open D: now`.
+- While a parenthesis is open, an emoticon that begins with letters or digits and a `)`, such as `8)`, isn't converted. So `(Apt 8)` is safe. Any `)` that stays in the text closes a parenthesis, even the one in `great:)`.
+- Any other emoticon that stands alone is converted, whatever its writer meant, as `D:` would be in `open D: now`, and `XD` in `(made in Adobe XD)`.
 - Each emoticon becomes its own row's emoji, so none means two, and nothing else is taken for one.
 
 **Clashes**
-- `convert_emoticons` leaves a name or a toned name that's sent by itself as it is, or turns it into its own emoji, in any capitals that it's read in. `to_emoji` does the same with an emoticon.
+- `convert_emoticons` leaves a name or a toned name that's sent by itself as it is, or turns it into its own emoji, in any capitals that it's read in.
+- `to_emoji` leaves an emoticon that's sent by itself as it is, or turns it into its own emoji.
 - A table is refused for a clash only if it has one. Which alias and emoticon the error gives is only tested.
 
 **Older devices**
@@ -142,9 +148,9 @@ These hold for every table that's accepted and every text, whenever the call ret
 - All plain text, and each emoji that isn't too new, arrives unchanged and in order.
 - Each emoji that's sent, kept or substituted, is still one whole emoji where it stands, so nothing merges.
 - An emoji gets its name only if no substitute was found for it, or if that would have merged with what the device gets beside it.
-- These take the choice of a substitute as it is. Of that choice, it's only proved that the device can show it, that a fallback of `"name"` is obeyed, and that so is a fallback to an emoji that the device has.
+- An entry's own `fallback` is chosen if it's `"name"` or an emoji that the device has. Finding any other substitute is only tested.
 
-No text puts one of the package's indexes out of range.
+No text makes the package panic by reading out of range, or from the middle of a character.
 
 ## What's only tested
 - Which characters begin an emoji, and which accents stay with one. Both are compared with Unicode's data, the second for every character. Whole emoji are also checked on texts that are built by Unicode's grammar.
