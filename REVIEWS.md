@@ -13,7 +13,7 @@ All of it went through the public calls, from a caller that isn't committed.
 - Texts of about 10 MB: colons, backslashes, names, one joined sequence, flag letters and chat. Each goes through every conversion and `scan` in under a second. 60,000 entries with `tones` load in a second, and the two slow tables under README.md's Limits take about what it says.
 
 ### For the owner to decide
-README.md or NOTES.md names each of these gaps, and each could hurt a user.
+Each of these follows from a rule or a limit in README.md or NOTES.md, and could hurt a user.
 1. **A word before `)` is safe only if the `)` is part of the emoticon, and a parenthesis is open.** With the emoticon `XD`, `(made in Adobe XD)` becomes `(made in Adobe 😆)`. That fits NOTES.md, and is right for `(lol XD)`. But README.md said that a word that closes a parenthesis is left alone, and the comment on `convert_emoticons` still does. Also, the `:)` in `(great:) see you at 8)` closes the parenthesis, so that becomes `(great:) see you at 😎`.
 2. **Names are converted inside addresses and code, now in capitals too.** With the real table, `to_emoji` turns `00:1A:AB:3F:CD:9E` into `00:1A🆎3F💿9E`, `2001:DB8:A:1::1` into `2001:DB8🅰1::1`, and `std::Key::new` into `std:🔑:new`. Text that went through `to_names` first is safe.
 3. **Stored text changes when the table does.** With `ok` for 🙆, a typed `:Ok:` is stored as `:\Ok:`. Add `OK` for 🆗, and it comes back with the backslash still in it. A `:Wave:` that was stored as plain text before capitals were read now comes back as 👋.
