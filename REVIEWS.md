@@ -23,3 +23,27 @@ Each of these follows from a rule or a limit in README.md or NOTES.md, and could
 7. **A simpler emoji can say something else,** unless its row has a `fallback`. On a device of 15.0, the head that shakes "no" becomes 🙂, and the lime becomes 🍋.
 8. **`tones` is accepted on an emoji that needs two.** For people holding hands, a toned name gives a sequence with just the first person toned, which isn't one of Unicode's emoji.
 9. **A name and an emoticon can overlap.** With `vitamin d` and `D:)`, the text `:vitamin D:)` becomes `💊)` or `:vitamin 🙁`, depending on which conversion comes first.
+
+## 2027-01-08, at cb15295: no bug found
+The code is as it was for the review above, so this one looked elsewhere. One sentence of README.md says too much, which is item 10 below.
+
+### What was tried
+All of it went through a separate project that got the package by `stet add`, with 16 tasks sharing one table.
+- README.md's example prints what it says, and `stet release` passes there.
+- The real table of 2,810 emoji, with drawn versions, once with its 1,060 toned rows and once with `tones` in their place. The two agreed on 70,000 calls of `for_device`, and rewriting an answer again changed nothing. Shuffling the rows changed only answers with a keycap, which that table lists in two spellings. `origin_of` was right for 7,139 spellings.
+- 30,000 texts built from known parts: real emoji, newer ones that the table lacks (two tones, Emoji 17, a state's flag), Thai, Persian, Hindi, Korean, direction marks, NUL and CR LF. `scan` gave every offset and entry right. Each text came back after going to names three times over and back three times.
+- 409,000 different lines of Python's standard library, as ordinary text. All came back from their names. `to_emoji` alone changed 68, as in item 2, and `convert_emoticons` changed 68, most of them rightly and the rest as in items 5 and 12.
+- Entries written by `json.encode` load again, and give the same answers for devices. A byte-order mark is accepted. UTF-16, bad UTF-8, half a surrogate pair, two tables in one file, and a misshapen `fallback` or `tones` are refused.
+- A chain of 4,000 fallbacks, a listed emoji of 2,000 joined parts, and an entry with `tones` and 40,000 aliases each take under a second.
+
+### For the owner to decide
+The numbers go on from the list above.
+
+10. **`):` and `)-:` aren't converted while a parenthesis is open.** `so sad )-: really` is converted, and `(so sad )-: really)` isn't. That fits NOTES.md, and protects `def f( a, b ):`. But "What's proved" in README.md excepts only an emoticon that "begins with letters or digits and a `)`", and says that any other is converted.
+11. **`to_emoji` takes the backslash out of a Windows path.** With the real table, `cannot open D:\Books: access denied` becomes `cannot open D:Books: access denied`, and no emoji shows that anything changed. It happens to typed text that's given straight to `to_emoji`, as the demo does.
+12. **Parentheses are counted through the whole text, and not beyond it.** An earlier `sorry:(` keeps an `8)` as text, even in a later paragraph. If a text is converted a line at a time, a parenthesis from the line before isn't seen, so `a multiple of 8).` becomes `a multiple of 😎.`
+13. **An unknown name can cost a known one its emoji.** Its last colon opens a name, so `:party_parrot:ok:wave:` becomes `:party_parrot🆗wave:`.
+14. **Names side by side can merge into another emoji.** With the real table, `:regional_indicator_a::flag_for_united_states:` gives Australia's flag and a stray 🇸. Only `for_device` guards against merging.
+15. **A `fallback` covers only its own spelling.** If the head that shakes "no" is listed with and without U+FE0F, and only the first has `"name"`, an old device still gets 🙂 for the second.
+16. **A table with a needless U+FE0F doesn't name the usual spelling.** With 👍 listed as 1F44D FE0F and with `tones`, `to_names` turns `👍 👍🏽` into `👍 :+1::skin-tone-4:`.
+17. **Item 6 also happens in Japanese and Persian text.** `ﾟ` (U+FF9F) and the non-joiner U+200C count as accents. So `🫶ﾟ･*` reaches a device of 3.0 as it is, though the table has 🫶 at 14.0.
