@@ -1,6 +1,7 @@
 // Where an emoji ends, and the plain text after it begins.
 import emoji { Table, Version }
-import ./sample { reactions, row }
+import unicode
+import ./sample { assemble, emojis, family, reactions, row }
 
 const non_joiner = "\u{200c}"
 
@@ -29,4 +30,59 @@ test "a row can't have a sparkle or a non-joiner in its sequence" {
 test "an accent, a text selector or a stray joiner stays with its emoji" {
   text = "🫶" + each("\u{301}", "\u{3099}", "\u{fe0e}", "\u{200d}")
   expect Table(reactions()).for_device(text, Version(0, 6)) == text
+}
+
+fn is_emoji_part(char: Char) -> Bool {
+  char is '\u{200d}' | '🏻'..='🏿' | '\u{e0020}'..='\u{e007f}'
+}
+
+// This goes by what kind of character each is, and not by graphemes, as the package does.
+test "an emoji ends before all of Unicode but its own parts, combining marks and the vowel AM" {
+  known = Table(reactions())
+  var attached = List<Text>()
+  for point in 0..0x11_0000 {
+    char = Char.of(u32(point)) else continue
+    if is_emoji_part(char) or unicode.category(char).label.starts_with("M") { continue }
+    if known.scan("🫶{char}")[0].sequence != "🫶" { attached.push(point.hex(4)) }
+  }
+
+  // In Thai and in Lao, that's a letter which is written as an accent is.
+  expect attached == ["0e33", "0eb3"]
+}
+
+test "every call treats an emoji the same before plain text as before a space" (picks: List<u8>) {
+  known = emojis()
+  plain = each("a", "の", "･", "ه", "\u{200b}", "\u{200f}", "ﾟ", "ﾞ", non_joiner)
+  spaced = assemble(
+    [
+      " ",
+      "👋 ",
+      "🪅 ",
+      "👩",
+      "🏽",
+      "🚀",
+      "🇺",
+      "🇳",
+      "©",
+      "1",
+      "🐙",
+      family,
+      ":us:",
+      "\u{200d}",
+      "\u{fe0f}",
+      "\u{20e3}",
+      "\u{301}",
+    ],
+    picks,
+  )
+
+  text = spaced.replace(" ", plain)
+  expect known.scan(text).map(found => ("{found.sequence}", found.entry?.version))
+    == known.scan(spaced).map(found => ("{found.sequence}", found.entry?.version))
+  expect known.to_names(text) == known.to_names(spaced).replace(" ", plain)
+  expect known.to_emoji(known.to_names(text)) == text
+  for major in 0..6 {
+    device = Version(major)
+    expect known.for_device(text, device) == known.for_device(spaced, device).replace(" ", plain)
+  }
 }
