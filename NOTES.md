@@ -18,6 +18,7 @@
 12. In a table that doesn't use `tones`, `skin-tone-2` to `skin-tone-6` are words like any other.
 13. A name gives the same emoji however I capitalize its letters A to Z, unless the table uses those capitals to tell two emoji apart.
 14. Text that isn't converted keeps its capitals.
+15. An emoji is found, named and replaced just the same when `ﾟ`, `ﾞ` or a non-joiner follows it as when a space does.
 
 ## Other rules
 - A skin tone that the table gives neither by a row nor by `tones` passes through, and isn't named after its base emoji.

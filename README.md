@@ -1,5 +1,5 @@
 # emoji
-A Stet package that converts between emoji and short names such as `:wave:`, turns emoticons into emoji, and rewrites text for older devices. You supply the table. A joined sequence, a flag, a keycap or an emoji with a skin tone is always one unit, and if the table doesn't give it whole, it passes through as it is.
+A Stet package that converts between emoji and short names such as `:wave:`, turns emoticons into emoji, and rewrites text for older devices. You supply the table. A joined sequence, a flag, a keycap or an emoji with a skin tone is always one unit, and if the table doesn't give it whole, it passes through as it is. `ﾟ` (U+FF9F), `ﾞ` (U+FF9E) and the non-joiner (U+200C) are plain text, so an emoji ends before them.
 
 **A name is converted wherever it stands, even inside a word or an address.** `to_emoji` turns `https://example.com/a:wave:b` into `https://example.com/a👋b`. To keep a name as text, escape it with a backslash after its first colon: `https://example.com/a:\wave:b` comes out as `https://example.com/a:wave:b`. `to_names` adds that backslash for you.
 
@@ -41,7 +41,7 @@ In JSON it's an array of objects with these fields, as in demo/emoji.json.
 
 | Field | What it holds |
 |-|-|
-| `sequence` | One whole emoji or symbol. |
+| `sequence` | One whole emoji or symbol, and so with no `ﾟ`, `ﾞ` or non-joiner in it. |
 | `aliases` | One or more names, with no colon, backslash, emoji or symbol such as `°` or `™` in them. All are read, and the first is written. |
 | `version` | The version of Unicode Emoji in which it appeared, such as `"13.1"`. |
 | `emoticons` | Optional, such as `[":)", ":-)"]`. |
@@ -104,7 +104,7 @@ The error is `:clash(alias, emoticon)`, and its message gives both as the table 
 ## Limits
 - An emoji with two tones, such as two people holding hands, needs its own row, since `tones` only puts one, after the first character.
 - An emoticon that's also a whole word is converted, as in `open D: now` or `8) Eggs`. If you don't want that, leave it out of the table.
-- An emoji that's unknown because of U+FE0E, a stray joiner or an unlisted skin tone passes through `for_device`, and so does a bare text sign such as `🕵` that the table doesn't list that way. An old device may show a box for it.
+- An emoji that's unknown because of an accent, U+FE0E, a stray joiner or an unlisted skin tone passes through `for_device`, and so does a bare text sign such as `🕵` that the table doesn't list that way. An old device may show a box for it.
 - A version's two parts are whole numbers, even in a JSON number. So 15.10 is newer than 15.1, and 0.60 isn't 0.6.
 - A clash is looked for in each name and emoticon by itself. The two can still overlap in a longer text: with the alias `vitamin D` and the emoticon `D:)`, the conversion that you call first decides what `:vitamin D:)` becomes.
 - Loading a table takes about the time of converting each of its names, toned names and emoticons once. That's slow where very long aliases with spaces in them meet long emoticons: one alias of 200,000 words, with emoticons of 1,000 different sizes, takes about 8 seconds. Words that differ only in capitals are also compared in pairs: 10,000 spellings of one alias, each with its name as an emoticon, take about a second.
@@ -154,6 +154,7 @@ No text makes the package panic by reading out of range, or from the middle of a
 
 ## What's only tested
 - Which characters begin an emoji, and which accents stay with one. Both are compared with Unicode's data, the second for every character. Whole emoji are also checked on texts that are built by Unicode's grammar.
+- That an emoji is found, named and replaced the same before `ﾟ`, `ﾞ` or a non-joiner as before a space. That's compared on drawn texts.
 - Which substitute is chosen, and that the search ends when fallbacks lead in a circle. That's compared with a plain model, on drawn tables.
 - That toned forms come after the rows when a spelling or a substitute is chosen. That's compared with a table that lists them, on drawn tables.
 - That a toned form with more or fewer U+FE0F has its origin.

@@ -117,7 +117,8 @@ pub fn leading(text: Str) -> Str { text[..leading_size(text)] }
 type Opening = emoji | flag_letter | closed
 
 // Returns the size of the sequence that `text` begins with, or 0 if it begins with none. That's a
-// grapheme, except that a joiner joins flags, keycaps and signs too.
+// grapheme, except that a joiner joins flags, keycaps and signs too, and that it ends before a
+// character that `is_plain_after_emoji`.
 fn leading_size(text: Str) -> Size {
   claim result <= text.size and text.is_boundary(result)
   claim result == sequence_size(text)
@@ -219,13 +220,17 @@ fn mark_ranges() -> List<Int> {
   for point in candidates {
     code = u32.of(point) else panic("a code point fits in 32 bits")
     char = Char.of(code) else panic("a mark is a character")
-    if unicode.grapheme_count("👋{char}") > 1 { continue }
+    if unicode.grapheme_count("👋{char}") > 1 or is_plain_after_emoji(char) { continue }
     if ranges.last() == Int(code) - 1 { _ = ranges.pop() } else { ranges.push(point) }
     ranges.push(point)
   }
 
   ranges
 }
+
+// These stay in an emoji's grapheme, but people write them as text. Japanese uses ﾞ and ﾟ as
+// decoration, and Persian puts a non-joiner before an ending.
+fn is_plain_after_emoji(char: Char) -> Bool { char is '\u{ff9e}' | '\u{ff9f}' | '\u{200c}' }
 
 // `ranges` has the first and the last code point of each range, in ascending order.
 fn is_in(ranges: [Int], char: Char) -> Bool {

@@ -78,7 +78,11 @@ fn size_by_graphemes(text: Str) -> Int {
   var size = 0
   for grapheme in unicode.graphemes(text) {
     if not begins_with_emoji(grapheme) { break }
-    size += grapheme.size
+    for char in grapheme.chars {
+      // A grapheme goes on through these, but an emoji sequence ends.
+      if char is 'ﾟ' | 'ﾞ' | '\u{200c}' { return size }
+      size += char.utf8_size()
+    }
 
     // A grapheme ends at a joiner beside a flag or a keycap, but an emoji sequence goes on.
     if not grapheme.ends_with(joiner) { break }
