@@ -1,0 +1,72 @@
+// A row with no fallback of its own takes the one that's given to another spelling of its emoji.
+import emoji { Entry, Fallback, Table, Version }
+import ./sample { long_head, reactions, row, short_head }
+import ./tones { detective, toned_row }
+
+const heads = "{long_head} {short_head}"
+
+fn heads_with(long: Fallback, short: Fallback = :automatic) -> List<Entry> {
+  var rows = reactions()
+  for edit entry in rows {
+    if entry.sequence == long_head { entry.fallback = long }
+    if entry.sequence == short_head { entry.fallback = short }
+  }
+
+  rows
+}
+
+test "a name as the fallback covers the other spelling, whichever row comes first" {
+  known = Table(each(reactions(), reactions().reversed()))
+  expect known.for_device(heads, Version(15)) == ":no: :nope:"
+  expect known.for_device(heads, Version(15, 1)) == heads
+  expect known.find(short_head)?.fallback == :automatic
+}
+
+test "an emoji as the fallback covers the other spelling, unless that has its own" {
+  expect Table(heads_with(:emoji("👎"))).for_device(heads, Version(15)) == "👎 👎"
+  expect Table(heads_with(:emoji("👎"), :name)).for_device(heads, Version(15)) == "👎 :nope:"
+}
+
+test "a spelling that the device has comes before that spelling's fallback" {
+  var rows = reactions()
+  for edit entry in rows {
+    if entry.sequence == long_head { entry.version = Version(15) }
+  }
+
+  expect Table(rows).for_device(heads, Version(15)) == "{long_head} {long_head}"
+}
+
+test "a fallback that only spells the same emoji doesn't count" {
+  expect Table(heads_with(:emoji(short_head))).for_device(heads, Version(15)) == "🙂 🙂"
+}
+
+test "of the other spellings' fallbacks, the first that counts is taken" {
+  third = Entry { ..row("{long_head}\u{fe0f}", "nah", 16), fallback: :emoji("👎") }
+  expect Table(reactions() + [third]).for_device(short_head, Version(15)) == ":nope:"
+  expect Table([third] + reactions()).for_device(short_head, Version(15)) == "👎"
+
+  respelled = heads_with(:emoji(each(short_head, "🙂\u{fe0f}\u{200d}↔")))
+  expect Table(respelled + [third]).for_device(short_head, Version(15)) == "👎"
+}
+
+test "a row that's reached from another emoji takes its other spelling's fallback" {
+  shaking = Entry { ..row("🫨", "shaking", 15), fallback: :emoji(short_head) }
+  expect Table(reactions() + [shaking]).for_device("🫨", Version(14)) == ":shaking:"
+  expect Table(heads_with(:emoji("👎")) + [shaking]).for_device("🫨", Version(14)) == "👎"
+
+  // This leads in a circle.
+  expect Table(heads_with(:emoji("🫨")) + [shaking]).for_device("🫨 {heads}", Version(14))
+    == ":shaking: :no: :nope:"
+}
+
+test "a toned form takes the fallback of a row that spells it another way" {
+  (fallback, sent) = each((Fallback.name, ":detective:"), (Fallback.emoji("👎"), "👎"))
+  known = Table(
+    reactions() + [
+      toned_row(detective, "detective", tones: 4),
+      Entry { ..row("🕵🏽\u{200d}♀", "sleuth", 4), fallback },
+    ]
+  )
+
+  expect known.for_device("🕵🏽\u{200d}♀\u{fe0f}", Version(3)) == sent
+}
