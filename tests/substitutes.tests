@@ -1,6 +1,6 @@
 // Which emoji stands in for one that's too new, compared with a plain reading of README.md.
 import emoji { Entry, Fallback, Table, Version }
-import ./sample { row }
+import ./sample { long_head, row, short_head }
 
 const joiner = "\u{200d}"
 
@@ -38,11 +38,26 @@ fn candidates(rows: [Entry], sequence: Str, device: Version) -> List<Entry> {
       .filter(entry => entry.version <= device or entry.fallback != :automatic)
 }
 
+// A row's own fallback, or else the first that another spelling has for a device with none of them.
+fn plain_fallback(rows: [Entry], entry: Entry, device: Version) -> Fallback {
+  others = spellings(rows, entry.sequence)
+  if entry.fallback != :automatic or others.any(other => other.version <= device) {
+    return entry.fallback
+  }
+
+  for other in others {
+    if other.fallback is :emoji(target) and others.any(same => same.sequence == target) { continue }
+    if other.fallback != :automatic { return other.fallback }
+  }
+
+  :automatic
+}
+
 pub fn plain_substitute(rows: [Entry], newer: Entry, device: Version) -> Text? {
   // A path that's longer than the table has gone in a circle.
   var current = newer
   for _ in rows {
-    next = try match current.fallback {
+    next = try match plain_fallback(rows, current, device) {
       :name => none
       :emoji(sequence) => rows.filter(entry => entry.sequence == sequence).pop()
       :automatic => candidates(rows, current.sequence, device).reversed().pop()
@@ -133,5 +148,52 @@ test "no name is given for an emoji or a fallback that the device has" (draws: L
           == without_selectors(if entry.version > device { shown.sequence } else { entry.sequence })
       }
     }
+  }
+}
+
+const heads: List<Text> = [long_head, short_head, "🙂\u{fe0f}\u{200d}↔"]
+
+// Every row that `heads[at]` could have, by its fallback and whether version 0 has it.
+fn head_rows(at: Int) -> List<Entry> {
+  var fallbacks: List<Fallback> = [:automatic, :name, :emoji("👎"), :emoji("🫨")]
+  for head in heads { fallbacks.push(:emoji(head)) }
+
+  var rows = List<Entry>()
+  for fallback in fallbacks {
+    for version in 0..2 {
+      rows.push(Entry { ..row(heads[at], "n{at}", version), fallback })
+    }
+  }
+
+  rows
+}
+
+// What a head may become, and an emoji that may become a head.
+fn around_heads() -> List<Entry> {
+  [
+    row("🙂", "smile", 0),
+    row("👎", "-1", 0),
+    Entry { ..row("🫨", "shaking"), fallback: :emoji(short_head) },
+  ]
+}
+
+test "each emoji gets the closest substitute, whatever fallbacks its three spellings have" {
+  listed: List<Entry> = [each(head_rows(0)), each(head_rows(1)), each(head_rows(2))]
+  expect_plain_substitutes(listed + around_heads(), Version(0))
+}
+
+// This doesn't go by the model either.
+test "if one spelling falls back to its name or another emoji, none is simplified" {
+  listed: List<Entry> = [
+    Entry { ..each(head_rows(0)), tones: Version(1) },
+    each(head_rows(1)),
+    each(head_rows(2)),
+  ]
+
+  if not listed.any(entry => entry.fallback is :name | :emoji("👎" | "🫨")) { return }
+
+  known = Table(listed + around_heads())
+  for text in heads + ["{long_head}\u{fe0f}", "🙂🏽\u{200d}↔", "🫨"] {
+    expect known.for_device(text, Version(0)) != "🙂"
   }
 }
