@@ -10,7 +10,7 @@
 4. A word, a time or an address never has an emoticon converted inside it.
 5. An older device is never sent an emoji or a toned form that the table says is too new for it. It gets a simpler one or a name, and keeps all that it can show.
 6. A name or an emoticon never means two different emoji.
-7. An older device never gets a name where it could safely have had the simpler emoji, whatever stands before or after it.
+7. An older device never gets a name where it could safely have had the simpler emoji, whatever stands before or after it, unless the table's fallbacks lead to the name.
 8. A substitute never merges with its neighbor into some other emoji.
 9. In any table that loads, neither `convert_emoticons` nor `to_emoji` turns a name, a toned name or an emoticon, sent by itself, into anything but its own emoji. That goes for a name in any capitals that it's read in.
 10. A table with no clash is never refused for one.
@@ -19,6 +19,7 @@
 13. A name gives the same emoji however I capitalize its letters A to Z, unless the table uses those capitals to tell two emoji apart.
 14. Text that isn't converted keeps its capitals.
 15. An emoji is found, named and replaced just the same when `ﾟ`, `ﾞ` or a non-joiner follows it as when a space does.
+16. If I give one spelling of an emoji its name or a different emoji as its fallback, no other spelling of it is simplified instead.
 
 ## Other rules
 - A skin tone that the table gives neither by a row nor by `tones` passes through, and isn't named after its base emoji.

@@ -48,7 +48,12 @@ In JSON it's an array of objects with these fields, as in demo/emoji.json.
 | `fallback` | Optional. `{"emoji": "😕"}` picks another entry for older devices, and `"name"` always gives them the name. In Stet, write `:emoji("😕")` or `:name`. |
 | `tones` | Optional. The version in which its skin tones appeared, such as `"1.0"`. See Skin tones, below. |
 
-With no `fallback`, an emoji that's too new is sent with more or fewer U+FE0F, if the table lists such a spelling that the device has. Otherwise it loses its skin tone or its last joined parts, until it's one that both the table and the device have. So 👩🏽‍🚀 tries 👩‍🚀, 👩🏽, 👩 and then its name. A flag is never simplified. An emoji also gets its name if its substitute would merge with the emoji beside it, as 🇬🇧 would after a stray 🇦.
+With no `fallback` of its own, an emoji that's too new gets the first of these that applies.
+1. Another spelling, with more or fewer U+FE0F, that the table lists and the device has.
+2. The fallback of the first row that has one and differs from it only in U+FE0F. A fallback that's just a spelling of this same emoji doesn't count. `"name"` gives its own first alias, and not the other row's, even where a simpler emoji exists.
+3. A simpler emoji, or else its name. It loses its skin tone or its last joined parts, until it's one that both the table and the device have. So 👩🏽‍🚀 tries 👩‍🚀, 👩🏽, 👩 and then its name. A flag is never simplified.
+
+That also goes for a toned form, and for a row that's reached on the way from another emoji. A name that's sent is always that of the emoji in the text, and an entry that you look up has the fallback that you gave it. An emoji also gets its name if its substitute would merge with the emoji beside it, as 🇬🇧 would after a stray 🇦.
 
 ### Capitals
 In a name, and in a toned name's suffix, the letters A to Z count the same as a to z. So `:Wave:` and `:WAVE:` are 👋, and `named("ok_hand")` finds the alias `OK_hand`. **Every other character has to match exactly,** so `Ç` isn't `ç`. So does an emoticon, since `:D` and `:d` are different faces.

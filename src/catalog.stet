@@ -1,6 +1,7 @@
 // Finds a table's entries by their sequences.
-import ./entry { Entry, TableError, are_distinct, has_plain_name }
+import ./entry { Entry, TableError, are_distinct, has_plain_name, shares_its_fallback }
 import ./sequences
+import ./version { Version }
 
 pub type Catalog {
   entries: Map<Text, Entry>,
@@ -122,4 +123,20 @@ pub fn Catalog.find_spelling_where(
   }
 
   none
+}
+
+// Returns the first spelling that the device can show, or else the first that shares its fallback.
+// It's asked of most emoji that are too new, so it looks for both in one pass.
+pub fn Catalog.find_spelling_for(self, sequence: Str, device: Version) -> read Entry? {
+  from self
+  claim if result is some(entry) { @lists(entry) }
+
+  var sharing: read Entry? = none
+  for spelling in try @spellings.get(sequences.key(sequence)) {
+    entry = @entries[spelling]
+    if entry.version <= device { return entry }
+    if sharing is none and shares_its_fallback(entry) { sharing = entry }
+  }
+
+  sharing
 }

@@ -104,13 +104,13 @@ fn substitute(catalog: Catalog, entry: Entry, device: Version) -> read Entry? {
   current
 }
 
-// Returns another spelling that the device can show. Failing that, it returns the closest simpler
-// form that the device can show, or that has a fallback of its own.
+// Returns another spelling that the device can show, or else one that shares its fallback. Failing
+// both, it returns the closest simpler form that the device can show, or that has its own fallback.
 fn simplified(catalog: Catalog, sequence: Str, device: Version) -> read Entry? {
   from catalog
   claim if result is some(entry) { catalog.lists(entry) }
 
-  respelled = catalog.find_spelling_where(sequence, entry => entry.version <= device)
+  respelled = catalog.find_spelling_for(sequence, device)
   if respelled is not none { return respelled }
 
   for form in sequences.simpler_forms(sequence) {

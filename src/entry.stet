@@ -57,11 +57,22 @@ pub spec fn has_plain_name(entry: Entry) -> Bool {
 }
 
 // What a device gets in place of an emoji that's too new for it.
-// - `automatic` is the same emoji without its skin tones or its last joined parts, or else its
-//   name.
+// - `automatic` is a spelling with more or fewer U+FE0F that the device has, or else such a
+//   spelling's fallback. Failing both, it's the same emoji without its skin tones or its last
+//   joined parts, or else its name.
 // - `emoji` is another sequence in the table. If that's too new as well, its own fallback applies.
 // - `name` is its name, for when a simpler emoji would mislead.
 pub type Fallback = automatic | emoji(Text) | name
+
+// Whether the entry's fallback also goes for its emoji's other spellings. One that's just such a
+// spelling doesn't say what to send in the emoji's place.
+pub fn shares_its_fallback(entry: Entry) -> Bool {
+  match entry.fallback {
+    :automatic => false
+    :emoji(sequence) => sequences.key(sequence) != sequences.key(entry.sequence)
+    :name => true
+  }
+}
 
 // Each case holds the sequence or the words that are at fault.
 pub type TableError =
