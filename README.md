@@ -153,7 +153,8 @@ They rest on a few things that are only tested: which characters are emoji, acce
 - All plain text, and each emoji that isn't too new, arrives unchanged and in order.
 - Each emoji that's sent, kept or substituted, is still one whole emoji where it stands, so nothing merges.
 - An emoji gets its name only if no substitute was found for it, or if that would have merged with what the device gets beside it.
-- An entry's own `fallback` is chosen if it's `"name"` or an emoji that the device has. Finding any other substitute is only tested.
+- An entry's own `fallback` is chosen if it's `"name"` or an emoji that the device has.
+- For an entry with no `fallback`, another spelling is chosen if the device has one. If it has none, and other spellings have fallbacks that count, one of those is picked, and is chosen as the entry's own would be. Which fallbacks count, that the first is picked, and finding any other substitute are only tested.
 
 No text makes the package panic by reading out of range, or from the middle of a character.
 
@@ -161,6 +162,7 @@ No text makes the package panic by reading out of range, or from the middle of a
 - Which characters begin an emoji, and which accents stay with one. Both are compared with Unicode's data, the second for every character. Whole emoji are also checked on texts that are built by Unicode's grammar.
 - That an emoji is found, named and replaced the same before `ﾟ`, `ﾞ` or a non-joiner as before a space. That's compared on drawn texts.
 - Which substitute is chosen, and that the search ends when fallbacks lead in a circle. That's compared with a plain model, on drawn tables.
+- That no spelling is simplified if another has a fallback that counts, even on the way from another emoji. That's tried on three spellings, with each mix of fallbacks.
 - That toned forms come after the rows when a spelling or a substitute is chosen. That's compared with a table that lists them, on drawn tables.
 - That a toned form with more or fewer U+FE0F has its origin.
 - That spellings are compared by dropping U+FE0F and nothing else, and which signs are text.

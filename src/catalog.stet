@@ -129,10 +129,29 @@ pub fn Catalog.find_spelling_where(
 // It's asked of most emoji that are too new, so it looks for both in one pass.
 pub fn Catalog.find_spelling_for(self, sequence: Str, device: Version) -> read Entry? {
   from self
-  claim if result is some(entry) { @lists(entry) }
+  claim if result is some(entry) {
+    @lists(entry)
+      and spells(entry, sequence)
+      and (entry.version <= device or shares_its_fallback(entry))
+  }
 
+  // Neither kind is overlooked, and one that the device can show wins.
+  claim every _, other in @entries {
+    if spells(other, sequence) {
+      (if other.version <= device { result is some(entry) and entry.version <= device })
+        and if shares_its_fallback(other) { result is not none }
+    }
+  }
+
+  listed = try @spellings.get(sequences.key(sequence))
   var sharing: read Entry? = none
-  for spelling in try @spellings.get(sequences.key(sequence)) {
+  for at, spelling in listed {
+    invariant every earlier in listed[..at] {
+      @entries.get(earlier) is some(other)
+        and other.version > device
+        and if shares_its_fallback(other) { sharing is not none }
+    }
+
     entry = @entries[spelling]
     if entry.version <= device { return entry }
     if sharing is none and shares_its_fallback(entry) { sharing = entry }

@@ -88,10 +88,32 @@ fn substitute(catalog: Catalog, entry: Entry, device: Version) -> read Entry? {
     result == chosen
   }
 
+  // With no fallback, it's a spelling that the device has, or else a spelling's fallback is obeyed.
+  claim if next_spelling(catalog, entry, device) is some(other) {
+    if other.version <= device {
+      result == other
+    } else if other.fallback is :emoji(sequence) {
+      if catalog.find(sequence) is some(chosen) and chosen.version <= device { result == chosen }
+    } else {
+      result is none
+    }
+  }
+
   // A table's fallbacks may lead in a circle.
   var current: read Entry = entry, tried = Set<Text>()
   while current.version > device {
     invariant entry.fallback is not :name or current == entry
+
+    // The search is before that spelling, at it, or past it.
+    invariant if next_spelling(catalog, entry, device) is some(other) {
+      (current == entry and tried.is_empty())
+        or (current == other and (other.version <= device or not tried.has(other.sequence)))
+        or (other.version > device
+          and other.fallback is :emoji(sequence)
+          and if catalog.find(sequence) is some(chosen) and chosen.version <= device {
+            current == chosen
+          })
+    }
 
     if not tried.add(current.sequence) { return none }
     current = try match current.fallback {

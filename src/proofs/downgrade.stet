@@ -59,6 +59,15 @@ spec fn picture_for(catalog: Catalog, device: Version, sequence: [u8]) -> [u8]? 
   simpler.sequence.bytes
 }
 
+// The other spelling that an entry turns to, if it's too new and has no fallback of its own.
+spec fn next_spelling(catalog: Catalog, entry: Entry, device: Version) -> Entry? {
+  if catalog.lists(entry) and entry.version > device and entry.fallback is :automatic {
+    catalog.find_spelling_for(entry.sequence, device)
+  } else {
+    none
+  }
+}
+
 spec fn name_for(entry: Entry) -> [u8] {
   if entry.aliases.size > 0 { [':'] + entry.aliases[0].bytes + [':'] } else { [':'] + [':'] }
 }
