@@ -35,7 +35,7 @@
 - Two entries that differ only in U+FE0F count as two emoji, so one's emoticon can clash with the other's name, and capitals can tell their aliases apart.
 - Where two emoticons fit, the longer one wins. An emoticon may have spaces inside it, but not at its ends.
 - An emoticon that touches a word or an emoji, as in `great:)`, isn't converted.
-- While a parenthesis is open, an emoticon such as `8)` or `B)` isn't converted. That's any that has only letters, digits or characters outside ASCII before its first `)`. A parenthesis in a converted emoticon, such as `:(`, opens and closes nothing.
+- A parenthesis in a converted emoticon, such as `:(`, opens and closes nothing.
 - `find`, `scan` and `for_device` accept an emoji with more or fewer U+FE0F than the table's. If it lists several other spellings, the newest counts, or the first of those that tie. A lone sign such as `©` or `❤` is text, even with U+FE0E, an accent or a stray joiner after it, and is left alone unless the table lists it that way.
 - A skin tone that follows no emoji, or a flag letter with no partner, is a sequence by itself.
 - A stray joiner or accent after an emoji is part of its sequence, which makes the sequence unknown.

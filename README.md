@@ -29,7 +29,7 @@ demo/main.stet follows a chat message from the keyboard to three devices.
 | `Table(entries)`, `Table.from_json(source)` | Checks and indexes a table. It fails on a row that's unusable or ambiguous, or on a clash, and says why. |
 | `to_names(text)` | Replaces emoji with names. Text that would be read as a name gets a backslash, as in `:\wave:`. |
 | `to_emoji(text)` | Replaces names, in any capitals from A to Z, with emoji, and removes those backslashes. |
-| `convert_emoticons(text)` | Replaces each emoticon that stands between spaces or the ends of the text. Any of `.,!?)` may follow it. One such as `8)` or `B)` is left alone while a parenthesis is open, as in `(see you at 8)`. |
+| `convert_emoticons(text)` | Replaces each emoticon that stands between spaces or the ends of the text. Any of `.,!?)` may follow it. One such as `8)`, `B)` or `)-:` is left alone while a parenthesis is open, as in `(see you at 8)`. |
 | `for_device(text, version)` | Replaces each emoji that's newer than `version` with a simpler one or its name. Show the result, but don't store it. |
 | `scan(text)` | Lists every emoji, with its byte offset, its entry if it has one, and its origin if it's a toned form. |
 | `find(sequence)`, `named(alias)` | Looks up one entry. `named` reads capitals as `to_emoji` does. |
@@ -139,7 +139,7 @@ They rest on a few things that are only tested: which characters are emoji, acce
 
 **Emoticons**
 - `convert_emoticons` goes from left to right, replaces the longest emoticon that stands alone, and copies all the rest. In any script, standing alone means that whitespace or the start of the text comes before it, and only `.,!?)` come between it and the next whitespace or the end, with the exception below. So nothing is converted inside a word, or inside a time or an address that has no spaces.
-- While a parenthesis is open, an emoticon that begins with letters or digits and a `)`, such as `8)`, isn't converted. So `(Apt 8)` is safe. Any `)` that stays in the text closes a parenthesis, even the one in `great:)`.
+- While a parenthesis is open, an emoticon isn't converted if it begins with a `)`, or has only letters, digits or characters outside ASCII before its first `)`. So `(Apt 8)` and `(so sad )-: really)` stay as they are. Any `)` that stays in the text closes a parenthesis, even the one in `great:)`.
 - Any other emoticon that stands alone is converted, whatever its writer meant, as `D:` would be in `open D: now`, and `XD` in `(made in Adobe XD)`.
 - Each emoticon becomes its own row's emoji, so none means two, and nothing else is taken for one.
 

@@ -144,9 +144,12 @@ pub fn Table.to_emoji(self, text: Str) -> Text {
 }
 
 // Replaces each emoticon that stands alone with its emoji. It has to follow whitespace or begin the
-// text, and only . , ! ? and ) may come between it and the next whitespace or the end. A word or a
-// number that closes a parenthesis, as in "(see you at 8)", is left alone. The conversion can't be
-// undone, which is why `to_emoji` doesn't do it.
+// text, and only . , ! ? and ) may come between it and the next whitespace or the end. The
+// conversion can't be undone, which is why `to_emoji` doesn't do it.
+//
+// While a parenthesis is open, an emoticon is left alone if it begins with a ")", or has only
+// letters, digits or characters outside ASCII before its first ")". That keeps "(see you at 8)" and
+// "(so sad )-: really)". Any other is converted, even the "XD" in "(made in Adobe XD)".
 pub fn Table.convert_emoticons(self, text: Str) -> Text {
   claim result == @emoticons.converted(text, 0, 0)
 

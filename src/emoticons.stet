@@ -1,8 +1,8 @@
 // Converts emoticons such as ":)" to emoji.
 //
 // An emoticon counts only where it stands alone between spaces, which keeps words, times and
-// addresses safe without their having to be recognized. Inside parentheses, a word and the ")"
-// after it are never an emoticon, as in "(see you at 8)".
+// addresses safe without their having to be recognized. Inside parentheses, it doesn't count if it
+// begins with a ")", or with a word and a ")", as in "(see you at 8)".
 part proofs/emoticons
 
 import unicode

@@ -1,5 +1,5 @@
 import emoji { Entry, Table }
-import ./sample { assemble, emojis, heart, row, rows }
+import ./sample { assemble, emojis, heart, reactions, row, rows }
 
 fn converted(text: Str) -> Text { emojis().convert_emoticons(text) }
 
@@ -40,6 +40,22 @@ test "words, times and addresses are left alone" {
 test "a time or an address is left alone at the end of a remark in parentheses" {
   text = each("(see you at 8)", "12 Main St (Apt 8), Leeds", "(call (555) 0100 from 7 to 8)")
   expect converted(text) == text
+}
+
+test "a parenthesis protects an emoticon that could close it, but not a word before its end" {
+  expect Table(reactions()).convert_emoticons("so sad )-: (so sad )-: really) (made in Adobe XD)")
+    == "so sad 🙁 (so sad )-: really) (made in Adobe 😆)"
+}
+
+test "what stands before an emoticon's first `)` decides whether a parenthesis protects it" {
+  kept: List<Text> = [")", "):", "8)", "B8)-", "é)", "°)"]
+  others: List<Text> = ["XD", ":)", "8-)", "B8 )", "(:"]
+  known = Table([Entry { ..row("😎", "cool"), emoticons: kept + others }])
+  for face in kept {
+    expect known.convert_emoticons("(a {face} b") == "(a {face} b"
+  }
+
+  for face in others { expect known.convert_emoticons("(a {face} b") == "(a 😎 b" }
 }
 
 test "an emoticon is converted even where it was meant as a word" {
