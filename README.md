@@ -108,6 +108,7 @@ The error is `:clash(alias, emoticon)`, and its message gives both as the table 
 
 ## Limits
 - An emoji with two tones, such as two people holding hands, needs its own row, since `tones` only puts one, after the first character.
+- `to_emoji` takes the backslash out of anything that looks like an escaped name, even a Windows path, and gives no warning. With the alias `books`, `cannot open D:\Books: access denied` becomes `cannot open D:Books: access denied`. The text can't settle which was meant, and stored messages rely on the escape. Text is safe if it's converted to names first: `to_names` writes `D:\\Books:`, and that converts back.
 - An emoticon that's also a whole word is converted, as in `open D: now` or `8) Eggs`. If you don't want that, leave it out of the table.
 - An emoji that's unknown because of an accent, U+FE0E, a stray joiner or an unlisted skin tone passes through `for_device`, and so does a bare text sign such as `🕵` that the table doesn't list that way. An old device may show a box for it.
 - A version's two parts are whole numbers, even in a JSON number. So 15.10 is newer than 15.1, and 0.60 isn't 0.6.

@@ -1,4 +1,5 @@
-import ./sample { assemble, emojis, family, heart, keycap_one, rows, scotland }
+import emoji { Table }
+import ./sample { assemble, emojis, family, heart, keycap_one, reactions, rows, scotland }
 
 // Whether `text` and `named` convert to each other.
 fn converts(text: Str, named: Str) -> Bool {
@@ -50,6 +51,13 @@ test "text that would be read as a name is escaped" {
   expect converts(`:\hello: :\\wave:`, `:\\hello: :\\\wave:`)
   expect converts(":wave:us:", `:\wave:\us:`)
   expect converts("1:100:1", `1:\100:1`)
+}
+
+test "a path that looks like an escaped name loses its backslash, unless it goes to names first" {
+  known = Table(reactions())
+  expect known.to_emoji(`D:\Books: denied`) == "D:Books: denied"
+  expect known.to_names(`D:\Books: denied`) == `D:\\Books: denied`
+  expect known.to_emoji(`D:\\Books: denied`) == `D:\Books: denied`
 }
 
 test "a name's colons don't pair up with those around it" {
