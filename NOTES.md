@@ -1,8 +1,5 @@
 # Notes
 
-## Open questions
-- Is it right to refuse a table that loaded before names were read in any capitals, if it would now break rule 1 or 9? The ticket doesn't say, so the old refusals apply to the new spellings: the alias `x` clashes with another emoji's emoticon `:X:`, `vitamin d` clashes with `D:`, and a table with `tones` can't give `Skin-Tone-4` to anything but 🏽.
-
 ## Rules that must always hold
 1. My message comes back exactly as I wrote it after it's stored as names, even if I typed something that looks like a name, and whatever I typed next to an emoji.
 2. A family, a flag, a keycap or an emoji with a skin tone is never cut in the middle.
