@@ -3,20 +3,15 @@
 ## Rules that must always hold
 1. My message comes back exactly as I wrote it after it's stored as names, even if I typed something that looks like a name, and whatever I typed next to an emoji.
 2. A family, a flag, a keycap or an emoji with a skin tone is never cut in the middle.
-3. An emoji that the table doesn't know, and the text around any emoji, reach the reader untouched.
+3. An emoji that the table doesn't know, and any text that isn't converted, reach the reader untouched, capitals included.
 4. A word, a time or an address never has an emoticon converted inside it.
-5. An older device is never sent an emoji or a toned form that the table says is too new for it. It gets a simpler one or a name, and keeps all that it can show.
-6. A name or an emoticon never means two different emoji.
-7. An older device never gets a name where it could safely have had the simpler emoji, whatever stands before or after it, unless the table's fallbacks lead to the name.
-8. A substitute never merges with its neighbor into some other emoji.
-9. In any table that loads, neither `convert_emoticons` nor `to_emoji` turns a name, a toned name or an emoticon, sent by itself, into anything but its own emoji. That goes for a name in any capitals that it's read in.
-10. A table with no clash is never refused for one.
-11. A toned name always becomes its own entry's emoji in that tone, as one whole emoji.
-12. In a table that doesn't use `tones`, `skin-tone-2` to `skin-tone-6` are words like any other.
-13. A name gives the same emoji however I capitalize its letters A to Z, unless the table uses those capitals to tell two emoji apart.
-14. Text that isn't converted keeps its capitals.
-15. An emoji is found, named and replaced just the same when `ﾟ`, `ﾞ` or a non-joiner follows it as when a space does.
-16. If I give one spelling of an emoji its name or a different emoji as its fallback, no other spelling of it is simplified instead.
+5. An older device keeps all that it can show, and is never sent an emoji or a toned form that the table says is too new for it. It gets a simpler emoji wherever it can safely have one, unless the table's fallbacks lead to the name, and it gets the name otherwise.
+6. A substitute never merges with its neighbor into some other emoji.
+7. A name or an emoticon never means two different emoji. A name gives the same one however I capitalize its letters A to Z, unless the table uses those capitals to tell two emoji apart.
+8. A table with a clash never loads, and a table with none is never refused for one. A clash is a name, a toned name or an emoticon that `convert_emoticons` or `to_emoji`, given it by itself in any capitals that it's read in, would turn into anything but its own emoji.
+9. A toned name always becomes its own entry's emoji in that tone, as one whole emoji.
+10. An emoji is found, named and replaced just the same when `ﾟ`, `ﾞ` or a non-joiner follows it as when a space does.
+11. If I give one spelling of an emoji its name or a different emoji as its fallback, no other spelling of it is simplified instead.
 
 ## Other rules
 - A skin tone that the table gives neither by a row nor by `tones` passes through, and isn't named after its base emoji.
@@ -25,7 +20,7 @@
 - Toned forms come after all the rows, in the order of their entries.
 - A toned form that has a row of its own is found as that row, and still tells its tone and the entry with `tones` that it comes from.
 - `named` takes an alias, and not a toned name.
-- Only the table's exact spelling, with or without U+FE0F, is turned into a name by `to_names`.
+- `to_names` names an emoji only if it's spelled exactly as in the table. With one U+FE0F more or fewer, it stays as it is.
 - A name is converted wherever it stands, even inside a word or an address.
 - Only what the table would read as a name is escaped. So if an alias is added later, a stored `:alias:` that was once plain text becomes that emoji.
 - A suffix is read in any capitals, even after an alias that's read only as the table spells it.
