@@ -3,22 +3,18 @@ import emoji { Entry, Table, Version }
 import ./sample { assemble, row }
 import ./toned_names { Picks, expect_restored_with_no_needless_escape }
 
-fn early_row(sequence: Str, aliases: Str) -> Entry {
-  Entry { ..row(sequence, aliases), version: Version(0, 6) }
-}
-
 fn rows() -> List<Entry> {
   [
-    Entry { ..early_row("👋", "wave hello"), tones: Version(1) },
-    Entry { ..early_row("👌", "OK_hand"), tones: Version(1) },
-    early_row("👍", "+1 thumbsup"),
-    Entry { ..early_row("😃", "smiley"), emoticons: [":D"] },
+    row("👋", "wave, hello", 0.6, tones: 1),
+    row("👌", "OK_hand", 0.6, tones: 1),
+    row("👍", "+1, thumbsup", 0.6),
+    row("😃", "smiley", 0.6, emoticons: [":D"]),
     row("🇨🇼", "curaçao", 2),
     row("🦖", "T-Rex", 5),
   ]
 }
 
-fn two_oks() -> List<Entry> { rows() + [early_row("🆗", "OK"), early_row("🙆", "ok fine")] }
+fn two_oks() -> List<Entry> { rows() + [row("🆗", "OK", 0.6), row("🙆", "ok, fine", 0.6)] }
 
 test "a name is read in any capitals" {
   expect Table(rows()).to_emoji(":Wave: :WAVE: :hElLo: :ThumbsUp: :ok_hand: :t-rex:")
@@ -64,13 +60,13 @@ test "aliases whose capitals tell two emoji apart are read only as they're spell
 }
 
 test "a suffix is read in any capitals after such an alias too" {
-  known = Table(rows() + [early_row("🌊", "Wave")])
+  known = Table(rows() + [row("🌊", "Wave", 0.6)])
   expect known.to_emoji(":wave::SKIN-TONE-4: :Wave::SKIN-TONE-4: :WAVE::SKIN-TONE-4:")
     == "👋🏽 🌊:SKIN-TONE-4: :WAVE::SKIN-TONE-4:"
 }
 
 test "one emoji's aliases can differ only in capitals" {
-  expect Table(rows() + [early_row("🆗", "OK ok")]).to_emoji(":OK: :ok: :Ok:") == "🆗 🆗 🆗"
+  expect Table(rows() + [row("🆗", "OK, ok", 0.6)]).to_emoji(":OK: :ok: :Ok:") == "🆗 🆗 🆗"
 }
 
 test "text is escaped in just the capitals that would be read, and keeps them" {

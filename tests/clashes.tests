@@ -1,14 +1,10 @@
 // Tables in which one conversion would misread a name or an emoticon of the other's.
 import emoji { Entry, Table, TableError, Version }
 import json
-import ./sample { assemble }
-import ./tones { people, toned_row }
+import ./sample { assemble, row }
+import ./tones { people }
 
 const parking = "🅿\u{fe0f}"
-
-fn entry(sequence: Str, aliases: [Text], emoticons: [Text] = []) -> Entry {
-  Entry { sequence, aliases, version: Version(1), emoticons }
-}
 
 fn expect_clash(rows: [Entry], alias: Text, emoticon: Text) {
   for ordered in [copy rows, rows.reversed()] {
@@ -24,36 +20,40 @@ fn expect_in_both_orders(rows: [Entry], text: Str, converted: Str) {
 }
 
 fn cross_and_no_mouth() -> List<Entry> {
-  [entry("❌", ["cross", "x"]), entry("😶", ["no_mouth"], [":x:"])]
+  [row("❌", "cross, x"), row("😶", "no_mouth", emoticons: [":x:"])]
 }
 
 test "an emoticon can't be another emoji's name" { expect_clash(cross_and_no_mouth(), "x", ":x:") }
 
 test "an emoticon can't begin a name, even its own emoji's" {
-  expect_clash([entry(parking, ["P button"]), entry("😛", ["tongue"], [":P"])], "P button", ":P")
-  expect_clash([entry(parking, ["P button"], [":P"])], "P button", ":P")
+  expect_clash([row(parking, "P button"), row("😛", "tongue", emoticons: [":P"])], "P button", ":P")
+  expect_clash([row(parking, "P button", emoticons: [":P"])], "P button", ":P")
 }
 
 test "an emoticon can't end a name" {
-  expect_clash([entry("💊", ["vitamin D"]), entry("😧", ["anguished"], ["D:"])], "vitamin D", "D:")
+  expect_clash(
+    [row("💊", "vitamin D"), row("😧", "anguished", emoticons: ["D:"])],
+    "vitamin D",
+    "D:",
+  )
 }
 
 test "an emoticon can't hold a name" {
-  expect_clash([entry("⭕", ["o"]), entry("😠", ["angry"], [">:o:<"])], "o", ">:o:<")
+  expect_clash([row("⭕", "o"), row("😠", "angry", emoticons: [">:o:<"])], "o", ">:o:<")
 }
 
 test "an emoticon can't be an escaped name, which would lose its backslash" {
-  expect_clash([entry("❌", ["x"], [`:\x:`])], "x", `:\x:`)
+  expect_clash([row("❌", "x", emoticons: [`:\x:`])], "x", `:\x:`)
 }
 
 test "an emoticon can't be or hold a name in other capitals" {
   typed = each(":X:", ">:X:<", `:\X:`)
-  expect_clash([entry("❌", ["cross", "x"]), entry("😶", ["no_mouth"], [typed])], "x", typed)
+  expect_clash([row("❌", "cross, x"), row("😶", "no_mouth", emoticons: [typed])], "x", typed)
 }
 
 test "an emoticon can be its own emoji's name in other capitals, or a spelling that isn't read" {
-  expect_in_both_orders([entry("❌", ["x"], [":X:"])], ":x: :X:", "❌ ❌")
-  rows = [entry("🆗", ["OK"]), entry("🙆", ["ok"]), entry("👌", ["hand"], [":Ok:"])]
+  expect_in_both_orders([row("❌", "x", emoticons: [":X:"])], ":x: :X:", "❌ ❌")
+  rows = [row("🆗", "OK"), row("🙆", "ok"), row("👌", "hand", emoticons: [":Ok:"])]
   expect_in_both_orders(rows, ":OK: :ok: :Ok:", "🆗 🙆 👌")
 }
 
@@ -66,31 +66,35 @@ test "a name clashes in any capitals that it's read in" {
     ("(plan a) b) c", "B)"),
   )
 
-  expect_clash([entry("💊", ["pill", alias]), entry("😧", ["anguished"], [typed])], alias, typed)
+  expect_clash(
+    [row("💊", "pill, {alias}"), row("😧", "anguished", emoticons: [typed])],
+    alias,
+    typed,
+  )
 }
 
 test "a name doesn't clash in other capitals where the emoticon wouldn't stand alone" {
   alias = each("p_button", "a very long name for my (plan b) of old", "vitamin ad")
-  expect Table([entry("💊", [alias]), entry("😧", ["anguished"], [":P", "B)", "D:"])]) succeeds
+  expect Table([row("💊", alias), row("😧", "anguished", emoticons: [":P", "B)", "D:"])]) succeeds
 }
 
 test "an alias that's read only as it's spelled clashes only so" {
-  rows = [entry("💊", ["vitamin d"]), entry("🌞", ["Vitamin d"])]
+  rows = [row("💊", "vitamin d"), row("🌞", "Vitamin d")]
   expect_in_both_orders(
-    rows + [entry("😧", ["anguished"], ["D:"])],
+    rows + [row("😧", "anguished", emoticons: ["D:"])],
     ":Vitamin d: :vitamin D:",
     "🌞 :vitamin 😧",
   )
-  expect_clash(rows + [entry("😧", ["anguished"], [":Vitamin"])], "Vitamin d", ":Vitamin")
+  expect_clash(rows + [row("😧", "anguished", emoticons: [":Vitamin"])], "Vitamin d", ":Vitamin")
 }
 
 test "a name that holds an emoticon needs each such spelling as its own emoticon" {
   whole: List<Text> = [":P ab:", ":P aB:", ":P Ab:", ":P AB:"]
-  expect Table([entry(parking, ["p ab"], whole + [":P"])]) succeeds
+  expect Table([row(parking, "p ab", emoticons: whole + [":P"])]) succeeds
 
   missing = each(whole)
   expect_clash(
-    [entry(parking, ["p ab"], whole.filter(typed => typed != missing) + [":P"])],
+    [row(parking, "p ab", emoticons: whole.filter(typed => typed != missing) + [":P"])],
     "p ab",
     ":P",
   )
@@ -98,98 +102,98 @@ test "a name that holds an emoticon needs each such spelling as its own emoticon
 
 test "two spellings of an emoji clash as any two entries do" {
   expect_clash(
-    [entry("♾", ["sign"]), entry("♾\u{fe0f}", ["infinity"], [":sign:"])],
+    [row("♾", "sign"), row("♾\u{fe0f}", "infinity", emoticons: [":sign:"])],
     "sign",
     ":sign:",
   )
 }
 
 test "the emoticon that's blamed is one that would be converted" {
-  faces = entry("😎", ["cool"], ["8)", "xD"])
-  expect_clash([entry("🎱", ["ball (no 8) xD !"]), faces], "ball (no 8) xD !", "xD")
-  expect Table([entry("🎱", ["ball (no 8) !"]), faces]) succeeds
+  faces = row("😎", "cool", emoticons: ["8)", "xD"])
+  expect_clash([row("🎱", "ball (no 8) xD !"), faces], "ball (no 8) xD !", "xD")
+  expect Table([row("🎱", "ball (no 8) !"), faces]) succeeds
 }
 
 test "an emoticon can be names that together spell its own emoji" {
-  rows = [entry("👋", ["wave"]), entry("🏽", ["tone3"]), entry("👋🏽", ["hi"], [":wave::tone3:"])]
+  rows = [row("👋", "wave"), row("🏽", "tone3"), row("👋🏽", "hi", emoticons: [":wave::tone3:"])]
   expect_in_both_orders(rows, ":wave::tone3:", "👋🏽")
 }
 
 test "an emoticon can be its own emoji's name" {
-  expect_in_both_orders([entry("❌", ["x"], [":x:"])], ":x: (:x:)", "❌ (❌)")
+  expect_in_both_orders([row("❌", "x", emoticons: [":x:"])], ":x: (:x:)", "❌ (❌)")
 }
 
 test "an emoticon can begin a name that it doesn't stand alone in" {
   rows = [
-    entry("❌", ["x"]),
-    entry(parking, ["P_button"]),
-    entry("👍", ["thumbs up"]),
-    entry("😶", ["no_mouth"], [":x"]),
-    entry("😛", ["tongue"], [":P"]),
+    row("❌", "x"),
+    row(parking, "P_button"),
+    row("👍", "thumbs up"),
+    row("😶", "no_mouth", emoticons: [":x"]),
+    row("😛", "tongue", emoticons: [":P"]),
   ]
 
   expect_in_both_orders(rows, ":x :x: :P :P_button: :thumbs up:", "😶 ❌ 😛 {parking} 👍")
 }
 
 test "a name and an emoticon that only overlap in a longer text don't clash" {
-  known = Table([entry("💊", ["vitamin D"]), entry("😧", ["anguished"], ["D:)"])])
+  known = Table([row("💊", "vitamin D"), row("😧", "anguished", emoticons: ["D:)"])])
   expect known.to_emoji(":vitamin D:)") == "💊)"
   expect known.convert_emoticons(":vitamin D:)") == ":vitamin 😧"
 }
 
 test "an emoticon can't be a toned name, or an escaped one" {
   typed = each(":wave::skin-tone-4:", `:wave::\skin-tone-4:`)
-  expect_clash(people() + [entry("🙂", ["smile"], [typed])], "wave", typed)
-  expect_clash([Entry { ..toned_row("👋", "wave"), emoticons: [typed] }], "wave", typed)
+  expect_clash(people() + [row("🙂", "smile", emoticons: [typed])], "wave", typed)
+  expect_clash([row("👋", "wave", tones: 1, emoticons: [typed])], "wave", typed)
 }
 
 test "an emoticon can't end a toned name" {
   typed = "done::skin-tone-{each(2..7)}:"
-  clap = Entry { ..entry("👏", ["well done"], [typed]), version: Version(0, 6), tones: Version(1) }
+  clap = row("👏", "well done", 0.6, tones: 1, emoticons: [typed])
   expect_clash(people() + [clap], "well done", typed)
   expect_clash([Entry { ..clap, aliases: ["clap", "well done"] }], "well done", typed)
   expect Table(people() + [Entry { ..clap, tones: none }]) succeeds
 }
 
 test "a toned name can clash where the name without a suffix doesn't" {
-  clap = entry("👏", ["P 100"], [":P", ":P 100:"])
+  clap = row("👏", "P 100", emoticons: [":P", ":P 100:"])
   expect Table([clap]) succeeds
   expect_clash([Entry { ..clap, tones: Version(1) }], "P 100", ":P")
 }
 
 test "a name that's its own emoticon can still clash in other capitals" {
   // ":P DONE:" would become "👏 DONE:".
-  clap = entry("👏", ["P done"], [":P", ":P done:"])
+  clap = row("👏", "P done", emoticons: [":P", ":P done:"])
   expect_clash([clap], "P done", ":P")
   expect_clash([Entry { ..clap, tones: Version(1) }], "P done", ":P")
 }
 
 test "a suffix clashes in any capitals, even after an alias that's read only as it's spelled" {
-  clap = Entry { ..entry("👏", ["well done"]), tones: Version(1) }
-  steak = entry("🥩", ["WELL DONE"])
+  clap = row("👏", "well done", tones: 1)
+  steak = row("🥩", "WELL DONE")
   (typed, unread) = ("done::SKIN-tone-4:", "Done::SKIN-tone-4:")
-  expect_clash([clap, entry("🙂", ["smile"], [unread])], "well done", unread)
-  expect_clash([clap, steak, entry("🙂", ["smile"], [typed])], "well done", typed)
-  expect Table([clap, steak, entry("🙂", ["smile"], [unread])]) succeeds
+  expect_clash([clap, row("🙂", "smile", emoticons: [unread])], "well done", unread)
+  expect_clash([clap, steak, row("🙂", "smile", emoticons: [typed])], "well done", typed)
+  expect Table([clap, steak, row("🙂", "smile", emoticons: [unread])]) succeeds
 }
 
 test "a toned name can be an emoticon of that form's own row" {
-  rows = people() + [entry("✌🏽", ["v_tone3"], [":v::skin-tone-4:"])]
+  rows = people() + [row("✌🏽", "v_tone3", emoticons: [":v::skin-tone-4:"])]
   expect_in_both_orders(rows, ":v::skin-tone-4:", "✌🏽")
 }
 
 test "any other fault is reported before a clash" {
   (faulty, problem) = each(
-    (entry("✖\u{fe0f}", ["cross"]), TableError.ambiguous_alias("cross")),
-    (entry("👋👋", ["waves"]), TableError.not_one_sequence("👋👋")),
-    (entry("❌", ["no"]), TableError.repeated_sequence("❌")),
-    (entry("👋", []), TableError.no_alias("👋")),
-    (entry("👋", ["a:b"]), TableError.invalid_alias("a:b")),
-    (entry("👋", ["wave"], ["o/ "]), TableError.invalid_emoticon("o/ ")),
-    (entry("👋", ["wave"], [":x:"]), TableError.ambiguous_emoticon(":x:")),
-    (Entry { ..entry("👋", ["wave"]), fallback: :emoji("🎉") }, TableError.unknown_fallback("🎉")),
-    (toned_row("👋", "wave", 2, 1), TableError.tones_too_old("👋")),
-    (toned_row("👋", "skin-tone-2"), TableError.reserved_alias("skin-tone-2")),
+    (row("✖\u{fe0f}", "cross"), TableError.ambiguous_alias("cross")),
+    (row("👋👋", "waves"), TableError.not_one_sequence("👋👋")),
+    (row("❌", "no"), TableError.repeated_sequence("❌")),
+    (row("👋", ""), TableError.no_alias("👋")),
+    (row("👋", "a:b"), TableError.invalid_alias("a:b")),
+    (row("👋", "wave", emoticons: ["o/ "]), TableError.invalid_emoticon("o/ ")),
+    (row("👋", "wave", emoticons: [":x:"]), TableError.ambiguous_emoticon(":x:")),
+    (row("👋", "wave", fallback: :emoji("🎉")), TableError.unknown_fallback("🎉")),
+    (row("👋", "wave", 2, tones: 1), TableError.tones_too_old("👋")),
+    (row("👋", "skin-tone-2", tones: 1), TableError.reserved_alias("skin-tone-2")),
   )
 
   expect Table(cross_and_no_mouth() + [faulty]) fails found and found == problem
@@ -257,8 +261,8 @@ test "one short alias and one short emoticon are refused just if they clash" {
   emoticons = all_texts([":", "a", " ", ")", `\`], 4).filter(text => text.trim() == text)
   for alias in all_texts(["a", " ", "(", ")"], 3) {
     for emoticon in emoticons {
-      expect_refused_only_for_a_clash([entry("❌", [alias]), entry("😶", ["z"], [emoticon])])
-      expect_refused_only_for_a_clash([entry("❌", ["z", alias], [emoticon])])
+      expect_refused_only_for_a_clash([row("❌", alias), row("😶", "z", emoticons: [emoticon])])
+      expect_refused_only_for_a_clash([row("❌", "z, {alias}", emoticons: [emoticon])])
     }
   }
 }
@@ -269,7 +273,7 @@ type Words = List<Word> where it.size <= 8
 
 test "a table is refused just if it has a clash" (words: Words) {
   // Two names together can spell the flag.
-  var rows = [entry("🇺", ["u"]), entry("🇸", ["s"]), entry("🇺🇸", ["us"])]
+  var rows = [row("🇺", "u"), row("🇸", "s"), row("🇺🇸", "us")]
   for word in words {
     at = Int(word.row) % rows.size
     if word.is_alias {
@@ -288,12 +292,12 @@ test "a short alias and emoticon with capitals are refused just if they clash" {
   emoticons = all_texts([":", "a", "A", ")"], 3)
   for alias in all_texts(["a", "A", " ", "(", ")"], 3) {
     for emoticon in emoticons {
-      expect_refused_only_for_a_clash([entry("❌", [alias]), entry("😶", ["z"], [emoticon])])
-      expect_refused_only_for_a_clash([entry("❌", [alias], [emoticon, ":{alias}:"])])
+      expect_refused_only_for_a_clash([row("❌", alias), row("😶", "z", emoticons: [emoticon])])
+      expect_refused_only_for_a_clash([row("❌", alias, emoticons: [emoticon, ":{alias}:"])])
       if alias != alias.upper_ascii() {
         expect_refused_only_for_a_clash([
-          entry("❌", [alias]),
-          entry("😶", [alias.upper_ascii()], [emoticon]),
+          row("❌", alias),
+          row("😶", alias.upper_ascii(), emoticons: [emoticon]),
         ])
       }
     }

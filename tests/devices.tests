@@ -32,7 +32,7 @@ test "the text around an emoji is kept, and isn't escaped" {
 }
 
 test "a minor version counts" {
-  known = Table([Entry { ..row(heart_on_fire, "burning"), version: Version(13, 1) }])
+  known = Table([row(heart_on_fire, "burning", 13.1)])
   expect known.for_device(heart_on_fire, Version(13)) == ":burning:"
   expect known.for_device(heart_on_fire, Version(13, 1)) == heart_on_fire
 }
@@ -57,7 +57,7 @@ test "an emoji or its fallback is sent in another spelling, if the device has on
   known = Table([
     row("♾", "infinity_sign"),
     row("♾\u{fe0f}", "infinity", 11),
-    Entry { ..row("🪢", "knot", 13), fallback: :emoji("♾\u{fe0f}") },
+    row("🪢", "knot", 13, fallback: :emoji("♾\u{fe0f}")),
   ])
 
   expect known.for_device("♾\u{fe0f} 🪢", Version(1)) == "♾ ♾"
@@ -109,7 +109,7 @@ test "a substitute doesn't merge with the emoji before it" {
 }
 
 test "a substitute doesn't cut the flag after it" {
-  known = Table([row("🇦", "a"), Entry { ..row("🪅", "piñata", 13), fallback: :emoji("🇦") }])
+  known = Table([row("🇦", "a"), row("🪅", "piñata", 13, fallback: :emoji("🇦"))])
   expect known.for_device("🪅🇺🇸 🪅🪅", Version(1)) == ":piñata:🇺🇸 🇦:piñata:"
 }
 

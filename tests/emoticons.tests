@@ -50,7 +50,7 @@ test "a parenthesis protects an emoticon that could close it, but not a word bef
 test "what stands before an emoticon's first `)` decides whether a parenthesis protects it" {
   kept: List<Text> = [")", "):", "8)", "B8)-", "é)", "°)"]
   others: List<Text> = ["XD", ":)", "8-)", "B8 )", "(:"]
-  known = Table([Entry { ..row("😎", "cool"), emoticons: kept + others }])
+  known = Table([row("😎", "cool", emoticons: kept + others)])
   for face in kept {
     expect known.convert_emoticons("(a {face} b") == "(a {face} b"
   }
@@ -59,13 +59,13 @@ test "what stands before an emoticon's first `)` decides whether a parenthesis p
 }
 
 test "an emoticon is converted even where it was meant as a word" {
-  known = Table(rows() + [Entry { ..row("😧", "anguished"), emoticons: ["D:"] }])
+  known = Table(rows() + [row("😧", "anguished", emoticons: ["D:"])])
   expect known.convert_emoticons("open D: now") == "open 😧 now"
     and converted("8) Eggs") == "😃 Eggs"
 }
 
 test "a parenthesis in an emoticon neither opens a remark nor closes one" {
-  known = Table(rows() + [Entry { ..row("🙁", "frown"), emoticons: [":("] }])
+  known = Table(rows() + [row("🙁", "frown", emoticons: [":("])])
   expect known.convert_emoticons(":( 8) (yes :) xD at 8) 8)") == "🙁 😃 (yes 🙂 😃 at 8) 😃"
 }
 
@@ -115,7 +115,7 @@ fn prose(words: [Word]) -> Text {
 
 test "prose keeps every word and parenthesis, whatever they spell together" (words: List<Word>) {
   faces = short_words.flat_map(word => ["{word})", "{word}))"])
-  known = Table([Entry { ..row("😎", "cool"), emoticons: faces }])
+  known = Table([row("😎", "cool", emoticons: faces)])
   text = prose(words)
   expect known.convert_emoticons(text) == text
 

@@ -3,7 +3,6 @@ import emoji { Entry, Table, Version }
 import unicode
 import ./sample { row }
 import ./substitutes { Draw, drawn_rows, related }
-import ./tones { toned_row }
 
 const modifiers = "🏻🏼🏽🏾🏿"
 
@@ -67,7 +66,7 @@ test "every symbol of Unicode but a flag letter can take tones, and stays one em
     char = Char.of(u32(point)) else continue
     if unicode.category(char) != :other_symbol or char is '🇦'..='🇿' { continue }
     base = "{char}\u{fe0f}\u{200d}🚀"
-    known = Table([toned_row(base, "x")])
+    known = Table([row(base, "x", tones: 1)])
     for at, form in plain_forms(base) {
       expect known.to_emoji(":x::skin-tone-{at + 2}:") == form
       expect known.scan(form).map(found => found.origin?.tone) == [at + 2]

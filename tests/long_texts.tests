@@ -1,6 +1,6 @@
 import emoji { Entry, Table, Version }
 import ./sample { emojis, row, toned_astronaut }
-import ./tones { people, toned_row }
+import ./tones { people }
 
 // Enough that a scan which went back over a run would never finish in time.
 const repeats = 200_000
@@ -34,7 +34,7 @@ test "a long text of toned forms and suffixes is converted to its end" {
 
 test "a table of many emoticons that begin alike is quick to build and to use" {
   faces = List.filled_by(repeats, at => "(^{at}^)")
-  known = Table([Entry { ..row("🙂", "smile"), emoticons: faces }])
+  known = Table([row("🙂", "smile", emoticons: faces)])
   expect known.convert_emoticons(faces.join(" (no) ")) == "🙂 (no) ".repeat(repeats - 1) + "🙂"
 }
 
@@ -43,14 +43,14 @@ test "a table of many names, and emoticons of many sizes, is quick to check for 
   faces = List.filled_by(5000, at => "o" + "_".repeat(5000 - at))
   entry = Entry { ..row("🙂", "smile"), aliases, emoticons: faces }
   expect Table([entry]) succeeds
-  expect Table([entry, Entry { ..row("⭕", "o"), emoticons: [">:o:<"] }]) fails :clash("o", ">:o:<")
+  expect Table([entry, row("⭕", "o", emoticons: [">:o:<"])]) fails :clash("o", ">:o:<")
 }
 
 test "a long name is quick to check for clashes in all its capitals" {
   alias = "(b) ".repeat(repeats) + "d"
   long = Entry { ..row("💊", "pill"), aliases: [alias], emoticons: ["B)", ":{alias}:"] }
   expect Table([long]).to_emoji(":{alias.upper_ascii()}:") == "💊"
-  expect Table([long, Entry { ..row("😧", "anguished"), emoticons: ["D:"] }]) fails :clash(_, "D:")
+  expect Table([long, row("😧", "anguished", emoticons: ["D:"])]) fails :clash(_, "D:")
 }
 
 fn private_picture(number: Int) -> Char {
@@ -63,7 +63,7 @@ test "every call is quick with a large table, wherever its words differ" {
   for at in 0..repeats {
     word = "{prefix}{at.zero_pad(6)}{suffix}"
     sequence = "{private_picture(at / 1000)}\u{200d}{private_picture(at % 1000)}"
-    rows.push(Entry { ..row(sequence, word), emoticons: [word] })
+    rows.push(row(sequence, word, emoticons: [word]))
   }
 
   known = Table(rows)
@@ -78,7 +78,7 @@ test "every call is quick with a table of many toned forms" {
   var rows = List<Entry>(), text = "", named = ""
   for at in 0..repeats / 5 {
     (first, last) = (private_picture(at / 1000), private_picture(at % 1000))
-    rows.push(toned_row("{first}\u{200d}{last}", "n{at}", tones: 2))
+    rows.push(row("{first}\u{200d}{last}", "n{at}", tones: 2))
     text.add("{first}🏿\u{200d}{last}")
     named.add(":n{at}::skin-tone-6:")
   }

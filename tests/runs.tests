@@ -5,16 +5,16 @@ import ./substitutes { plain_substitute }
 
 fn chat_rows() -> List<Entry> {
   [
-    Entry { ..row("👍", "thumbsup"), version: Version(0, 6) },
+    row("👍", "thumbsup", 0.6),
     row("👍🏽", "thumbsup_tone3"),
     row("🥳", "party", 11),
     row("😕", "confused"),
-    Entry { ..row("🫤", "unsure", 14), fallback: :emoji("😕") },
-    Entry { ..row("👩", "woman"), version: Version(0, 6) },
+    row("🫤", "unsure", 14, fallback: :emoji("😕")),
+    row("👩", "woman", 0.6),
     row(astronaut, "astronaut", 4),
     row("🇺🇳", "united_nations", 4),
-    Entry { ..row("🇬🇧", "uk"), version: Version(0, 6) },
-    Entry { ..row("🫖", "teapot", 13), fallback: :emoji("🇬🇧") },
+    row("🇬🇧", "uk", 0.6),
+    row("🫖", "teapot", 13, fallback: :emoji("🇬🇧")),
   ]
 }
 
@@ -34,7 +34,7 @@ test "an emoji that follows a name still gets its substitute" {
 
 test "a substitute can't merge with a flag that the device won't get" {
   var entries = chat_rows()
-  entries.append([row("🇦", "a"), Entry { ..row("🪅", "piñata", 13), fallback: :emoji("🇦") }])
+  entries.append([row("🇦", "a"), row("🪅", "piñata", 13, fallback: :emoji("🇦"))])
   known = Table(entries)
   expect known.for_device("🪅🇺🇳", Version(4)) == ":piñata:🇺🇳"
   expect known.for_device("🪅🇺🇳", Version(3)) == "🇦:united_nations:"
@@ -51,7 +51,7 @@ fn awkward_rows() -> List<Entry> {
   for newer in ["🥳 🫤 🫖 🪅 🦩 🦥 🦦", "🇺🇳 🇪🇺 🇯🇵 🇫🇷 🇩🇪 🇮🇹 🇨🇳"] {
     for at, sequence in newer.words().list() {
       fallback: Fallback = if old_emoji.get(at) is some(simpler) { :emoji(simpler) } else { :name }
-      entries.push(Entry { ..row(sequence, "new{entries.size}", 2), fallback })
+      entries.push(row(sequence, "new{entries.size}", 2, fallback: fallback))
     }
   }
 

@@ -1,5 +1,5 @@
 // The tables that the tests share.
-import emoji { Entry, Table, Version }
+import emoji { Entry, Fallback, Table, Version }
 
 pub const heart = "❤\u{fe0f}"
 pub const heart_on_fire = "❤\u{fe0f}\u{200d}🔥"
@@ -14,17 +14,35 @@ pub const scotland = "🏴\u{e0067}\u{e0062}\u{e0073}\u{e0063}\u{e0074}\u{e007f}
 pub const long_head = "🙂\u{200d}↔\u{fe0f}"
 pub const short_head = "🙂\u{200d}↔"
 
-// `aliases` are separated by spaces.
-pub fn row(sequence: Str, aliases: Str, version: Size = 1) -> Entry {
-  Entry { sequence, aliases: aliases.words().map(alias => "{alias}"), version: Version(version) }
+// `aliases` are written as "wave, hello", and a version as 0.6 or 13.
+pub fn row(
+  sequence: Str,
+  aliases: Str,
+  version: F64 = 1,
+  tones: F64? = none,
+  emoticons: [Text] = [],
+  fallback: Fallback = :automatic,
+) -> Entry {
+  Entry {
+    sequence,
+    aliases: if aliases.is_empty() { [] } else { aliases.split_text(", ").map(alias => "{alias}") },
+    version: as_version(version),
+    emoticons,
+    fallback,
+    tones: tones.map(as_version),
+  }
+}
+
+fn as_version(number: F64) -> Version {
+  Version.read("{number}") else panic("a test gives a version such as 13.1")
 }
 
 pub fn rows() -> List<Entry> {
   [
-    Entry { ..row("🙂", "smile"), emoticons: [":)", ":-)", "(^ ^)"] },
-    Entry { ..row("😕", "confused"), emoticons: [":/", `:\`, ":0", `¯\_(ツ)_/¯`] },
-    Entry { ..row("😃", "grin"), emoticons: [":D", ":))", "xD", ":3", "8)", "^)"] },
-    row("👋", "wave hello"),
+    row("🙂", "smile", emoticons: [":)", ":-)", "(^ ^)"]),
+    row("😕", "confused", emoticons: [":/", `:\`, ":0", `¯\_(ツ)_/¯`]),
+    row("😃", "grin", emoticons: [":D", ":))", "xD", ":3", "8)", "^)"]),
+    row("👋", "wave, hello"),
     row("👋🏽", "wave_tone3", 2),
     row("💯", "100"),
     row("👨", "man"),
@@ -33,7 +51,7 @@ pub fn rows() -> List<Entry> {
     row("🚀", "rocket"),
     row("🪅", "piñata", 13),
     row("©\u{fe0f}", "copyright"),
-    Entry { ..row(heart, "heart"), emoticons: ["<3"] },
+    row(heart, "heart", emoticons: ["<3"]),
     row(heart_on_fire, "heart_on_fire", 13),
     row(family, "family", 2),
     row(astronaut, "astronaut", 4),
@@ -54,14 +72,14 @@ pub fn emojis() -> Table { Table(rows()) }
 pub fn reactions() -> List<Entry> {
   [
     row("🫶", "heart_hands", 14),
-    Entry { ..row("👋", "wave"), version: Version(0, 6), tones: Version(1) },
+    row("👋", "wave", 0.6, tones: 1),
     row("🙂", "smile"),
-    Entry { ..row("👎", "-1"), version: Version(0, 6) },
-    Entry { ..row(long_head, "no"), version: Version(15, 1), fallback: :name },
-    Entry { ..row(short_head, "nope"), version: Version(15, 1) },
-    Entry { ..row("🙁", "sad"), emoticons: [")-:"] },
-    Entry { ..row("😆", "laughing"), version: Version(0, 6), emoticons: ["XD"] },
-    Entry { ..row("📚", "books"), version: Version(0, 6) },
+    row("👎", "-1", 0.6),
+    row(long_head, "no", 15.1, fallback: :name),
+    row(short_head, "nope", 15.1),
+    row("🙁", "sad", emoticons: [")-:"]),
+    row("😆", "laughing", 0.6, emoticons: ["XD"]),
+    row("📚", "books", 0.6),
   ]
 }
 

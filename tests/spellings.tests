@@ -1,7 +1,7 @@
 // A row with no fallback of its own takes the one that's given to another spelling of its emoji.
 import emoji { Entry, Fallback, Table, Version }
 import ./sample { long_head, reactions, row, short_head }
-import ./tones { detective, toned_row }
+import ./tones { detective }
 
 const heads = "{long_head} {short_head}"
 
@@ -41,7 +41,7 @@ test "a fallback that only spells the same emoji doesn't count" {
 }
 
 test "of the other spellings' fallbacks, the first that counts is taken" {
-  third = Entry { ..row("{long_head}\u{fe0f}", "nah", 16), fallback: :emoji("👎") }
+  third = row("{long_head}\u{fe0f}", "nah", 16, fallback: :emoji("👎"))
   expect Table(reactions() + [third]).for_device(short_head, Version(15)) == ":nope:"
   expect Table([third] + reactions()).for_device(short_head, Version(15)) == "👎"
 
@@ -50,7 +50,7 @@ test "of the other spellings' fallbacks, the first that counts is taken" {
 }
 
 test "a row that's reached from another emoji takes its other spelling's fallback" {
-  shaking = Entry { ..row("🫨", "shaking", 15), fallback: :emoji(short_head) }
+  shaking = row("🫨", "shaking", 15, fallback: :emoji(short_head))
   expect Table(reactions() + [shaking]).for_device("🫨", Version(14)) == ":shaking:"
   expect Table(heads_with(:emoji("👎")) + [shaking]).for_device("🫨", Version(14)) == "👎"
 
@@ -62,10 +62,8 @@ test "a row that's reached from another emoji takes its other spelling's fallbac
 test "a toned form takes the fallback of a row that spells it another way" {
   (fallback, sent) = each((Fallback.name, ":detective:"), (Fallback.emoji("👎"), "👎"))
   known = Table(
-    reactions() + [
-      toned_row(detective, "detective", tones: 4),
-      Entry { ..row("🕵🏽\u{200d}♀", "sleuth", 4), fallback },
-    ]
+    reactions()
+      + [row(detective, "detective", tones: 4), row("🕵🏽\u{200d}♀", "sleuth", 4, fallback: fallback)]
   )
 
   expect known.for_device("🕵🏽\u{200d}♀\u{fe0f}", Version(3)) == sent

@@ -100,7 +100,7 @@ pub fn drawn_rows(draws: [Draw]) -> List<Entry> {
       else => :emoji(related[Int(draws[Int(draw.fallback) % draws.size].sequence) % related.size])
     }
 
-    rows.push(Entry { ..row(sequence, "n{rows.size}", draw.version % 3), fallback })
+    rows.push(row(sequence, "n{rows.size}", F64(draw.version % 3), fallback: fallback))
   }
 
   rows
@@ -126,7 +126,10 @@ test "each emoji gets the closest substitute, in a drawn table" (draws: List<Dra
 test "each emoji gets the closest substitute, whichever of its forms the device has" {
   shown = each(0..1 << 10)
   var rows = List<Entry>()
-  for at, sequence in related { rows.push(row(sequence, "n{at}", 1 - ((shown >> at) & 1))) }
+  for at, sequence in related {
+    rows.push(row(sequence, "n{at}", F64(1 - ((shown >> at) & 1))))
+  }
+
   expect_plain_substitutes(rows, Version(0))
 }
 
@@ -161,7 +164,7 @@ fn head_rows(at: Int) -> List<Entry> {
   var rows = List<Entry>()
   for fallback in fallbacks {
     for version in 0..2 {
-      rows.push(Entry { ..row(heads[at], "n{at}", version), fallback })
+      rows.push(row(heads[at], "n{at}", F64(version), fallback: fallback))
     }
   }
 
@@ -170,11 +173,7 @@ fn head_rows(at: Int) -> List<Entry> {
 
 // What a head may become, and an emoji that may become a head.
 fn around_heads() -> List<Entry> {
-  [
-    row("🙂", "smile", 0),
-    row("👎", "-1", 0),
-    Entry { ..row("🫨", "shaking"), fallback: :emoji(short_head) },
-  ]
+  [row("🙂", "smile", 0), row("👎", "-1", 0), row("🫨", "shaking", fallback: :emoji(short_head))]
 }
 
 test "each emoji gets the closest substitute, whatever fallbacks its three spellings have" {

@@ -49,7 +49,7 @@ test "only a part of an emoji turns a sign into one, for every symbol of Unicode
 }
 
 test "a table can name a sign, and draw an emoticon with signs" {
-  known = Table([Entry { ..row("⎈", "helm"), emoticons: ["(°♥°)"] }])
+  known = Table([row("⎈", "helm", emoticons: ["(°♥°)"])])
   expect known.to_names("⎈ 20°") == ":helm: 20°" and known.convert_emoticons("(°♥°)") == "⎈"
 }
 
@@ -89,18 +89,18 @@ test "an entry needs an alias that can be read back" {
 }
 
 test "an alias can be repeated, but can't mean two emoji" {
-  expect Table([row("👋", "wave wave")]).to_names("👋") == ":wave:"
-  expect Table([row("👋", "hello wave"), row("🌊", "wave")]) fails :ambiguous_alias("wave")
+  expect Table([row("👋", "wave, wave")]).to_names("👋") == ":wave:"
+  expect Table([row("👋", "hello, wave"), row("🌊", "wave")]) fails :ambiguous_alias("wave")
 }
 
 test "an emoticon can't be empty, or swallow a space" {
-  entry = Entry { ..row("🙂", "smile"), emoticons: [each("", " :)", ":)\u{a0}")] }
+  entry = row("🙂", "smile", emoticons: [each("", " :)", ":)\u{a0}")])
   expect Table([entry]) fails :invalid_emoticon(_)
 }
 
 test "an emoticon can be repeated, but can't mean two emoji" {
-  smile = Entry { ..row("🙂", "smile"), emoticons: [":)", ":)"] }
-  grin = Entry { ..row("😃", "grin"), emoticons: [":D", ":)"] }
+  smile = row("🙂", "smile", emoticons: [":)", ":)"])
+  grin = row("😃", "grin", emoticons: [":D", ":)"])
   expect Table([smile]).convert_emoticons(":)") == "🙂"
   expect Table([smile, grin]) fails :ambiguous_emoticon(":)")
 }
@@ -118,10 +118,8 @@ test "a table is refused only if a word means two emoji" (first: Draw, second: D
     ("👋🏽", "toned", second),
     ("🙂", "smile", third),
   ] {
-    entries.push(Entry {
-      ..row(sequence, name + " " + draw.aliases.map(word => word.name).join(" ")),
-      emoticons: draw.emoticons.map(word => "={word}"),
-    })
+    aliases = name + draw.aliases.map(word => ", {word.name}").join("")
+    entries.push(row(sequence, aliases, emoticons: draw.emoticons.map(word => "={word}")))
   }
 
   pairs = [(first, second), (first, third), (second, third)]

@@ -57,7 +57,7 @@ test "a toned form that's spelled otherwise passes through" {
 }
 
 test "a toned form's own row gives its name, and the toned name is still read" {
-  known = Table(each(people_and(Entry { ..row("👋🏽", "wave_tone3", 2), fallback: :name })))
+  known = Table(each(people_and(row("👋🏽", "wave_tone3", 2, fallback: :name))))
   expect_both_ways(known, "👋🏽👋🏿", ":wave_tone3::wave::skin-tone-6:")
   expect_both_ways(known, "👋🏽:skin-tone-2:", ":wave_tone3::skin-tone-2:")
   expect known.to_emoji(":wave::skin-tone-4:") == "👋🏽"
@@ -71,9 +71,9 @@ test "a tone by itself can have its suffix as an alias" {
 
 test "nothing else can have a suffix as an alias" {
   sequence = each("🟫", "🏿", "🏽\u{fe0f}", "👋🏽")
-  other = row(sequence, each("skin-tone-4", "brown skin-tone-4"), 12)
+  other = row(sequence, each("skin-tone-4", "brown, skin-tone-4"), 12)
   expect_refusal(other, :reserved_alias("skin-tone-4"))
-  expect Table(people() + [row(sequence, "skin-tone-1 skin-tone-7 skin-tone-44")]) succeeds
+  expect Table(people() + [row(sequence, "skin-tone-1, skin-tone-7, skin-tone-44")]) succeeds
 }
 
 test "in a table with no tones, a suffix is an alias like any other" {

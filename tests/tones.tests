@@ -6,19 +6,15 @@ import ./sample { astronaut, keycap_one, row, toned_astronaut }
 pub const victory = "✌\u{fe0f}"
 pub const detective = "🕵\u{fe0f}\u{200d}♀\u{fe0f}"
 
-pub fn toned_row(sequence: Str, aliases: Str, version: Size = 1, tones: Size = 1) -> Entry {
-  Entry { ..row(sequence, aliases, version), tones: Version(tones) }
-}
-
 pub fn people() -> List<Entry> {
   [
-    Entry { ..toned_row("👋", "wave hello"), version: Version(0, 6) },
-    Entry { ..toned_row(victory, "v"), version: Version(0, 6) },
-    Entry { ..toned_row("👩", "woman"), version: Version(0, 6) },
-    toned_row(astronaut, "astronaut", 4, 4),
-    toned_row("🤝", "handshake", 3, 14),
-    toned_row(detective, "detective", 4, 4),
-    Entry { ..row("👍", "+1"), version: Version(0, 6) },
+    row("👋", "wave, hello", 0.6, tones: 1),
+    row(victory, "v", 0.6, tones: 1),
+    row("👩", "woman", 0.6, tones: 1),
+    row(astronaut, "astronaut", 4, tones: 4),
+    row("🤝", "handshake", 3, tones: 14),
+    row(detective, "detective", 4, tones: 4),
+    row("👍", "+1", 0.6),
   ]
 }
 
@@ -50,7 +46,7 @@ test "a toned form is replaced with too many selectors or too few" {
 }
 
 test "a toned form's own row gives its version and its fallback" {
-  known = Table(each(people_and(Entry { ..row("👋🏽", "wave_tone3", 2), fallback: :name })))
+  known = Table(each(people_and(row("👋🏽", "wave_tone3", 2, fallback: :name))))
   expect known.for_device("👋🏽👋🏿", Version(1)) == ":wave_tone3:👋🏿"
 }
 
@@ -60,7 +56,7 @@ test "a toned form's own row can make it older" {
 }
 
 test "a toned form can be a fallback, in any spelling" {
-  fingers = Entry { ..row("🫰", "fingers", 14), fallback: :emoji(each("✌🏽", "{victory}🏽")) }
+  fingers = row("🫰", "fingers", 14, fallback: :emoji(each("✌🏽", "{victory}🏽")))
   known = Table(each(people_and(fingers)))
   expect known.for_device("🫰", Version(1)) == "✌🏽"
   expect known.for_device("🫰", Version(0, 6)) == victory
@@ -73,7 +69,7 @@ test "a scan and a lookup tell a toned form's entry, tone and version" {
   expect found.map(each => each.sequence) == ["🤝🏽", "👋", "👍🏽"]
 
   origin = try found[0].origin
-  expect origin.base == toned_row("🤝", "handshake", 3, 14) and origin.tone == 4
+  expect origin.base == row("🤝", "handshake", 3, tones: 14) and origin.tone == 4
   expect found[0].entry == row("🤝🏽", "handshake", 14)
   expect known.origin_of("🤝🏽") == origin and known.find("🤝🏽") == found[0].entry
 
@@ -102,16 +98,16 @@ test "an alias is looked up as its entry, and a toned name isn't an alias" {
 }
 
 test "an entry's tones can't be older than it is" {
-  expect_refusal(toned_row("🫶", "heart_hands", 14, 1), :tones_too_old("🫶"))
-  expect_refusal(Entry { ..toned_row("👏", "clap"), version: Version(1, 1) }, :tones_too_old("👏"))
+  expect_refusal(row("🫶", "heart_hands", 14, tones: 1), :tones_too_old("🫶"))
+  expect_refusal(row("👏", "clap", 1.1, tones: 1), :tones_too_old("👏"))
 }
 
 test "a keycap, a flag's letters or an emoji with a tone can't take tones" {
-  expect_refusal(toned_row("🇺🇳", "united_nations", 4, 4), :cannot_take_tones("🇺🇳"))
+  expect_refusal(row("🇺🇳", "united_nations", 4, tones: 4), :cannot_take_tones("🇺🇳"))
 
   keycaps: List<Text> = [keycap_one, "#\u{20e3}", "*\u{fe0f}", "{keycap_one}\u{200d}🔥"]
   sequence = each(keycaps + ["🇺", "👏🏽", "🏽", "👩\u{200d}🤝\u{200d}👨🏿"])
-  expect_refusal(toned_row(sequence, "other"), :cannot_take_tones(sequence))
+  expect_refusal(row(sequence, "other", tones: 1), :cannot_take_tones(sequence))
 }
 
 test "the table is trusted on which other emoji take tones" {
@@ -126,17 +122,17 @@ test "the table is trusted on which other emoji take tones" {
     ("🕵\u{200d}♀", "🕵🏽\u{200d}♀"),
   )
 
-  expect Table(each(people_and(toned_row(base, "other")))).find(form)?.sequence == form
+  expect Table(each(people_and(row(base, "other", tones: 1)))).find(form)?.sequence == form
 }
 
 test "two entries can't give the same toned form, even if it has a row of its own" {
-  bare = toned_row("✌", "victory")
+  bare = row("✌", "victory", tones: 1)
   expect_refusal(bare, :repeated_toned_form("✌🏻"))
   expect Table([row("✌🏻", "light"), bare] + people()) fails :repeated_toned_form("✌🏻")
 }
 
 test "an entry with tones is checked as any other" {
   sequence = each("", "a", "👏👏")
-  expect_refusal(toned_row(sequence, "other"), :not_one_sequence(sequence))
-  expect_refusal(toned_row("👏", ""), :no_alias("👏"))
+  expect_refusal(row(sequence, "other", tones: 1), :not_one_sequence(sequence))
+  expect_refusal(row("👏", "", tones: 1), :no_alias("👏"))
 }

@@ -54,9 +54,7 @@ fn rows_for(pieces: [Piece]) -> List<Entry> {
   }
 
   var rows = List<Entry>()
-  for at, sequence in sequences {
-    rows.push(Entry { ..row(sequence, "n{at}"), fallback: :name })
-  }
+  for at, sequence in sequences { rows.push(row(sequence, "n{at}", fallback: :name)) }
 
   rows
 }
