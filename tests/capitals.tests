@@ -1,7 +1,6 @@
 // Names that are typed in other capitals than the table's.
 import emoji { Entry, Table, Version }
-import ./sample { assemble, row }
-import ./toned_names { Picks, expect_restored_with_no_needless_escape }
+import ./helpers { UpTo30Picks, assemble, expect_restored_with_no_needless_escape, row }
 
 fn rows() -> List<Entry> {
   [
@@ -111,7 +110,9 @@ test "in a table with tones, a suffix in any capitals can only be an alias of it
   expect Table([row("👋", "wave"), brown]).to_emoji(text) == "👋🟫 🟫"
 }
 
-test "a text of near misses in capitals is restored, and needs each backslash" (picks: Picks) {
+test "a text of near misses in capitals is restored, and needs each backslash" (
+  picks: UpTo30Picks,
+) {
   known = Table(two_oks() + [row("🏽", "Skin-Tone-4")])
   text = assemble(
     ["👌", "🆗", "🏽", ":", `\`, "WAVE", ":OK", ":Ok", ":SKIN-tone-4", "sKIN-TONE-6"],

@@ -1,8 +1,8 @@
 // Tables in which one conversion would misread a name or an emoticon of the other's.
 import emoji { Entry, Table, TableError, Version }
 import json
-import ./sample { assemble, row }
-import ./tones { people }
+import ./helpers { OneToFourPicks, all_texts, assemble, row }
+import ./sample { people }
 
 const parking = "🅿\u{fe0f}"
 
@@ -246,17 +246,6 @@ fn expect_refused_only_for_a_clash(rows: [Entry]) {
   }
 }
 
-// Returns every text of one to `count` parts.
-fn all_texts(parts: [Str], count: Size) -> List<Text> {
-  var texts = List<Text>(), longest: List<Text> = [""]
-  for _ in 0..count {
-    longest = longest.flat_map(text => parts.map(part => text + part))
-    texts.extend(longest)
-  }
-
-  texts
-}
-
 test "one short alias and one short emoticon are refused just if they clash" {
   emoticons = all_texts([":", "a", " ", ")", `\`], 4).filter(text => text.trim() == text)
   for alias in all_texts(["a", " ", "(", ")"], 3) {
@@ -267,8 +256,7 @@ test "one short alias and one short emoticon are refused just if they clash" {
   }
 }
 
-type Picks = List<u8> where 1 <= it.size <= 4
-data Word { row: u8, is_alias: Bool, picks: Picks }
+data Word { row: u8, is_alias: Bool, picks: OneToFourPicks }
 type Words = List<Word> where it.size <= 8
 
 test "a table is refused just if it has a clash" (words: Words) {

@@ -1,22 +1,10 @@
-import emoji { Entry, Fallback, Table, Version }
+import emoji { Table, Version }
+import ./helpers { assemble, row, with_fallbacks }
 import ./sample {
-  assemble, astronaut, emojis, family, heart, heart_on_fire, rainbow_flag, row, rows, scotland,
-  toned_astronaut,
+  astronaut, emojis, family, heart, heart_on_fire, rainbow_flag, rows, scotland, toned_astronaut,
 }
 
 fn shown(text: Str, version: Size) -> Text { emojis().for_device(text, Version(version)) }
-
-// The sample table, with other fallbacks for some of its sequences.
-fn with_fallbacks(fallbacks: [(Str, Fallback)]) -> Table {
-  var entries = rows()
-  for edit entry in entries {
-    for (sequence, fallback) in fallbacks {
-      if entry.sequence == sequence { entry.fallback = fallback }
-    }
-  }
-
-  Table(entries)
-}
 
 test "an emoji gets simpler as the device gets older" {
   expect shown(toned_astronaut, 5) == toned_astronaut
@@ -80,31 +68,31 @@ test "a bare sign, or an emoji that a mark makes unknown, is kept though it's to
 }
 
 test "a table's own fallback comes first, and applies to the toned emoji too" {
-  expect with_fallbacks([(astronaut, :emoji("🚀"))])
-      .for_device(each(astronaut, toned_astronaut), Version(3))
-    == "🚀"
-  expect with_fallbacks([(astronaut, :name)]).for_device(toned_astronaut, Version(3))
-    == ":astronaut_tone3:"
+  as_rocket = Table(with_fallbacks(rows(), [(astronaut, :emoji("🚀"))]))
+  expect as_rocket.for_device(each(astronaut, toned_astronaut), Version(3)) == "🚀"
+
+  as_name = Table(with_fallbacks(rows(), [(astronaut, :name)]))
+  expect as_name.for_device(toned_astronaut, Version(3)) == ":astronaut_tone3:"
 }
 
 test "a fallback that's too new falls back in turn" {
-  known = with_fallbacks([("🪅", :emoji("👋🏽"))])
+  known = Table(with_fallbacks(rows(), [("🪅", :emoji("👋🏽"))]))
   expect known.for_device("🪅", Version(2)) == "👋🏽"
   expect known.for_device("🪅", Version(1)) == "👋"
   expect known.for_device("🪅", Version(0)) == ":piñata:"
 }
 
 test "fallbacks that lead in a circle end in the name" {
-  known = with_fallbacks([("🪅", :emoji("🪅")), ("👩", :emoji(astronaut))])
+  known = Table(with_fallbacks(rows(), [("🪅", :emoji("🪅")), ("👩", :emoji(astronaut))]))
   expect known.for_device("🪅{astronaut}", Version(0)) == ":piñata::astronaut:"
 }
 
 test "a fallback has to be in the table" {
-  expect with_fallbacks([("🪅", :emoji("🎉"))]) fails :unknown_fallback("🎉")
+  expect Table(with_fallbacks(rows(), [("🪅", :emoji("🎉"))])) fails :unknown_fallback("🎉")
 }
 
 test "a substitute doesn't merge with the emoji before it" {
-  known = with_fallbacks([("🪅", :emoji("🇺🇸"))])
+  known = Table(with_fallbacks(rows(), [("🪅", :emoji("🇺🇸"))]))
   expect known.for_device("🇦🪅 🇦 🪅🪅", Version(1)) == "🇦:piñata: 🇦 🇺🇸🇺🇸"
 }
 

@@ -1,5 +1,6 @@
-import emoji { Entry, Table }
-import ./sample { assemble, emojis, heart, reactions, row, rows }
+import emoji { Table }
+import ./helpers { assemble, row }
+import ./sample { emojis, heart, reactions, rows }
 
 fn converted(text: Str) -> Text { emojis().convert_emoticons(text) }
 

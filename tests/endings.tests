@@ -1,7 +1,8 @@
 // Where an emoji ends, and the plain text after it begins.
 import emoji { Table, Version }
 import unicode
-import ./sample { assemble, emojis, family, reactions, row }
+import ./helpers { assemble, row }
+import ./sample { emojis, family, reactions }
 
 const non_joiner = "\u{200c}"
 

@@ -1,8 +1,8 @@
 // Compares a table that uses `tones` with one that lists each toned form at its end.
 import emoji { Entry, Table, Version }
 import unicode
-import ./sample { row }
-import ./substitutes { Draw, drawn_rows, related }
+import ./helpers { row }
+import ./substitute_model { Draw, drawn_rows, related }
 
 const modifiers = "🏻🏼🏽🏾🏿"
 

@@ -1,6 +1,6 @@
 import emoji { Entry, Table, Version }
-import ./sample { emojis, row, toned_astronaut }
-import ./tones { people }
+import ./helpers { row }
+import ./sample { emojis, people, toned_astronaut }
 
 // Enough that a scan which went back over a run would never finish in time.
 const repeats = 200_000

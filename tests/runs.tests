@@ -1,7 +1,8 @@
 // What an older device gets for emoji that touch each other.
 import emoji { Entry, Fallback, Table, Version }
-import ./sample { assemble, astronaut, keycap_one, row }
-import ./substitutes { plain_substitute }
+import ./helpers { UpTo30Picks, assemble, row }
+import ./sample { astronaut, keycap_one }
+import ./substitute_model { plain_substitute }
 
 fn chat_rows() -> List<Entry> {
   [
@@ -124,9 +125,7 @@ test "no name is needless and nothing merges, between any two neighbors" {
 }
 
 // The check scans the whole text for each emoji, so a run is kept short.
-type Picks = List<u8> where it.size <= 30
-
-test "no name is needless and nothing merges, in a longer run" (picks: Picks) {
+test "no name is needless and nothing merges, in a longer run" (picks: UpTo30Picks) {
   parts = awkward_parts()
   expect_best_safe_rewrite(awkward_rows(), assemble(parts.map(part => part[..]), picks))
 }

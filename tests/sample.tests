@@ -1,11 +1,14 @@
-// The tables that the tests share.
-import emoji { Entry, Fallback, Table, Version }
+// The emoji and the tables that the tests share.
+import emoji { Entry, Table }
+import ./helpers { row }
 
 pub const heart = "❤\u{fe0f}"
 pub const heart_on_fire = "❤\u{fe0f}\u{200d}🔥"
 pub const family = "👨\u{200d}👩\u{200d}👧"
 pub const astronaut = "👩\u{200d}🚀"
 pub const toned_astronaut = "👩🏽\u{200d}🚀"
+pub const victory = "✌\u{fe0f}"
+pub const detective = "🕵\u{fe0f}\u{200d}♀\u{fe0f}"
 pub const keycap_one = "1\u{fe0f}\u{20e3}"
 pub const rainbow_flag = "🏳\u{fe0f}\u{200d}🌈"
 pub const scotland = "🏴\u{e0067}\u{e0062}\u{e0073}\u{e0063}\u{e0074}\u{e007f}"
@@ -13,29 +16,6 @@ pub const scotland = "🏴\u{e0067}\u{e0062}\u{e0073}\u{e0063}\u{e0074}\u{e007f}
 // Two spellings of the head that shakes "no".
 pub const long_head = "🙂\u{200d}↔\u{fe0f}"
 pub const short_head = "🙂\u{200d}↔"
-
-// `aliases` are written as "wave, hello", and a version as 0.6 or 13.
-pub fn row(
-  sequence: Str,
-  aliases: Str,
-  version: F64 = 1,
-  tones: F64? = none,
-  emoticons: [Text] = [],
-  fallback: Fallback = :automatic,
-) -> Entry {
-  Entry {
-    sequence,
-    aliases: if aliases.is_empty() { [] } else { aliases.split_text(", ").map(alias => "{alias}") },
-    version: as_version(version),
-    emoticons,
-    fallback,
-    tones: tones.map(as_version),
-  }
-}
-
-fn as_version(number: F64) -> Version {
-  Version.read("{number}") else panic("a test gives a version such as 13.1")
-}
 
 pub fn rows() -> List<Entry> {
   [
@@ -83,7 +63,18 @@ pub fn reactions() -> List<Entry> {
   ]
 }
 
-// Builds a text from a few parts, so that generated texts are full of near misses.
-pub fn assemble(parts: [Str], picks: [u8]) -> Text {
-  picks.map(pick => parts[Int(pick) % parts.size]).join("")
+// A table that uses `tones`.
+pub fn people() -> List<Entry> {
+  [
+    row("👋", "wave, hello", 0.6, tones: 1),
+    row(victory, "v", 0.6, tones: 1),
+    row("👩", "woman", 0.6, tones: 1),
+    row(astronaut, "astronaut", 4, tones: 4),
+    row("🤝", "handshake", 3, tones: 14),
+    row(detective, "detective", 4, tones: 4),
+    row("👍", "+1", 0.6),
+  ]
 }
+
+// The rows of `people`, with `extra` first and with it last.
+pub fn people_and(extra: Entry) -> List<List<Entry>> { [[extra] + people(), people() + [extra]] }

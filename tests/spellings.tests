@@ -1,19 +1,9 @@
 // A row with no fallback of its own takes the one that's given to another spelling of its emoji.
-import emoji { Entry, Fallback, Table, Version }
-import ./sample { long_head, reactions, row, short_head }
-import ./tones { detective }
+import emoji { Fallback, Table, Version }
+import ./helpers { row, with_fallbacks }
+import ./sample { detective, long_head, reactions, short_head }
 
 const heads = "{long_head} {short_head}"
-
-fn heads_with(long: Fallback, short: Fallback = :automatic) -> List<Entry> {
-  var rows = reactions()
-  for edit entry in rows {
-    if entry.sequence == long_head { entry.fallback = long }
-    if entry.sequence == short_head { entry.fallback = short }
-  }
-
-  rows
-}
 
 test "a name as the fallback covers the other spelling, whichever row comes first" {
   known = Table(each(reactions(), reactions().reversed()))
@@ -23,8 +13,11 @@ test "a name as the fallback covers the other spelling, whichever row comes firs
 }
 
 test "an emoji as the fallback covers the other spelling, unless that has its own" {
-  expect Table(heads_with(:emoji("👎"))).for_device(heads, Version(15)) == "👎 👎"
-  expect Table(heads_with(:emoji("👎"), :name)).for_device(heads, Version(15)) == "👎 :nope:"
+  rows = with_fallbacks(reactions(), [(long_head, :emoji("👎"))])
+  expect Table(rows).for_device(heads, Version(15)) == "👎 👎"
+
+  with_own = with_fallbacks(rows, [(short_head, :name)])
+  expect Table(with_own).for_device(heads, Version(15)) == "👎 :nope:"
 }
 
 test "a spelling that the device has comes before that spelling's fallback" {
@@ -37,7 +30,8 @@ test "a spelling that the device has comes before that spelling's fallback" {
 }
 
 test "a fallback that only spells the same emoji doesn't count" {
-  expect Table(heads_with(:emoji(short_head))).for_device(heads, Version(15)) == "🙂 🙂"
+  rows = with_fallbacks(reactions(), [(long_head, :emoji(short_head))])
+  expect Table(rows).for_device(heads, Version(15)) == "🙂 🙂"
 }
 
 test "of the other spellings' fallbacks, the first that counts is taken" {
@@ -45,17 +39,20 @@ test "of the other spellings' fallbacks, the first that counts is taken" {
   expect Table(reactions() + [third]).for_device(short_head, Version(15)) == ":nope:"
   expect Table([third] + reactions()).for_device(short_head, Version(15)) == "👎"
 
-  respelled = heads_with(:emoji(each(short_head, "🙂\u{fe0f}\u{200d}↔")))
+  same_emoji = each(short_head, "🙂\u{fe0f}\u{200d}↔")
+  respelled = with_fallbacks(reactions(), [(long_head, :emoji(same_emoji))])
   expect Table(respelled + [third]).for_device(short_head, Version(15)) == "👎"
 }
 
 test "a row that's reached from another emoji takes its other spelling's fallback" {
   shaking = row("🫨", "shaking", 15, fallback: :emoji(short_head))
   expect Table(reactions() + [shaking]).for_device("🫨", Version(14)) == ":shaking:"
-  expect Table(heads_with(:emoji("👎")) + [shaking]).for_device("🫨", Version(14)) == "👎"
+  rows = with_fallbacks(reactions(), [(long_head, :emoji("👎"))])
+  expect Table(rows + [shaking]).for_device("🫨", Version(14)) == "👎"
 
   // This leads in a circle.
-  expect Table(heads_with(:emoji("🫨")) + [shaking]).for_device("🫨 {heads}", Version(14))
+  circular = with_fallbacks(reactions(), [(long_head, :emoji("🫨"))])
+  expect Table(circular + [shaking]).for_device("🫨 {heads}", Version(14))
     == ":shaking: :no: :nope:"
 }
 

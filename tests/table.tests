@@ -1,6 +1,7 @@
 import emoji { Entry, Table, TableError }
 import unicode
-import ./sample { emojis, family, heart, rainbow_flag, row }
+import ./helpers { row }
+import ./sample { emojis, family, heart, rainbow_flag }
 
 test "a scan finds known and unknown emoji, and says where they are" {
   known = emojis()

@@ -1,13 +1,11 @@
 // Names with a suffix, such as ":wave::skin-tone-4:".
 import emoji { Entry, Table }
 import json
-import ./sample { assemble, row, toned_astronaut }
-import ./tones { expect_refusal, people, people_and, victory }
-
-fn expect_both_ways(known: Table, text: Str, named: Str) {
-  expect known.to_names(text) == named
-  expect known.to_emoji(named) == text
+import ./helpers {
+  UpTo30Picks, all_texts, assemble, expect_both_ways, expect_refusal,
+  expect_restored_with_no_needless_escape, row,
 }
+import ./sample { people, people_and, toned_astronaut, victory }
 
 test "a toned name is read as the toned form" {
   (name, form) = each(
@@ -72,7 +70,7 @@ test "a tone by itself can have its suffix as an alias" {
 test "nothing else can have a suffix as an alias" {
   sequence = each("🟫", "🏿", "🏽\u{fe0f}", "👋🏽")
   other = row(sequence, each("skin-tone-4", "brown, skin-tone-4"), 12)
-  expect_refusal(other, :reserved_alias("skin-tone-4"))
+  expect_refusal(people_and(other), :reserved_alias("skin-tone-4"))
   expect Table(people() + [row(sequence, "skin-tone-1, skin-tone-7, skin-tone-44")]) succeeds
 }
 
@@ -81,9 +79,6 @@ test "in a table with no tones, a suffix is an alias like any other" {
   known = Table(rows.map(entry => Entry { ..entry, tones: none }))
   expect_both_ways(known, "👋🟫 👋:skin-tone-2:", ":wave::skin-tone-4: :wave::skin-tone-2:")
 }
-
-// The check converts the whole text for each backslash, so a text is kept short.
-pub type Picks = List<u8> where it.size <= 30
 
 const near_misses: [Str] = [
   "👋",
@@ -97,24 +92,12 @@ const near_misses: [Str] = [
   ":wave",
 ]
 
-pub fn expect_restored_with_no_needless_escape(known: Table, text: Str) {
-  named = known.to_names(text)
-  expect known.to_emoji(named) == text
-  for at, byte in named.bytes {
-    if byte == '\\' { expect known.to_emoji(named[..at] + named[at + 1..]) != text }
-  }
-}
-
 test "every short text of near misses is restored, and needs each backslash" {
   known = Table(people() + [row("🏽", "skin-tone-4")])
-  var texts: List<Text> = [""]
-  for _ in 0..5 {
-    texts = texts.flat_map(text => near_misses.map(part => text + part))
-    for text in texts { expect_restored_with_no_needless_escape(known, text) }
-  }
+  for text in all_texts(near_misses, 5) { expect_restored_with_no_needless_escape(known, text) }
 }
 
-test "a longer text of near misses is restored, and needs each backslash" (picks: Picks) {
+test "a longer text of near misses is restored, and needs each backslash" (picks: UpTo30Picks) {
   known = Table(people() + [row("🏽", "skin-tone-4"), row("👋🏿", "wave_tone5")])
   expect_restored_with_no_needless_escape(known, assemble(near_misses, picks))
 }

@@ -1,32 +1,7 @@
 // Entries that stand for their five toned forms.
-import emoji { Entry, Table, TableError, Version }
-import json
-import ./sample { astronaut, keycap_one, row, toned_astronaut }
-
-pub const victory = "✌\u{fe0f}"
-pub const detective = "🕵\u{fe0f}\u{200d}♀\u{fe0f}"
-
-pub fn people() -> List<Entry> {
-  [
-    row("👋", "wave, hello", 0.6, tones: 1),
-    row(victory, "v", 0.6, tones: 1),
-    row("👩", "woman", 0.6, tones: 1),
-    row(astronaut, "astronaut", 4, tones: 4),
-    row("🤝", "handshake", 3, tones: 14),
-    row(detective, "detective", 4, tones: 4),
-    row("👍", "+1", 0.6),
-  ]
-}
-
-// The rows of `people`, with `extra` first and with it last.
-pub fn people_and(extra: Entry) -> List<List<Entry>> { [[extra] + people(), people() + [extra]] }
-
-pub fn expect_refusal(extra: Entry, problem: TableError) {
-  for rows in people_and(extra) {
-    expect Table(rows) fails found and found == problem
-    expect Table.from_json(json.encode(rows)) fails TableError(read_back) and read_back == problem
-  }
-}
+import emoji { Table, Version }
+import ./helpers { expect_refusal, row }
+import ./sample { detective, keycap_one, people, people_and, toned_astronaut, victory }
 
 test "a toned form gets simpler as the device gets older" {
   (device, shown) = each(
@@ -98,16 +73,16 @@ test "an alias is looked up as its entry, and a toned name isn't an alias" {
 }
 
 test "an entry's tones can't be older than it is" {
-  expect_refusal(row("🫶", "heart_hands", 14, tones: 1), :tones_too_old("🫶"))
-  expect_refusal(row("👏", "clap", 1.1, tones: 1), :tones_too_old("👏"))
+  expect_refusal(people_and(row("🫶", "heart_hands", 14, tones: 1)), :tones_too_old("🫶"))
+  expect_refusal(people_and(row("👏", "clap", 1.1, tones: 1)), :tones_too_old("👏"))
 }
 
 test "a keycap, a flag's letters or an emoji with a tone can't take tones" {
-  expect_refusal(row("🇺🇳", "united_nations", 4, tones: 4), :cannot_take_tones("🇺🇳"))
+  expect_refusal(people_and(row("🇺🇳", "united_nations", 4, tones: 4)), :cannot_take_tones("🇺🇳"))
 
   keycaps: List<Text> = [keycap_one, "#\u{20e3}", "*\u{fe0f}", "{keycap_one}\u{200d}🔥"]
   sequence = each(keycaps + ["🇺", "👏🏽", "🏽", "👩\u{200d}🤝\u{200d}👨🏿"])
-  expect_refusal(row(sequence, "other", tones: 1), :cannot_take_tones(sequence))
+  expect_refusal(people_and(row(sequence, "other", tones: 1)), :cannot_take_tones(sequence))
 }
 
 test "the table is trusted on which other emoji take tones" {
@@ -127,12 +102,12 @@ test "the table is trusted on which other emoji take tones" {
 
 test "two entries can't give the same toned form, even if it has a row of its own" {
   bare = row("✌", "victory", tones: 1)
-  expect_refusal(bare, :repeated_toned_form("✌🏻"))
+  expect_refusal(people_and(bare), :repeated_toned_form("✌🏻"))
   expect Table([row("✌🏻", "light"), bare] + people()) fails :repeated_toned_form("✌🏻")
 }
 
 test "an entry with tones is checked as any other" {
   sequence = each("", "a", "👏👏")
-  expect_refusal(row(sequence, "other", tones: 1), :not_one_sequence(sequence))
-  expect_refusal(row("👏", "", tones: 1), :no_alias("👏"))
+  expect_refusal(people_and(row(sequence, "other", tones: 1)), :not_one_sequence(sequence))
+  expect_refusal(people_and(row("👏", "", tones: 1)), :no_alias("👏"))
 }

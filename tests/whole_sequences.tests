@@ -1,7 +1,8 @@
 // Texts that are built from whole emoji, by the grammar in Unicode's UTS #51. The test knows where
 // each one ends because it put it there, so no code of the package or of a library judges that.
 import emoji { Entry, Table, Version }
-import ./sample { keycap_one, row, scotland }
+import ./helpers { OneToFourPicks, row }
+import ./sample { keycap_one, scotland }
 
 const elements: List<Text> = [
   "👩",
@@ -31,10 +32,8 @@ const plain_texts: List<Text> = [
   "\u{600}",
 ]
 
-type Picks = List<u8> where 1 <= it.size <= 4
-
 // An emoji is its elements with joiners between them.
-type Piece = plain(u8) | listed(Picks) | unlisted(Picks)
+type Piece = plain(u8) | listed(OneToFourPicks) | unlisted(OneToFourPicks)
 type Pieces = List<Piece> where it.size <= 20
 
 fn Piece.spelling(self) -> Text {
