@@ -45,3 +45,18 @@ test "a bad version or a misspelled field is refused" {
 test "a table that's read is checked like any other" {
   expect read_wave(`"aliases": [], "version": 1`) fails TableError.no_alias("👋")
 }
+
+test "an empty table loads, even after a byte-order mark, and changes nothing" {
+  known = Table.from_json(each("[]", "\u{feff}[]"))
+  text = `👋🏽 :wave: :\wave: 8)`
+  expect known.to_names(text) == text and known.to_emoji(text) == text
+  expect known.convert_emoticons(text) == text and known.for_device(text, Version(0, 6)) == text
+
+  found = known.scan(text)
+  expect found.map(each => each.sequence) == ["👋🏽"]
+  expect found[0].start == 0 and found[0].entry is none
+}
+
+test "a source has to hold just one table" {
+  expect Table.from_json(each("", "[][]")) fails json.Error { .. }
+}

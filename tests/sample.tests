@@ -12,6 +12,8 @@ pub const detective = "🕵\u{fe0f}\u{200d}♀\u{fe0f}"
 pub const keycap_one = "1\u{fe0f}\u{20e3}"
 pub const rainbow_flag = "🏳\u{fe0f}\u{200d}🌈"
 pub const scotland = "🏴\u{e0067}\u{e0062}\u{e0073}\u{e0063}\u{e0074}\u{e007f}"
+pub const lime = "🍋\u{200d}🟩"
+pub const long_thumb = "👍\u{fe0f}"
 
 // Two spellings of the head that shakes "no".
 pub const long_head = "🙂\u{200d}↔\u{fe0f}"
@@ -78,3 +80,18 @@ pub fn people() -> List<Entry> {
 
 // The rows of `people`, with `extra` first and with it last.
 pub fn people_and(extra: Entry) -> List<List<Entry>> { [[extra] + people(), people() + [extra]] }
+
+// A table that runs into the limits that README.md warns of.
+pub fn pitfalls() -> List<Entry> {
+  [
+    row("👋", "wave", 0.6),
+    row("🙆", "ok", 0.6),
+    row("😎", "cool", emoticons: ["8)"]),
+    row("🙁", "frown", emoticons: [":("]),
+    row("🍋", "lemon"),
+    row(lime, "lime", 15.1),
+    row("\u{1f1e6}", "letter_a", 2),
+    row("🇺🇸", "us", 0.6),
+    row(long_thumb, "+1", 0.6, tones: 1),
+  ]
+}

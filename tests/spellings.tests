@@ -1,7 +1,7 @@
 // A row with no fallback of its own takes the one that's given to another spelling of its emoji.
 import emoji { Fallback, Table, Version }
 import ./helpers { row, with_fallbacks }
-import ./sample { detective, long_head, reactions, short_head }
+import ./sample { detective, long_head, pitfalls, reactions, short_head }
 
 const heads = "{long_head} {short_head}"
 
@@ -64,4 +64,17 @@ test "a toned form takes the fallback of a row that spells it another way" {
   )
 
   expect known.for_device("🕵🏽\u{200d}♀\u{fe0f}", Version(3)) == sent
+}
+
+test "among a simpler emoji's spellings, an earlier fallback comes before one that the device has" {
+  up = row("☝\u{fe0f}", "up", 2, fallback: :name)
+  up_sign = row("☝", "up_sign", 0.6)
+  up_medium = row("☝🏽", "up_medium", 3)
+
+  known = Table(pitfalls() + [up, up_sign, up_medium])
+  expect known.for_device("☝🏽", Version(2)) == "☝\u{fe0f}"
+  expect known.for_device("☝🏽", Version(1)) == ":up_medium:"
+
+  swapped = Table(pitfalls() + [up_sign, up, up_medium])
+  expect swapped.for_device("☝🏽", Version(1)) == "☝"
 }
