@@ -1,10 +1,9 @@
 // Finds a table's entries by their sequences.
-import ./entry { Entry, TableError, are_distinct, has_plain_name, shares_its_fallback }
+import ./entry { Entry, TableError, are_distinct, has_plain_name }
 import ./sequences
-import ./version { Version }
 
 pub type Catalog {
-  entries: Map<Text, Entry>,
+  pub readonly entries: Map<Text, Entry>,
 
   // The table's own spellings for each `sequences.key`, in its order.
   spellings: Map<Text, List<Text>>,
@@ -26,7 +25,7 @@ spec fn is_indexed(entries: Map<Text, Entry>, spellings: Map<Text, List<Text>>) 
 }
 
 // Whether the two differ in nothing but U+FE0F.
-spec fn spells(entry: Entry, sequence: Str) -> Bool {
+pub spec fn spells(entry: Entry, sequence: Str) -> Bool {
   sequences.key(entry.sequence) == sequences.key(sequence)
 }
 
@@ -107,55 +106,18 @@ pub fn Catalog.find(self, sequence: Str) -> read Entry? {
   @entries[newest]
 }
 
-// Returns the first entry that spells the same emoji and is wanted. Unlike `find`, this takes a
-// text sign for its emoji.
-pub fn Catalog.find_spelling_where(
-  self,
-  sequence: Str,
-  is_wanted: fn(Entry) -> Bool,
-) -> read Entry? {
+// Returns the table's own spellings of this emoji, in its order. Unlike `find`, this takes a text
+// sign for its emoji. It's inline because it's asked of most emoji that are too new.
+pub inline fn Catalog.spellings_of(self, sequence: Str) -> [Text] {
   from self
-  claim if result is some(entry) { @lists(entry) }
-
-  for spelling in try @spellings.get(sequences.key(sequence)) {
-    entry = @entries[spelling]
-    if is_wanted(entry) { return entry }
+  claim every spelling in result {
+    @entries.get(spelling) is some(entry) and spells(entry, sequence)
   }
 
-  none
-}
-
-// Returns the first spelling that the device can show, or else the first that shares its fallback.
-// It's asked of most emoji that are too new, so it looks for both in one pass.
-pub fn Catalog.find_spelling_for(self, sequence: Str, device: Version) -> read Entry? {
-  from self
-  claim if result is some(entry) {
-    @lists(entry)
-      and spells(entry, sequence)
-      and (entry.version <= device or shares_its_fallback(entry))
+  claim every spelling, entry in @entries {
+    if spells(entry, sequence) { result.has(spelling) }
   }
 
-  // Neither kind is overlooked, and one that the device can show wins.
-  claim every _, other in @entries {
-    if spells(other, sequence) {
-      (if other.version <= device { result is some(entry) and entry.version <= device })
-        and if shares_its_fallback(other) { result is not none }
-    }
-  }
-
-  listed = try @spellings.get(sequences.key(sequence))
-  var sharing: read Entry? = none
-  for at, spelling in listed {
-    invariant every earlier in listed[..at] {
-      @entries.get(earlier) is some(other)
-        and other.version > device
-        and if shares_its_fallback(other) { sharing is not none }
-    }
-
-    entry = @entries[spelling]
-    if entry.version <= device { return entry }
-    if sharing is none and shares_its_fallback(entry) { sharing = entry }
-  }
-
-  sharing
+  listed = @spellings.get(sequences.key(sequence)) else return []
+  listed
 }

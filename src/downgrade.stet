@@ -2,9 +2,10 @@
 part proofs/downgrade
 
 import ./catalog { Catalog }
-import ./entry { Entry, has_plain_name }
+import ./entry { Entry }
 import ./proofs/points { first_point }
 import ./sequences { merges, sequence_size, starts_emoji }
+import ./substitutes { can_show, substitute }
 import ./version { Version }
 
 pub fn rewrite(catalog: Catalog, text: Str, device: Version) -> Text {
@@ -35,7 +36,7 @@ pub fn rewrite(catalog: Catalog, text: Str, device: Version) -> Text {
     }
 
     sequence = text[span.start..span.end]
-    if catalog.find(sequence) is some(entry) and entry.version > device {
+    if find_too_new(catalog, sequence, device) is some(entry) {
       // A substitute could merge with a neighbor into some other emoji, as 🇬🇧 would after 🇦.
       if substitute(catalog, entry, device) is some(simpler)
           and not sequences.would_merge(previous, simpler.sequence)
@@ -60,8 +61,12 @@ pub fn rewrite(catalog: Catalog, text: Str, device: Version) -> Text {
   out
 }
 
-pub spec fn is_too_new(catalog: Catalog, sequence: Str, device: Version) -> Bool {
-  catalog.find(sequence) is some(entry) and entry.version > device
+// Returns the entry for `sequence`, if the table knows it and the device can't show it.
+fn find_too_new(catalog: Catalog, sequence: Str, device: Version) -> read Entry? {
+  from catalog
+
+  entry = try catalog.find(sequence)
+  if can_show(device, entry) { none } else { entry }
 }
 
 // Whether `sequence` would merge with the emoji that `rest` begins with. One that's too new doesn't
@@ -70,78 +75,5 @@ fn would_merge_with_next(catalog: Catalog, sequence: Str, rest: Str, device: Ver
   claim result == merges_with_kept(catalog, device, sequence, rest)
 
   next = sequences.leading(rest)
-  sequences.would_merge(sequence, next)
-    and not (catalog.find(next) is some(entry) and entry.version > device)
-}
-
-// Follows the fallbacks from `entry` to an emoji that the device can show, if they lead to one.
-fn substitute(catalog: Catalog, entry: Entry, device: Version) -> read Entry? {
-  claim if result is some(simpler) { simpler.version <= device }
-  claim if result is some(simpler) and catalog.lists(entry) { catalog.lists(simpler) }
-
-  // A table's own fallback is obeyed.
-  claim if entry.version > device and entry.fallback is :name { result is none }
-  claim if entry.version > device
-      and entry.fallback is :emoji(sequence)
-      and catalog.find(sequence) is some(chosen)
-      and chosen.version <= device {
-    result == chosen
-  }
-
-  // With no fallback, it's a spelling that the device has, or else a spelling's fallback is obeyed.
-  claim if next_spelling(catalog, entry, device) is some(other) {
-    if other.version <= device {
-      result == other
-    } else if other.fallback is :emoji(sequence) {
-      if catalog.find(sequence) is some(chosen) and chosen.version <= device { result == chosen }
-    } else {
-      result is none
-    }
-  }
-
-  // A table's fallbacks may lead in a circle.
-  var current: read Entry = entry, tried = Set<Text>()
-  while current.version > device {
-    invariant entry.fallback is not :name or current == entry
-
-    // The search is before that spelling, at it, or past it.
-    invariant if next_spelling(catalog, entry, device) is some(other) {
-      (current == entry and tried.is_empty())
-        or (current == other and (other.version <= device or not tried.has(other.sequence)))
-        or (other.version > device
-          and other.fallback is :emoji(sequence)
-          and if catalog.find(sequence) is some(chosen) and chosen.version <= device {
-            current == chosen
-          })
-    }
-
-    if not tried.add(current.sequence) { return none }
-    current = try match current.fallback {
-      :automatic => simplified(catalog, current.sequence, device)
-      :emoji(sequence) => catalog.find(sequence)
-      :name => none
-    }
-  }
-
-  current
-}
-
-// Returns another spelling that the device can show, or else one that shares its fallback. Failing
-// both, it returns the closest simpler form that the device can show, or that has its own fallback.
-fn simplified(catalog: Catalog, sequence: Str, device: Version) -> read Entry? {
-  from catalog
-  claim if result is some(entry) { catalog.lists(entry) }
-
-  respelled = catalog.find_spelling_for(sequence, device)
-  if respelled is not none { return respelled }
-
-  for form in sequences.simpler_forms(sequence) {
-    found = catalog.find_spelling_where(
-      form,
-      entry => entry.version <= device or entry.fallback is not :automatic,
-    )
-    if found is not none { return found }
-  }
-
-  none
+  sequences.would_merge(sequence, next) and find_too_new(catalog, next, device) is none
 }

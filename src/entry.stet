@@ -64,16 +64,6 @@ pub spec fn has_plain_name(entry: Entry) -> Bool {
 // - `name` is its name, for when a simpler emoji would mislead.
 pub type Fallback = automatic | emoji(Text) | name
 
-// Whether the entry's fallback also goes for its emoji's other spellings. One that's just such a
-// spelling doesn't say what to send in the emoji's place.
-pub fn shares_its_fallback(entry: Entry) -> Bool {
-  match entry.fallback {
-    :automatic => false
-    :emoji(sequence) => sequences.key(sequence) != sequences.key(entry.sequence)
-    :name => true
-  }
-}
-
 // Each case holds the sequence or the words that are at fault.
 pub type TableError =
   | not_one_sequence(Text)

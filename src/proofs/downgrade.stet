@@ -40,6 +40,10 @@ pub spec fn is_safe_rewrite(
     and is_safe_rewrite(catalog, device, text[size..], after, [])
 }
 
+pub spec fn is_too_new(catalog: Catalog, sequence: Str, device: Version) -> Bool {
+  catalog.find(sequence) is some(entry) and entry.version > device
+}
+
 // The entry for `sequence`, if it's too new.
 spec fn newer_entry(catalog: Catalog, device: Version, sequence: [u8]) -> Entry? {
   if sequence.size <= Size.max_items()
@@ -57,15 +61,6 @@ spec fn picture_for(catalog: Catalog, device: Version, sequence: [u8]) -> [u8]? 
   entry = newer_entry(catalog, device, sequence) else return sequence
   simpler = try substitute(catalog, entry, device)
   simpler.sequence.bytes
-}
-
-// The other spelling that an entry turns to, if it's too new and has no fallback of its own.
-spec fn next_spelling(catalog: Catalog, entry: Entry, device: Version) -> Entry? {
-  if catalog.lists(entry) and entry.version > device and entry.fallback is :automatic {
-    catalog.find_spelling_for(entry.sequence, device)
-  } else {
-    none
-  }
 }
 
 spec fn name_for(entry: Entry) -> [u8] {
