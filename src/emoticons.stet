@@ -14,78 +14,78 @@ import ./proofs/points { first_point, is_space_point, point_from_end }
 const closing_punctuation = ascii_set(".,!?)")
 
 pub type Emoticons {
-  sequence_by_spelling: Map<Text, Text>,
+  sequence_by_emoticon: Map<Text, Text>,
 
   // This is only for finding clashes, since a name may be typed in any capitals.
-  spellings_by_lowercase: Map<Text, List<Text>>,
+  emoticons_by_lowercase: Map<Text, List<Text>>,
 
-  // The sizes of the spellings that begin with each byte, which are all that a word is tried at.
+  // The sizes of the emoticons that begin with each byte, which are all that a word is tried at.
   // They're sorted, so that a short text such as a name isn't tried at those that can't fit.
   sizes_by_first_byte: Map<u8, List<Size>>,
 }
-  claim every spelling, _ in @sequence_by_spelling {
-    spelling.size > 0
-      and @sizes_by_first_byte.get(spelling[0]) is some(sizes)
-      and sizes.has(spelling.size)
+  claim every emoticon, _ in @sequence_by_emoticon {
+    emoticon.size > 0
+      and @sizes_by_first_byte.get(emoticon[0]) is some(sizes)
+      and sizes.has(emoticon.size)
   }
 
   claim every _, sizes in @sizes_by_first_byte { sizes.is_sorted() }
-  claim every spelling, _ in @sequence_by_spelling {
-    @spellings_by_lowercase.get(spelling.lower_ascii()) is some(listed) and listed.has(spelling)
+  claim every emoticon, _ in @sequence_by_emoticon {
+    @emoticons_by_lowercase.get(emoticon.lower_ascii()) is some(listed) and listed.has(emoticon)
   }
 
-  claim every lower, listed in @spellings_by_lowercase {
-    every spelling in listed { spelling.lower_ascii() == lower }
+  claim every lower, listed in @emoticons_by_lowercase {
+    every emoticon in listed { emoticon.lower_ascii() == lower }
   }
 
 pub fn Emoticons.new(rows: [Entry]) -> Emoticons {
   // Every emoticon is read as its own entry's sequence, so none can mean two.
   claim if succeeds {
     every entry in rows {
-      every spelling in entry.emoticons { result.meaning(spelling) == some(entry.sequence.bytes) }
+      every emoticon in entry.emoticons { result.meaning(emoticon) == some(entry.sequence.bytes) }
     }
   }
 
   // Nothing else is an emoticon.
   claim if succeeds {
-    every spelling: Text {
-      result.meaning(spelling) is none or rows.any(entry => entry.emoticons.has(spelling))
+    every emoticon: Text {
+      result.meaning(emoticon) is none or rows.any(entry => entry.emoticons.has(emoticon))
     }
   }
 
   claim never fails TableError.clash(_, _)
 
   var emoticons = Emoticons {
-    sequence_by_spelling: Map(),
-    spellings_by_lowercase: Map(),
+    sequence_by_emoticon: Map(),
+    emoticons_by_lowercase: Map(),
     sizes_by_first_byte: Map(),
   }
 
   for entry in rows {
-    for spelling in entry.emoticons { emoticons.add(spelling, entry.sequence) }
+    for emoticon in entry.emoticons { emoticons.add(emoticon, entry.sequence) }
   }
 
   emoticons
 }
 
-fn Emoticons.add(edit self, spelling: Str, sequence: Str) {
-  if not is_valid_spelling(spelling) { fail TableError.invalid_emoticon(spelling) }
-  if @sequence_by_spelling.get(spelling) is some(other) and other != sequence {
-    fail TableError.ambiguous_emoticon(spelling)
+fn Emoticons.add(edit self, emoticon: Str, sequence: Str) {
+  if not is_valid_emoticon(emoticon) { fail TableError.invalid_emoticon(emoticon) }
+  if @sequence_by_emoticon.get(emoticon) is some(other) and other != sequence {
+    fail TableError.ambiguous_emoticon(emoticon)
   }
 
-  @sequence_by_spelling[spelling] = sequence
-  @spellings_by_lowercase.get_or_insert(spelling.lower_ascii(), []).push(spelling)
-  edit sizes = @sizes_by_first_byte.get_or_insert(spelling[0], [])
-  if not sizes.has(spelling.size) {
-    sizes.push(spelling.size)
+  @sequence_by_emoticon[emoticon] = sequence
+  @emoticons_by_lowercase.get_or_insert(emoticon.lower_ascii(), []).push(emoticon)
+  edit sizes = @sizes_by_first_byte.get_or_insert(emoticon[0], [])
+  if not sizes.has(emoticon.size) {
+    sizes.push(emoticon.size)
     sizes.sort()
   }
 }
 
 // Converting it mustn't swallow the space between two words.
-fn is_valid_spelling(spelling: Str) -> Bool {
-  not spelling.is_empty() and unicode.trim(spelling) == spelling
+fn is_valid_emoticon(emoticon: Str) -> Bool {
+  not emoticon.is_empty() and unicode.trim(emoticon) == emoticon
 }
 
 pub fn Emoticons.convert(self, text: Str) -> Text {
@@ -105,7 +105,7 @@ pub fn Emoticons.convert(self, text: Str) -> Text {
     }
 
     out.add(text[done..start])
-    out.add(@sequence_by_spelling[text[start..end]])
+    out.add(@sequence_by_emoticon[text[start..end]])
     done = end
   }
 
@@ -117,8 +117,8 @@ pub fn Emoticons.convert(self, text: Str) -> Text {
 // emoticon's capitals there. It's inline because it's asked of every byte of every name.
 pub inline fn Emoticons.alike_at(self, lower: Str, start: Size, depth: Size) -> List<Text> {
   require start < lower.size
-  claim every spelling in result {
-    lower.slice(start, start + spelling.size) == spelling.lower_ascii()
+  claim every emoticon in result {
+    lower.slice(start, start + emoticon.size) == emoticon.lower_ascii()
   }
 
   claim @lists_all_alike(lower, start, depth, result)
@@ -139,32 +139,32 @@ fn Emoticons.alike_by_first_byte(
   depth: Size,
   first: u8,
 ) -> List<Text> {
-  claim every spelling in result {
-    lower.slice(start, start + spelling.size) == spelling.lower_ascii()
+  claim every emoticon in result {
+    lower.slice(start, start + emoticon.size) == emoticon.lower_ascii()
   }
 
-  claim every spelling, _ in @sequence_by_spelling {
-    if spelling[0] == first and could_stand_alone(spelling, lower, start, depth) {
-      result.has(spelling)
+  claim every emoticon, _ in @sequence_by_emoticon {
+    if emoticon[0] == first and could_stand_alone(emoticon, lower, start, depth) {
+      result.has(emoticon)
     }
   }
 
   sizes = @sizes_by_first_byte.get(first) else return []
   var alike = List<Text>()
   for at, size in sizes {
-    invariant every spelling, _ in @sequence_by_spelling {
-      if sizes[..at].has(spelling.size) and could_stand_alone(spelling, lower, start, depth) {
-        alike.has(spelling)
+    invariant every emoticon, _ in @sequence_by_emoticon {
+      if sizes[..at].has(emoticon.size) and could_stand_alone(emoticon, lower, start, depth) {
+        alike.has(emoticon)
       }
     }
 
     end = start + size
     if end > lower.size { break }
     if lower.slice(start, end) is some(typed)
-        and @spellings_by_lowercase.get(typed) is some(spellings)
+        and @emoticons_by_lowercase.get(typed) is some(emoticons)
         and is_word_end(lower[end..])
         and not (depth > 0 and could_end_remark(typed)) {
-      alike.extend(spellings)
+      alike.extend(emoticons)
     }
   }
 
@@ -203,7 +203,7 @@ inline fn Emoticons.emoticon_end(self, text: Str, start: Size, depth: Size) -> S
     if end > text.size { break }
     if end > longest
         and text.slice(start, end) is some(typed)
-        and @sequence_by_spelling.has(typed)
+        and @sequence_by_emoticon.has(typed)
         and is_word_end(text[end..])
         and not (depth > 0 and could_end_remark(typed)) {
       longest = end
@@ -213,12 +213,12 @@ inline fn Emoticons.emoticon_end(self, text: Str, start: Size, depth: Size) -> S
   longest
 }
 
-// Whether `spelling` can also be read as a word or a number and then a parenthesis, as "8)" can.
+// Whether `emoticon` can also be read as a word or a number and then a parenthesis, as "8)" can.
 // All that isn't ASCII is taken for letters.
-fn could_end_remark(spelling: Str) -> Bool {
-  claim result == is_word_then_parenthesis(spelling)
+fn could_end_remark(emoticon: Str) -> Bool {
+  claim result == is_word_then_parenthesis(emoticon)
 
-  for byte in spelling.bytes {
+  for byte in emoticon.bytes {
     if byte < 0x80 and not byte.is_letter() and not byte.is_digit() { return byte == ')' }
   }
 

@@ -1,13 +1,13 @@
 // Says which emoticons are converted, without the index of sizes or the code's own tests.
 part of emoticons
 
-// The sequence that this very spelling stands for.
-pub spec fn Emoticons.meaning(self, spelling: [u8]) -> [u8]? {
-  claim result is none or (is_utf8(spelling) and spelling.is_boundary(0))
+// The sequence that `emoticon` stands for, if the table has it just so.
+pub spec fn Emoticons.meaning(self, emoticon: [u8]) -> [u8]? {
+  claim result is none or (is_utf8(emoticon) and emoticon.is_boundary(0))
 
-  if spelling.size <= Size.max_items()
-      and is_utf8(spelling)
-      and @sequence_by_spelling.get(spelling) is some(sequence) {
+  if emoticon.size <= Size.max_items()
+      and is_utf8(emoticon)
+      and @sequence_by_emoticon.get(emoticon) is some(sequence) {
     sequence.bytes
   } else {
     none
@@ -103,11 +103,11 @@ pub proof fn Emoticons.word_is_kept_or_whole(self, word: Str) {
   if end == 0 { @rest_of_word_is_kept(word, 0, 0) } else { utf8_match(word, word.bytes[..end], 0) }
 }
 
-// Whether `spelling` would stand alone at `start`, if `lower` had its capitals there.
-spec fn could_stand_alone(spelling: Str, lower: Str, start: Size, depth: Int) -> Bool {
-  end = start + spelling.size
+// Whether `emoticon` would stand alone at `start`, if `lower` had its capitals there.
+spec fn could_stand_alone(emoticon: Str, lower: Str, start: Size, depth: Int) -> Bool {
+  end = start + emoticon.size
   lower.slice(start, end) is some(typed)
-    and typed == spelling.lower_ascii()
+    and typed == emoticon.lower_ascii()
     and ends_in_space(lower.bytes[..start])
     and closes_word(lower.bytes[end..])
     and not (depth > 0 and is_word_then_parenthesis(typed))
@@ -120,8 +120,8 @@ pub spec fn Emoticons.lists_all_alike(
   depth: Int,
   alike: [Text],
 ) -> Bool {
-  every spelling, _ in @sequence_by_spelling {
-    if could_stand_alone(spelling, lower, start, depth) { alike.has(spelling) }
+  every emoticon, _ in @sequence_by_emoticon {
+    if could_stand_alone(emoticon, lower, start, depth) { alike.has(emoticon) }
   }
 }
 
@@ -138,12 +138,12 @@ pub proof fn Emoticons.byte_is_kept_or_listed(
   require @lists_all_alike(lower, start, depth, alike)
   claim @converted(text, start, depth)
       == [text[start]] + @converted(text, start + 1, next_depth(depth, lower[start]))
-    or any spelling in alike { text.bytes[start..].starts_with(spelling) }
+    or any emoticon in alike { text.bytes[start..].starts_with(emoticon) }
 
   end = @longest_end(text, start, text.size, depth)
   if end > start {
-    spelling = text.bytes[start..end]
-    utf8_match(text, spelling, start)
+    emoticon = text.bytes[start..end]
+    utf8_match(text, emoticon, start)
     capitals_are_no_space(text.bytes[..start], lower.bytes[..start])
     capitals_close_no_word(text.bytes[end..], lower.bytes[end..])
     prove could_stand_alone(text[start..end], lower, start, depth)
