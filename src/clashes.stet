@@ -4,6 +4,7 @@
 // spellings in capitals to convert them all, so only those with an emoticon in them are tried.
 part proofs/clashes
 
+import ./caseless_emoticons { CaselessEmoticons, byte_is_kept_or_listed, lists_all_alike }
 import ./emoticons { Emoticons, next_depth }
 import ./entry { Entry, TableError }
 import ./names { Names }
@@ -53,14 +54,15 @@ spec fn is_kept_or_becomes(emoticons: Emoticons, name: [u8], sequence: [u8]) -> 
 pub fn check(rows: [Entry], names: Names, emoticons: Emoticons) {
   claim succeeds == is_free_of_clashes(rows, names, emoticons)
 
+  caseless = CaselessEmoticons(emoticons)
   for entry in rows {
     for alias in entry.aliases {
       fixed = if names.is_exact(alias) { alias.size + 2 } else { 0 }
-      check_name(emoticons, alias, ":{alias}:", fixed, entry.sequence)
+      check_name(caseless, alias, ":{alias}:", fixed, entry.sequence)
       if entry.tones is none { continue }
       for tone in 2..7 {
         name = ":{alias}::{tones.suffix_word(tone)}:"
-        check_name(emoticons, alias, name, fixed, tones.with_tone(entry.sequence, tone))
+        check_name(caseless, alias, name, fixed, tones.with_tone(entry.sequence, tone))
       }
     }
 
@@ -75,9 +77,10 @@ pub fn check(rows: [Entry], names: Names, emoticons: Emoticons) {
 
 // `name` is made from `alias`, and stands for `sequence`. Past its first `fixed` bytes, it's read
 // in any capitals.
-fn check_name(emoticons: Emoticons, alias: Str, name: Str, fixed: Size, sequence: Str) {
-  claim succeeds == is_never_misread(emoticons, name, fixed, sequence)
+fn check_name(caseless: CaselessEmoticons, alias: Str, name: Str, fixed: Size, sequence: Str) {
+  claim succeeds == is_never_misread(caseless.emoticons, name, fixed, sequence)
 
+  emoticons = caseless.emoticons
   lower = name.lower_ascii()
   var depth: Size = 0
   for start in 0..name.size {
@@ -86,7 +89,7 @@ fn check_name(emoticons: Emoticons, alias: Str, name: Str, fixed: Size, sequence
     // A spelling that's misread is found where its first emoticon begins.
     invariant is_clear_up_to(emoticons, name, fixed, sequence, start, depth)
 
-    alike = emoticons.alike_at(lower, start, depth)
+    alike = caseless.alike_at(lower, start, depth)
     for emoticon in alike {
       if misread_with(emoticons, name, fixed, start, emoticon, sequence) is not none {
         fail TableError.clash(alias, emoticon)

@@ -7,17 +7,13 @@ part proofs/emoticons
 
 import unicode
 import ./entry { Entry, TableError }
-import ./proofs/capitals { are_alike }
 import ./proofs/points { first_point, is_space_point, point_from_end }
 
 // What may come between an emoticon and the space after it, as in "(see you :))."
 const closing_punctuation = ascii_set(".,!?)")
 
 pub type Emoticons {
-  sequence_by_emoticon: Map<Text, Text>,
-
-  // This is only for finding clashes, since a name may be typed in any capitals.
-  emoticons_by_lowercase: Map<Text, List<Text>>,
+  pub readonly sequence_by_emoticon: Map<Text, Text>,
 
   // The sizes of the emoticons that begin with each byte, which are all that a word is tried at.
   // They're sorted, so that a short text such as a name isn't tried at those that can't fit.
@@ -30,13 +26,6 @@ pub type Emoticons {
   }
 
   claim every _, sizes in @sizes_by_first_byte { sizes.is_sorted() }
-  claim every emoticon, _ in @sequence_by_emoticon {
-    @emoticons_by_lowercase.get(emoticon.lower_ascii()) is some(listed) and listed.has(emoticon)
-  }
-
-  claim every lower, listed in @emoticons_by_lowercase {
-    every emoticon in listed { emoticon.lower_ascii() == lower }
-  }
 
 pub fn Emoticons.new(rows: [Entry]) -> Emoticons {
   // Every emoticon is read as its own entry's sequence, so none can mean two.
@@ -55,11 +44,7 @@ pub fn Emoticons.new(rows: [Entry]) -> Emoticons {
 
   claim never fails TableError.clash(_, _)
 
-  var emoticons = Emoticons {
-    sequence_by_emoticon: Map(),
-    emoticons_by_lowercase: Map(),
-    sizes_by_first_byte: Map(),
-  }
+  var emoticons = Emoticons { sequence_by_emoticon: Map(), sizes_by_first_byte: Map() }
 
   for entry in rows {
     for emoticon in entry.emoticons { emoticons.add(emoticon, entry.sequence) }
@@ -75,7 +60,6 @@ fn Emoticons.add(edit self, emoticon: Str, sequence: Str) {
   }
 
   @sequence_by_emoticon[emoticon] = sequence
-  @emoticons_by_lowercase.get_or_insert(emoticon.lower_ascii(), []).push(emoticon)
   edit sizes = @sizes_by_first_byte.get_or_insert(emoticon[0], [])
   if not sizes.has(emoticon.size) {
     sizes.push(emoticon.size)
@@ -113,64 +97,6 @@ pub fn Emoticons.convert(self, text: Str) -> Text {
   out
 }
 
-// Returns each emoticon that would stand alone at `start`, if the lowercase text `lower` had that
-// emoticon's capitals there. It's inline because it's asked of every byte of every name.
-pub inline fn Emoticons.alike_at(self, lower: Str, start: Size, depth: Size) -> List<Text> {
-  require start < lower.size
-  claim every emoticon in result {
-    lower.slice(start, start + emoticon.size) == emoticon.lower_ascii()
-  }
-
-  claim @lists_all_alike(lower, start, depth, result)
-
-  if not lower.is_boundary(start) or not is_word_start(lower[..start]) { return [] }
-
-  first = lower[start]
-  alike = @alike_by_first_byte(lower, start, depth, first)
-  if not first.is_letter() { return alike }
-  alike + @alike_by_first_byte(lower, start, depth, first.upper_ascii())
-}
-
-// Tries just the sizes of the emoticons that begin with `first`.
-fn Emoticons.alike_by_first_byte(
-  self,
-  lower: Str,
-  start: Size,
-  depth: Size,
-  first: u8,
-) -> List<Text> {
-  claim every emoticon in result {
-    lower.slice(start, start + emoticon.size) == emoticon.lower_ascii()
-  }
-
-  claim every emoticon, _ in @sequence_by_emoticon {
-    if emoticon[0] == first and could_stand_alone(emoticon, lower, start, depth) {
-      result.has(emoticon)
-    }
-  }
-
-  sizes = @sizes_by_first_byte.get(first) else return []
-  var alike = List<Text>()
-  for at, size in sizes {
-    invariant every emoticon, _ in @sequence_by_emoticon {
-      if sizes[..at].has(emoticon.size) and could_stand_alone(emoticon, lower, start, depth) {
-        alike.has(emoticon)
-      }
-    }
-
-    end = start + size
-    if end > lower.size { break }
-    if lower.slice(start, end) is some(typed)
-        and @emoticons_by_lowercase.get(typed) is some(emoticons)
-        and is_word_end(lower[end..])
-        and not (depth > 0 and could_end_remark(typed)) {
-      alike.extend(emoticons)
-    }
-  }
-
-  alike
-}
-
 pub fn next_depth(depth: Size, byte: u8) -> Size {
   proved require depth < Size.max_items()
 
@@ -188,29 +114,48 @@ inline fn Emoticons.emoticon_end(self, text: Str, start: Size, depth: Size) -> S
 
   if not is_word_start(text[..start]) { return start }
 
-  sizes = @sizes_by_first_byte.get(text[start]) else return start
-  var longest = start
-  for at, size in sizes {
-    invariant start <= longest <= text.size
-    invariant longest == start or @stands_alone(text, start, longest, depth)
-    invariant every tried in sizes[..at] {
-      if longest < start + tried <= text.size {
-        not @stands_alone(text, start, start + tried, depth)
-      }
-    }
+  sizes = @sizes_that_fit(text[start], text.size - start)
+  for at, size in reverse sizes {
+    invariant every longer in sizes[at..] { not @stands_alone(text, start, start + longer, depth) }
 
     end = start + size
-    if end > text.size { break }
-    if end > longest
-        and text.slice(start, end) is some(typed)
-        and @sequence_by_emoticon.has(typed)
-        and is_word_end(text[end..])
-        and not (depth > 0 and could_end_remark(typed)) {
-      longest = end
-    }
+    if find_alone(@sequence_by_emoticon, text, start, end, depth) is not none { return end }
   }
 
-  longest
+  start
+}
+
+// Returns the sizes, up to `room`, of the emoticons that begin with `first`, smallest first.
+pub inline fn Emoticons.sizes_that_fit(self, first: u8, room: Size) -> [Size] {
+  from self
+  claim result.is_sorted() and every size in result { size <= room }
+  claim every emoticon, _ in @sequence_by_emoticon {
+    if emoticon[0] == first and emoticon.size <= room { result.has(emoticon.size) }
+  }
+
+  sizes = @sizes_by_first_byte.get(first) else return []
+  count = sizes.find_where(size => size > room) else sizes.size
+  sizes[..count]
+}
+
+// Looks up `text[start..end]` in `known`, if it would stand alone there as an emoticon, inside
+// `depth` parentheses. The caller checks `is_word_start` first, once for every size that it tries.
+pub inline fn find_alone<Value: Owned>(
+  known: Map<Text, Value>,
+  text: Str,
+  start: Size,
+  end: Size,
+  depth: Size,
+) -> read Value? {
+  from known
+
+  typed = try text.slice(start, end)
+  found = try known.get(typed)
+  if is_word_end(text[end..]) and not (depth > 0 and could_end_remark(typed)) {
+    found
+  } else {
+    none
+  }
 }
 
 // Whether `emoticon` can also be read as a word or a number and then a parenthesis, as "8)" can.
@@ -225,7 +170,7 @@ fn could_end_remark(emoticon: Str) -> Bool {
   false
 }
 
-fn is_word_start(before: Str) -> Bool {
+pub fn is_word_start(before: Str) -> Bool {
   claim result == ends_in_space(before)
 
   var rest = before

@@ -52,7 +52,7 @@ proof fn next_byte_is_clear(
     is_harmless(emoticons, name, fixed, start, emoticon, sequence)
   }
 
-  require emoticons.lists_all_alike(name.lower_ascii(), start, depth, alike)
+  require lists_all_alike(emoticons, name.lower_ascii(), start, depth, alike)
 
   spec lower = name.lower_ascii()
   spec next = next_depth(depth, lower[start])
@@ -64,7 +64,7 @@ proof fn next_byte_is_clear(
         == [typed[start]] + emoticons.converted(typed, start + 1, next)
     }
   } by {
-    emoticons.byte_is_kept_or_listed(typed, lower, start, depth, alike)
+    byte_is_kept_or_listed(emoticons, typed, lower, start, depth, alike)
   }
 }
 

@@ -58,7 +58,7 @@ spec fn Emoticons.stands_alone(self, text: [u8], start: Int, end: Int, depth: In
     and not (depth > 0 and is_word_then_parenthesis(text[start..end]))
 }
 
-spec fn is_word_then_parenthesis(typed: [u8]) -> Bool {
+pub spec fn is_word_then_parenthesis(typed: [u8]) -> Bool {
   any end in 0..typed.size {
     typed[end] == ')'
       and every at in 0..end { typed[at] is '0'..='9' | 'A'..='Z' | 'a'..='z' | 0x80..=0xff }
@@ -66,14 +66,14 @@ spec fn is_word_then_parenthesis(typed: [u8]) -> Bool {
 }
 
 // Whether `before` is empty or ends in whitespace, which takes one, two or three bytes.
-spec fn ends_in_space(before: [u8]) -> Bool {
+pub spec fn ends_in_space(before: [u8]) -> Bool {
   before.size == 0 or any back in 1..4 {
     is_space_point(point_from_end(before, back)) and utf8_width(before[before.size - back]) == back
   }
 }
 
 // Whether `after` has only closing punctuation before its first whitespace or its end.
-spec fn closes_word(after: [u8]) -> Bool {
+pub spec fn closes_word(after: [u8]) -> Bool {
   end = after.find_where(byte => byte is not ('.' | ',' | '!' | '?' | ')')) else return true
   is_space_point(first_point(after[end..]))
 }
@@ -101,62 +101,4 @@ pub proof fn Emoticons.word_is_kept_or_whole(self, word: Str) {
       and every byte in word.bytes[end..] { byte is '.' | ',' | '!' | '?' | ')' })
 
   if end == 0 { @rest_of_word_is_kept(word, 0, 0) } else { utf8_match(word, word.bytes[..end], 0) }
-}
-
-// Whether `emoticon` would stand alone at `start`, if `lower` had its capitals there.
-spec fn could_stand_alone(emoticon: Str, lower: Str, start: Size, depth: Int) -> Bool {
-  end = start + emoticon.size
-  lower.slice(start, end) is some(typed)
-    and typed == emoticon.lower_ascii()
-    and ends_in_space(lower.bytes[..start])
-    and closes_word(lower.bytes[end..])
-    and not (depth > 0 and is_word_then_parenthesis(typed))
-}
-
-pub spec fn Emoticons.lists_all_alike(
-  self,
-  lower: Str,
-  start: Size,
-  depth: Int,
-  alike: [Text],
-) -> Bool {
-  every emoticon, _ in @sequence_by_emoticon {
-    if could_stand_alone(emoticon, lower, start, depth) { alike.has(emoticon) }
-  }
-}
-
-// In any capitals, either the byte at `start` is copied, or one of `alike` is there.
-pub proof fn Emoticons.byte_is_kept_or_listed(
-  self,
-  text: Str,
-  lower: Str,
-  start: Size,
-  depth: Size,
-  alike: [Text],
-) {
-  require start < text.size, depth < Size.max_items(), lower == text.lower_ascii()
-  require @lists_all_alike(lower, start, depth, alike)
-  claim @converted(text, start, depth)
-      == [text[start]] + @converted(text, start + 1, next_depth(depth, lower[start]))
-    or any emoticon in alike { text.bytes[start..].starts_with(emoticon) }
-
-  end = @longest_end(text, start, text.size, depth)
-  if end > start {
-    emoticon = text.bytes[start..end]
-    utf8_match(text, emoticon, start)
-    capitals_are_no_space(text.bytes[..start], lower.bytes[..start])
-    capitals_close_no_word(text.bytes[end..], lower.bytes[end..])
-    prove could_stand_alone(text[start..end], lower, start, depth)
-  }
-}
-
-proof fn capitals_are_no_space(text: [u8], other: [u8]) {
-  require are_alike(text, other)
-  claim if is_space_point(first_point(text)) { first_point(other) == first_point(text) }
-  claim if ends_in_space(text) { ends_in_space(other) }
-}
-
-proof fn capitals_close_no_word(text: [u8], other: [u8]) {
-  require are_alike(text, other), closes_word(text)
-  claim closes_word(other)
 }
