@@ -1,14 +1,15 @@
 // Finds a name or an emoticon that the other conversion would misread.
 //
-// A table is refused only for a word that the real conversion has misread. A name has too many
-// spellings in capitals to convert them all, so only those with an emoticon in them are tried.
+// A table is refused only for a word that the real conversion has misread. A mix is a name with one
+// choice of capitals, as ":Wave:" and ":wAVE:" are. A name has too many mixes to convert them all,
+// so only those with an emoticon in them are tried.
 part proofs/clashes
 
 import ./caseless_emoticons { CaselessEmoticons, byte_is_kept_or_listed, lists_all_alike }
 import ./emoticons { Emoticons, next_depth }
 import ./entry { Entry, TableError }
 import ./names { Names }
-import ./proofs/capitals { alike_in_lowercase, are_alike }
+import ./proofs/capitals { are_alike }
 import ./tones
 
 // Whether each conversion leaves every word of the other's alone, or gives its own emoji.
@@ -16,14 +17,14 @@ pub spec fn is_free_of_clashes(rows: [Entry], names: Names, emoticons: Emoticons
   every entry in rows {
     (every alias in entry.aliases {
       name = [':'] + alias.bytes + [':']
-      fixed = if names.is_exact(alias) { name.size } else { 0 }
-      is_never_misread(emoticons, name, fixed, entry.sequence)
+      exact_size = if names.is_exact(alias) { name.size } else { 0 }
+      is_never_misread(emoticons, name, exact_size, entry.sequence)
         and if entry.tones is not none {
           every tone in 2..7 {
             is_never_misread(
               emoticons,
               name + tones.suffix(tone),
-              fixed,
+              exact_size,
               tones.toned(entry.sequence, tone),
             )
           }
@@ -35,19 +36,37 @@ pub spec fn is_free_of_clashes(rows: [Entry], names: Names, emoticons: Emoticons
   }
 }
 
-// The same for `name` in any capitals, past its first `fixed` bytes.
-spec fn is_never_misread(emoticons: Emoticons, name: [u8], fixed: Int, sequence: [u8]) -> Bool {
+// Whether converting emoticons leaves every mix of `name` alone, or gives `sequence`.
+spec fn is_never_misread(
+  emoticons: Emoticons,
+  name: [u8],
+  exact_size: Int,
+  sequence: [u8],
+) -> Bool {
   every typed: Text {
-    if is_spelling(typed, name, fixed) { is_kept_or_becomes(emoticons, typed, sequence) }
+    if is_mix_of(typed, name, exact_size) { is_kept_or_becomes(emoticons, typed, sequence) }
   }
 }
 
-spec fn is_spelling(typed: [u8], name: [u8], fixed: Int) -> Bool {
-  are_alike(typed, name) and every at in 0..name.size { at >= fixed or typed[at] == name[at] }
+// Whether `typed` differs from `name` only in capitals, and not in its first `exact_size` bytes.
+spec fn is_mix_of(typed: [u8], name: [u8], exact_size: Int) -> Bool {
+  are_alike(typed, name) and every at in 0..name.size { at >= exact_size or typed[at] == name[at] }
 }
 
 spec fn is_kept_or_becomes(emoticons: Emoticons, name: [u8], sequence: [u8]) -> Bool {
   emoticons.converted(name, 0, 0) == name or emoticons.converted(name, 0, 0) == sequence
+}
+
+// A name or a toned name that's being checked.
+type Name {
+  // As the table writes it, with its colons.
+  text: Str,
+
+  // How many bytes at its start have the same capitals in every mix.
+  exact_size: Size,
+
+  // The emoji that it stands for.
+  sequence: Str,
 }
 
 // `names` and `emoticons` are those of `rows`.
@@ -57,12 +76,15 @@ pub fn check(rows: [Entry], names: Names, emoticons: Emoticons) {
   caseless = CaselessEmoticons(emoticons)
   for entry in rows {
     for alias in entry.aliases {
-      fixed = if names.is_exact(alias) { alias.size + 2 } else { 0 }
-      check_name(caseless, alias, ":{alias}:", fixed, entry.sequence)
+      // An exact alias keeps its capitals, but a suffix after it is still read in any.
+      untoned = ":{alias}:"
+      exact_size = if names.is_exact(alias) { untoned.size } else { 0 }
+      check_name(caseless, alias, Name { text: untoned, exact_size, sequence: entry.sequence })
       if entry.tones is none { continue }
       for tone in 2..7 {
-        name = ":{alias}::{tones.suffix_word(tone)}:"
-        check_name(caseless, alias, name, fixed, tones.with_tone(entry.sequence, tone))
+        text = ":{alias}::{tones.suffix_word(tone)}:"
+        sequence = tones.with_tone(entry.sequence, tone)
+        check_name(caseless, alias, Name { text, exact_size, sequence })
       }
     }
 
@@ -75,99 +97,107 @@ pub fn check(rows: [Entry], names: Names, emoticons: Emoticons) {
   }
 }
 
-// `name` is made from `alias`, and stands for `sequence`. Past its first `fixed` bytes, it's read
-// in any capitals.
-fn check_name(caseless: CaselessEmoticons, alias: Str, name: Str, fixed: Size, sequence: Str) {
-  claim succeeds == is_never_misread(caseless.emoticons, name, fixed, sequence)
+// Fails if any mix of `name` is misread, and blames the `alias` that it's made from.
+fn check_name(caseless: CaselessEmoticons, alias: Str, name: Name) {
+  claim succeeds == is_never_misread(caseless.emoticons, name.text, name.exact_size, name.sequence)
 
   emoticons = caseless.emoticons
-  lower = name.lower_ascii()
+  lower = name.text.lower_ascii()
   var depth: Size = 0
-  for start in 0..name.size {
+  for start in 0..name.text.size {
     invariant depth <= start
 
-    // A spelling that's misread is found where its first emoticon begins.
-    invariant is_clear_up_to(emoticons, name, fixed, sequence, start, depth)
+    // A mix that's misread is found where its first emoticon begins.
+    invariant is_clear_up_to(emoticons, name, start, depth)
 
     alike = caseless.alike_at(lower, start, depth)
     for emoticon in alike {
-      if misread_with(emoticons, name, fixed, start, emoticon, sequence) is not none {
+      if misread_with(emoticons, name, start, emoticon) is not none {
         fail TableError.clash(alias, emoticon)
       }
     }
 
-    proof next_byte_is_clear(emoticons, name, fixed, sequence, start, depth, alike)
+    proof next_byte_is_clear(emoticons, name, start, depth, alike)
     depth = next_depth(depth, lower[start])
   }
 }
 
-// Returns a spelling of `name` that has `emoticon` at `start`, and is misread.
-fn misread_with(
-  emoticons: Emoticons,
-  name: Str,
-  fixed: Size,
-  start: Size,
-  emoticon: Str,
-  sequence: Str,
-) -> Text? {
-  proved require fits(name, start, emoticon)
-  claim if result is none {
-    is_harmless(emoticons, name, fixed, start, emoticon, sequence)
-  }
-
+// Returns a mix of `name` that has `emoticon` at `start`, and is misread.
+fn misread_with(emoticons: Emoticons, name: Name, start: Size, emoticon: Str) -> Text? {
+  proved require fits(name.text, start, emoticon)
+  claim if result is none { is_harmless(emoticons, name, start, emoticon) }
   claim if result is some(typed) {
-    is_spelling(typed, name, fixed) and not is_kept_or_becomes(emoticons, typed, sequence)
+    is_mix_of(typed, name.text, name.exact_size)
+      and not is_kept_or_becomes(emoticons, typed, name.sequence)
   }
 
+  // No mix has the emoticon, if its capitals differ from those that are exact.
   end = start + emoticon.size
-  for at in start..min(end, fixed) {
-    if name[at] != emoticon[at - start] { return none }
+  for at in start..min(end, name.exact_size) {
+    if name.text[at] != emoticon[at - start] { return none }
   }
 
+  // These are the positions of the letters whose case is still free.
   var letters = List<Size>()
-  for at in fixed..name.size {
+  for at in name.exact_size..name.text.size {
     invariant every i in letters {
-      fixed <= i < name.size and name[i].is_letter() and not (start <= i < end)
+      name.exact_size <= i < name.text.size and name.text[i].is_letter() and not (start <= i < end)
     }
 
-    invariant every i in fixed..min(at, name.size) {
-      letters.has(i) or not name[i].is_letter() or start <= i < end
+    invariant every i in name.exact_size..min(at, name.text.size) {
+      letters.has(i) or not name.text[i].is_letter() or start <= i < end
     }
 
-    if name[at].is_letter() and not (start <= at < end) { letters.push(at) }
+    if name.text[at].is_letter() and not (start <= at < end) { letters.push(at) }
   }
 
-  typed = "{name[..start]}{emoticon}{name[end..]}"
-  prove is_spelling(typed, name, fixed)
+  typed = "{name.text[..start]}{emoticon}{name.text[end..]}"
+  prove is_mix_of(typed, name.text, name.exact_size)
   prove every other: Text {
-    if is_spelling(other, name, fixed) and other.bytes[start..].starts_with(emoticon) {
+    if is_mix_of(other, name.text, name.exact_size) and other.bytes[start..].starts_with(emoticon) {
       differs_only_at(other, typed, letters)
     }
   }
 
-  first_misread(emoticons, typed, letters, sequence)
+  first_misread(emoticons, typed, letters, name.sequence)
 }
 
-// Tries `typed` with the letters at these positions in either case. Each of those spellings has an
-// emoticon in it, so it's misread unless the table lists all of it as an emoticon. That limits the
-// tries to one more than the table has emoticons, and the depth to their logarithm.
-// allow(deep-input): each further level takes twice as many emoticons.
+// Tries `typed` with the letters at these positions in either case, until a mix is misread.
+//
+// Each mix has an emoticon in it, so it's misread unless the table lists all of it as an emoticon.
+// That limits the tries to one more than the table has emoticons.
 fn first_misread(emoticons: Emoticons, typed: Str, letters: [Size], sequence: Str) -> Text? {
   proved require every at in letters { at < typed.size and typed[at].is_letter() }
-  decreases letters.size
   claim if result is none { is_safe_at(emoticons, typed, letters, sequence) }
   claim if result is some(found) {
     differs_only_at(found, typed, letters) and not is_kept_or_becomes(emoticons, found, sequence)
   }
 
   if is_misread(sequence, typed, emoticons.convert(typed)) { return typed }
+
+  // Each letter doubles the mixes. Those tried so far all have it as `typed` does, so changing it
+  // in each of them gives only new ones.
+  var tried: List<Text> = [typed]
   for count, at in letters {
-    invariant is_safe_at(emoticons, typed, letters[..count], sequence)
+    invariant has_every_mix(tried, typed, letters[..count])
+    invariant every mix in tried {
+      differs_only_at(mix, typed, letters) and is_kept_or_becomes(emoticons, mix, sequence)
+    }
 
-    other = with_other_case(typed, at)
-    if first_misread(emoticons, other, letters[..count], sequence) is some(found) { return found }
+    var changed = List<Text>()
+    for done, mix in tried {
+      invariant have_other_case(changed, tried[..done], at)
+      invariant every other in changed {
+        differs_only_at(other, typed, letters) and is_kept_or_becomes(emoticons, other, sequence)
+      }
 
-    proof both_cases_are_safe(emoticons, typed, other, letters, count, sequence)
+      other = with_other_case(mix, at)
+      if is_misread(sequence, other, emoticons.convert(other)) { return other }
+      changed.push(other)
+    }
+
+    proof both_cases_are_tried(tried, changed, typed, letters, count)
+    tried.append(changed)
   }
 
   none

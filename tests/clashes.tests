@@ -200,14 +200,14 @@ test "any other fault is reported before a clash" {
 }
 
 // Returns `word` in every mix of capitals.
-fn all_spellings(word: Str) -> List<Text> {
-  var spellings: List<Text> = [""]
+fn all_mixes(word: Str) -> List<Text> {
+  var mixes: List<Text> = [""]
   for char in word.chars {
     cases = Set.of(["{char}".lower_ascii(), "{char}".upper_ascii()]).keys()
-    spellings = spellings.flat_map(start => cases.map(next => start + next))
+    mixes = mixes.flat_map(start => cases.map(next => start + next))
   }
 
-  spellings
+  mixes
 }
 
 // Makes each conversion with a table that lacks the other's words, and so can't be refused for
@@ -216,7 +216,7 @@ fn has_clash(rows: [Entry]) -> Bool {
   names = Table(rows.map(row => Entry { ..row, emoticons: [] }))
   emoticons = Table(List.filled_by(rows.size, at => Entry { ..rows[at], aliases: ["row{at}"] }))
   rows.any(row => {
-    row.aliases.flat_map(alias => all_spellings(":{alias}:")).any(name => {
+    row.aliases.flat_map(alias => all_mixes(":{alias}:")).any(name => {
       converted = emoticons.convert_emoticons(name)
       names.to_emoji(name) == row.sequence and converted != name and converted != row.sequence
     })

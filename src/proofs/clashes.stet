@@ -1,65 +1,48 @@
-// Proves that the spellings which aren't tried can't be misread.
+// Proves that the mixes which aren't tried can't be misread.
 part of clashes
 
-// Whether no spelling of `name` that's misread has anything converted before `start`.
-spec fn is_clear_up_to(
-  emoticons: Emoticons,
-  name: Str,
-  fixed: Int,
-  sequence: Str,
-  start: Int,
-  depth: Int,
-) -> Bool {
-  require 0 <= start <= name.size
+// Whether no mix of `name` that's misread has anything converted before `start`.
+spec fn is_clear_up_to(emoticons: Emoticons, name: Name, start: Int, depth: Int) -> Bool {
+  require 0 <= start <= name.text.size
 
   every typed: Text {
-    if is_spelling(typed, name, fixed) and not is_kept_or_becomes(emoticons, typed, sequence) {
+    if is_mix_of(typed, name.text, name.exact_size)
+        and not is_kept_or_becomes(emoticons, typed, name.sequence) {
       emoticons.converted(typed, 0, 0)
         == typed.bytes[..start] + emoticons.converted(typed, start, depth)
     }
   }
 }
 
-// Whether no spelling of `name` that has `emoticon` at `start` is misread.
-spec fn is_harmless(
-  emoticons: Emoticons,
-  name: Str,
-  fixed: Int,
-  start: Int,
-  emoticon: Str,
-  sequence: Str,
-) -> Bool {
-  require 0 <= start <= name.size
+// Whether no mix of `name` that has `emoticon` at `start` is misread.
+spec fn is_harmless(emoticons: Emoticons, name: Name, start: Int, emoticon: Str) -> Bool {
+  require 0 <= start <= name.text.size
 
   every typed: Text {
-    if is_spelling(typed, name, fixed) and typed.bytes[start..].starts_with(emoticon) {
-      is_kept_or_becomes(emoticons, typed, sequence)
+    if is_mix_of(typed, name.text, name.exact_size) and typed.bytes[start..].starts_with(emoticon) {
+      is_kept_or_becomes(emoticons, typed, name.sequence)
     }
   }
 }
 
 proof fn next_byte_is_clear(
   emoticons: Emoticons,
-  name: Str,
-  fixed: Size,
-  sequence: Str,
+  name: Name,
   start: Size,
   depth: Size,
   alike: [Text],
 ) {
-  require depth <= start < name.size, is_clear_up_to(emoticons, name, fixed, sequence, start, depth)
-  require every emoticon in alike {
-    is_harmless(emoticons, name, fixed, start, emoticon, sequence)
-  }
+  require depth <= start < name.text.size, is_clear_up_to(emoticons, name, start, depth)
+  require every emoticon in alike { is_harmless(emoticons, name, start, emoticon) }
+  require lists_all_alike(emoticons, name.text.lower_ascii(), start, depth, alike)
 
-  require lists_all_alike(emoticons, name.lower_ascii(), start, depth, alike)
-
-  spec lower = name.lower_ascii()
+  spec lower = name.text.lower_ascii()
   spec next = next_depth(depth, lower[start])
-  claim is_clear_up_to(emoticons, name, fixed, sequence, start + 1, next)
+  claim is_clear_up_to(emoticons, name, start + 1, next)
 
   prove every typed: Text {
-    if is_spelling(typed, name, fixed) and not is_kept_or_becomes(emoticons, typed, sequence) {
+    if is_mix_of(typed, name.text, name.exact_size)
+        and not is_kept_or_becomes(emoticons, typed, name.sequence) {
       emoticons.converted(typed, start, depth)
         == [typed[start]] + emoticons.converted(typed, start + 1, next)
     }
@@ -88,20 +71,43 @@ spec fn has_other_case(one: [u8], other: [u8], letter: Int) -> Bool {
   are_alike(one, other) and every at in 0..one.size { (one[at] != other[at]) == (at == letter) }
 }
 
-proof fn both_cases_are_safe(
-  emoticons: Emoticons,
+spec fn have_other_case(changed: [Text], mixes: [Text], letter: Int) -> Bool {
+  changed.size == mixes.size
+    and every i in 0..mixes.size { has_other_case(changed[i], mixes[i], letter) }
+}
+
+// Whether one of `mixes` has the capitals of `wanted` at these positions.
+spec fn has_mix_like(mixes: [Text], wanted: [u8], letters: [Size]) -> Bool {
+  any mix in mixes {
+    every at in letters { mix.get(at) == wanted.get(at) }
+  }
+}
+
+// Whether `mixes` have every choice of capitals at these positions of `typed`.
+spec fn has_every_mix(mixes: [Text], typed: [u8], letters: [Size]) -> Bool {
+  every other: Text {
+    if are_alike(other, typed) { has_mix_like(mixes, other, letters) }
+  }
+}
+
+proof fn both_cases_are_tried(
+  tried: [Text],
+  changed: [Text],
   typed: Str,
-  other: Str,
   letters: [Size],
   count: Size,
-  sequence: Str,
 ) {
-  require count < letters.size,
-    letters[count] < typed.size,
-    has_other_case(other, typed, letters[count])
-  require is_safe_at(emoticons, typed, letters[..count], sequence)
-  require is_safe_at(emoticons, other, letters[..count], sequence)
-  claim is_safe_at(emoticons, typed, letters[..count + 1], sequence)
+  require count < letters.size, every mix in tried { are_alike(mix, typed) }
+  require has_every_mix(tried, typed, letters[..count])
+  require have_other_case(changed, tried, letters[count])
+  claim has_every_mix(tried + changed, typed, letters[..count + 1])
+
+  prove every other: Text {
+    if are_alike(other, typed) and has_mix_like(tried, other, letters[..count]) {
+      has_mix_like(tried, other, letters[..count + 1])
+        or has_mix_like(changed, other, letters[..count + 1])
+    }
+  }
 }
 
 pub proof fn name_is_not_misread(
@@ -118,8 +124,9 @@ pub proof fn name_is_not_misread(
   require name == [':'] + typed.bytes + [':']
   claim is_kept_or_becomes(emoticons, name, entry.sequence)
 
-  fixed = if names.is_exact(alias) { alias.size + 2 } else { 0 }
-  prove is_spelling(name, [':'] + alias.bytes + [':'], fixed)
+  untoned = [':'] + alias.bytes + [':']
+  exact_size = if names.is_exact(alias) { untoned.size } else { 0 }
+  prove is_mix_of(name, untoned, exact_size)
 }
 
 pub proof fn toned_name_is_not_misread(
@@ -139,6 +146,7 @@ pub proof fn toned_name_is_not_misread(
   require name == [':'] + typed.bytes + [':'] + suffix.bytes
   claim is_kept_or_becomes(emoticons, name, tones.toned(entry.sequence, tone))
 
-  fixed = if names.is_exact(alias) { alias.size + 2 } else { 0 }
-  prove is_spelling(name, [':'] + alias.bytes + [':'] + tones.suffix(tone), fixed)
+  untoned = [':'] + alias.bytes + [':']
+  exact_size = if names.is_exact(alias) { untoned.size } else { 0 }
+  prove is_mix_of(name, untoned + tones.suffix(tone), exact_size)
 }
