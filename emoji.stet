@@ -73,7 +73,7 @@ pub fn Table.find(self, sequence: Str) -> read Entry? {
 pub fn Table.origin_of(self, sequence: Str) -> read Origin? {
   from self
 
-  @names.tones.origin_of((try @find(sequence)).sequence)
+  @names.origin_of(@find(sequence))
 }
 
 // Returns the entry that has this alias, which is given without colons. Its capitals count only
@@ -114,8 +114,9 @@ pub fn Table.scan(self, text: Str) -> List<Found> {
     sequence = text[span.start..span.end]
     entry = @find(sequence)
     if entry is none and sequences.is_text_sign(sequence) { continue }
-    origin = if entry is some(row) { @names.tones.origin_of(row.sequence) } else { none }
-    found.push(Found { start: span.start, sequence, entry, origin })
+
+    // `@origin_of(sequence)` would look the entry up a second time.
+    found.push(Found { start: span.start, sequence, entry, origin: @names.origin_of(entry) })
   }
 
   found

@@ -10,7 +10,7 @@ import ./emoticons { Emoticons, next_depth }
 import ./entry { Entry, TableError }
 import ./names { Names }
 import ./proofs/capitals { are_alike }
-import ./tones
+import ./tones { Tone }
 
 // Whether each conversion leaves every word of the other's alone, or gives its own emoji.
 pub spec fn is_free_of_clashes(rows: [Entry], names: Names, emoticons: Emoticons) -> Bool {
@@ -20,7 +20,7 @@ pub spec fn is_free_of_clashes(rows: [Entry], names: Names, emoticons: Emoticons
       exact_size = if names.is_exact(alias) { name.size } else { 0 }
       is_never_misread(emoticons, name, exact_size, entry.sequence)
         and if entry.tones is not none {
-          every tone in 2..7 {
+          every tone in tones.lightest..=tones.darkest {
             is_never_misread(
               emoticons,
               name + tones.suffix(tone),
@@ -81,8 +81,8 @@ pub fn check(rows: [Entry], names: Names, emoticons: Emoticons) {
       exact_size = if names.is_exact(alias) { untoned.size } else { 0 }
       check_name(caseless, alias, Name { text: untoned, exact_size, sequence: entry.sequence })
       if entry.tones is none { continue }
-      for tone in 2..7 {
-        text = ":{alias}::{tones.suffix_word(tone)}:"
+      for tone in tones.lightest..=tones.darkest {
+        text = tones.toned_name(alias, tone)
         sequence = tones.with_tone(entry.sequence, tone)
         check_name(caseless, alias, Name { text, exact_size, sequence })
       }

@@ -14,9 +14,7 @@ part proofs/names
 import ./entry { Entry, TableError, are_distinct, has_plain_name, needs_capitals, spells_alias }
 import ./proofs/capitals { alike_in_lowercase, are_alike }
 import ./sequences
-import ./tones { Tone, Tones }
-
-const suffix_size = ":skin-tone-4:".size
+import ./tones { Origin, Tone, Tones, suffix_size }
 
 // How the aliases that differ only in capitals are read. If they all belong to one emoji, the first
 // of them stands for the rest.
@@ -27,7 +25,7 @@ pub type Names {
   reading_by_lowercase: Map<Text, Reading>,
   longest_alias_size: Size,
   name_by_sequence: Map<Text, Text>,
-  pub readonly tones: Tones,
+  tones: Tones,
 }
   claim every alias, _ in @sequence_by_alias { not alias.has(':') and not alias.has('\\') }
 
@@ -152,6 +150,13 @@ pub fn Names.sequence_of(self, word: Str) -> read Text? {
   @sequence_by_alias.get(try @alias_like(word))
 }
 
+// If `found` is a toned form, returns the entry and the tone that its toned name is made from.
+pub inline fn Names.origin_of(self, found: read Entry?) -> read Origin? {
+  from self
+
+  @tones.origin_of((try found).sequence)
+}
+
 // Whether this alias is read only as the table spells it.
 pub fn Names.is_exact(self, alias: Str) -> Bool { @alias_like(alias) is none }
 
@@ -191,7 +196,7 @@ pub fn Names.encode(self, text: Str) -> Text {
     } else if @tones.origin_of(sequence) is some(origin)
         and @name_by_sequence.get(origin.base.sequence) is some(name) {
       @add_plain(edit out, text[done..span.start], is_after_base, is_before_name: true)
-      out.add(":{name}::{tones.suffix_word(origin.tone)}:")
+      tones.add_toned_name(edit out, name, origin.tone)
       is_after_base = false
       done = span.end
     }

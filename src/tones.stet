@@ -7,6 +7,9 @@ import ./sequences
 // A skin tone, numbered as in ":skin-tone-4:".
 pub type Tone = Int where 2 <= it <= 6
 
+pub const lightest: Tone = 2
+pub const darkest: Tone = 6
+
 pub table modifier(tone: Tone) -> Str {
   2 => "🏻"
   3 => "🏼"
@@ -16,7 +19,7 @@ pub table modifier(tone: Tone) -> Str {
 }
 
 // What stands between the colons of the tone's suffix.
-pub table suffix_word(tone: Tone) -> Str {
+table suffix_word(tone: Tone) -> Str {
   2 => "skin-tone-2"
   3 => "skin-tone-3"
   4 => "skin-tone-4"
@@ -24,13 +27,29 @@ pub table suffix_word(tone: Tone) -> Str {
   6 => "skin-tone-6"
 }
 
-// Reads it in any capitals.
+// The size of every suffix, with its colons.
+pub const suffix_size = ":skin-tone-4:".size
+
+// Reads a suffix's word in any capitals.
 pub inline fn read_suffix_word(word: Str) -> Tone? {
   claim result == tone_named(word)
 
   digit = try word.bytes.last()
   if not word.bytes[..word.size - 1].equals_no_case_ascii("skin-tone-") { return none }
   Tone.of(Int(digit) - '0')
+}
+
+// Returns a name such as ":wave::skin-tone-4:".
+pub fn toned_name(alias: Str, tone: Tone) -> Text {
+  var name = ""
+  add_toned_name(edit name, alias, tone)
+  name
+}
+
+pub inline fn add_toned_name(edit out: Text, alias: Str, tone: Tone) {
+  claim out == old out + ([':'] + alias.bytes + [':'] + suffix(tone))
+
+  out.add(":{alias}::{suffix_word(tone)}:")
 }
 
 pub fn with_tone(base: Str, tone: Tone) -> Text {
@@ -101,8 +120,8 @@ fn Tones.add(edit self, base: Entry) {
   if not sequences.can_take_tone(base.sequence) { fail TableError.cannot_take_tones(base.sequence) }
 
   @bases.add(base.sequence)
-  for tone in 2..7 {
-    invariant every earlier in 2..tone {
+  for tone in lightest..=darkest {
+    invariant every earlier in lightest..tone {
       @origin(toned(base.sequence, earlier)) == Origin { base, tone: earlier }
     }
 
@@ -133,7 +152,7 @@ pub fn toned_rows(rows: [Entry]) -> List<Entry> {
   }
 
   claim every entry in rows {
-    entry.tones is none or every tone in 2..7 {
+    entry.tones is none or every tone: Tone {
       any row in result { row.sequence == toned(entry.sequence, tone) }
     }
   }
@@ -141,7 +160,7 @@ pub fn toned_rows(rows: [Entry]) -> List<Entry> {
   var implied = List<Entry>()
   for entry in rows {
     version = entry.tones else continue
-    for tone in 2..7 {
+    for tone in lightest..=darkest {
       sequence = with_tone(entry.sequence, tone)
       implied.push(Entry { sequence, aliases: entry.aliases.first_items(1), version })
     }

@@ -1,7 +1,7 @@
 import emoji { Entry, Table, TableError }
 import unicode
 import ./helpers { row }
-import ./sample { emojis, family, heart, rainbow_flag }
+import ./sample { emojis, family, heart, people, rainbow_flag }
 
 test "a scan finds known and unknown emoji, and says where they are" {
   known = emojis()
@@ -161,3 +161,12 @@ test "a refusal says what's at fault" {
 
   expect "{problem}" == message
 }
+
+fn people_table() -> Table {
+  Table(people()) catch _ { panic("the sample is a good table") }
+}
+
+// A constant can't hold a Frozen, so this stops compiling if a Table ever does.
+const built_in: Table = people_table()
+
+test "a table can be a constant" { expect built_in.to_names("👋🏽") == ":wave::skin-tone-4:" }

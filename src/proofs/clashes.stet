@@ -136,7 +136,7 @@ pub proof fn toned_name_is_not_misread(
   entry: Entry,
   alias: Text,
   typed: Text,
-  tone: tones.Tone,
+  tone: Tone,
   suffix: Str,
   name: Text,
 ) {

@@ -26,7 +26,7 @@ pub spec fn tone_named(word: [u8]) -> Tone? {
 
 // Whether `sequence` is one of the toned forms that `entry` stands for.
 pub spec fn is_form_of(sequence: [u8], entry: Entry) -> Bool {
-  entry.tones is not none and any tone in 2..7 { sequence == toned(entry.sequence, tone) }
+  entry.tones is not none and any tone: Tone { sequence == toned(entry.sequence, tone) }
 }
 
 // Whether `row` is what one of those counts as.
@@ -50,7 +50,7 @@ pub spec fn Tones.origin(self, form: [u8]) -> Origin? {
 
 // Whether it has all five toned forms of `entry`.
 pub spec fn Tones.gives(self, entry: Entry) -> Bool {
-  @is_base(entry.sequence) and every tone in 2..7 {
+  @is_base(entry.sequence) and every tone: Tone {
     @origin(toned(entry.sequence, tone)) == Origin { base: entry, tone }
   }
 }
