@@ -1,7 +1,7 @@
 // Converts between emoji and the short names that people type, using a table that you supply.
 //
 // A joined sequence, a flag, a keycap or an emoji with a skin tone is always one unit. If the table
-// doesn't list it whole, it passes through as it is.
+// doesn't give it whole, by a row or by a row's `tones`, it passes through as it is.
 //
 // A name is converted wherever it stands, even inside a word or an address, so `to_emoji` turns
 // "example.com/a:wave:b" into "example.com/a👋b". To keep a name as text, escape it with a

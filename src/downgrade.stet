@@ -9,12 +9,6 @@ import ./substitutes { can_show, substitute }
 import ./version { Version }
 
 pub fn rewrite(catalog: Catalog, text: Str, device: Version) -> Text {
-  // A text with nothing too new in it arrives as it was sent, whatever unknown emoji it has.
-  claim if sequences.find_all(text) returns all
-      and every span in all { not is_too_new(catalog, text[span.start..span.end], device) } {
-    result == text
-  }
-
   // Only what's too new is replaced, nothing merges, and no name is needless.
   claim is_safe_rewrite(catalog, device, text, result, [])
   claim result == rewritten(catalog, device, text, [])

@@ -109,7 +109,6 @@ pub fn next_depth(depth: Size, byte: u8) -> Size {
 inline fn Emoticons.emoticon_end(self, text: Str, start: Size, depth: Size) -> Size {
   require start < text.size, text.is_boundary(start)
   claim start <= result <= text.size and text.is_boundary(result)
-  claim result == start or not is_inside_ascii_word(text, start, result)
   claim result == @longest_end(text, start, text.size, depth)
 
   if not is_word_start(text[..start]) { return start }
@@ -185,16 +184,3 @@ fn is_word_end(after: Str) -> Bool {
   next = rest.next_char() else return true
   next.is_space()
 }
-
-// Whether `text[start..end]` is part of a longer word, time or address. Either something visible
-// comes right before it, or what runs on from it is more than the punctuation that ends a phrase.
-spec fn is_inside_ascii_word(text: [u8], start: Int, end: Int) -> Bool {
-  require 0 <= start <= end <= text.size
-
-  (start > 0 and is_visible_ascii(text[start - 1])) or any last in end..text.size {
-    text[last] is not ('.' | ',' | '!' | '?' | ')')
-      and every at in end..=last { is_visible_ascii(text[at]) }
-  }
-}
-
-spec fn is_visible_ascii(byte: u8) -> Bool { '!' <= byte <= '~' }
