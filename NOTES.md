@@ -14,24 +14,18 @@
 11. If I give one spelling of an emoji its name or a different emoji as its fallback, no other spelling of it is simplified instead.
 
 ## Other rules
-- A skin tone that the table gives neither by a row nor by `tones` passes through, and isn't named after its base emoji.
 - For `tones`, a keycap is any sequence that begins with a digit, `#` or `*`, since a tone there would cut it in two.
 - Two toned forms are the same only if they're spelled the same, U+FE0F included.
-- Toned forms come after all the rows, in the order of their entries.
-- A toned form that has a row of its own is found as that row, and still tells its tone and the entry with `tones` that it comes from.
+- Among themselves, toned forms are in the order of their entries.
 - `named` takes an alias, and not a toned name.
-- `to_names` names an emoji only if it's spelled exactly as in the table. With one U+FE0F more or fewer, it stays as it is.
-- A name is converted wherever it stands, even inside a word or an address.
-- Only what the table would read as a name is escaped. So if an alias is added later, a stored `:alias:` that was once plain text becomes that emoji.
 - A suffix is read in any capitals, even after an alias that's read only as the table spells it.
 - Two entries that differ only in U+FE0F count as two emoji, so one's emoticon can clash with the other's name, and capitals can tell their aliases apart.
-- Where two emoticons fit, the longer one wins. An emoticon may have spaces inside it, but not at its ends.
-- An emoticon that touches a word or an emoji, as in `great:)`, isn't converted.
-- A parenthesis in a converted emoticon, such as `:(`, opens and closes nothing.
-- `find`, `scan` and `for_device` accept an emoji with more or fewer U+FE0F than the table's. If it lists several other spellings, the newest counts, or the first of those that tie. A lone sign such as `©` or `❤` is text, even with U+FE0E, an accent or a stray joiner after it, and is left alone unless the table lists it that way.
+- An emoticon may have spaces inside it, but not at its ends.
+- If an emoji's newest listed spellings tie, a spelling that isn't listed is taken for the first of them.
+- A text sign such as `©` is still text with U+FE0E, an accent or a stray joiner after it.
 - A skin tone that follows no emoji, or a flag letter with no partner, is a sequence by itself.
-- A stray joiner or accent after an emoji is part of its sequence, which makes the sequence unknown.
-- An emoji whose fallbacks lead in a circle gets its name. So does one whose substitute would merge with an emoji that the device gets beside it. Of two substitutes that would merge with each other, the first is kept.
+- An emoji whose fallbacks lead in a circle gets its name.
+- Of two substitutes that would merge with each other, the first is kept.
 - If a table lists a simpler emoji in several spellings, an older device gets the first that it can show, unless an earlier one has a fallback of its own.
 - An entry's own fallback also applies to a toned or joined emoji that simplifies to it.
 - A JSON table with a field that isn't known is refused.

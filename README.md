@@ -93,7 +93,7 @@ In JSON, a table is one array of objects with these fields. It may be empty, and
 ### Whole emoji
 A joined sequence, a flag, a keycap or an emoji with a skin tone is always one unit. If the table doesn't give it whole, by a row or by a row's `tones`, it passes through as it is, even if the table has its parts.
 
-An emoji never ends before a skin tone, a joiner, an emoji selector (U+FE0F), a text selector (U+FE0E), a keycap's frame or a flag's tag. Nor does it end between a joiner and the emoji that it joins, or between the two letters of a flag. It does end before `ﾟ` (U+FF9F), `ﾞ` (U+FF9E) and the non-joiner (U+200C), which are plain text.
+An emoji never ends before a skin tone, a joiner, an emoji selector (U+FE0F), a text selector (U+FE0E), a keycap's frame or a flag's tag. Nor does it end between a joiner and the emoji that it joins, or between the two letters of a flag. An accent or a stray joiner stays with it too, and makes it unknown. It does end before `ﾟ` (U+FF9F), `ﾞ` (U+FF9E) and the non-joiner (U+200C), which are plain text.
 
 Keyboards differ in where they put the invisible U+FE0F. Sequences that differ in nothing else are *spellings* of one emoji. `find`, `scan` and `for_device` take a spelling that isn't listed for the newest one that is. The exception is a *text sign*, such as a bare `©` or `❤`, which is plain text unless the table lists it that way. `scan` leaves out only such a sign, and lists every other emoji once, in order, whether it's known or not.
 
@@ -197,7 +197,7 @@ The error is `:clash(alias, emoticon)`, and its message gives both as the table 
 ## What's proved
 These rules are proved for every table that's accepted and every text, whenever the call returns. The laws about whole calls are in proved.stet, and most of the terms that the claims use are in src/proofs/.
 
-- **Whole emoji.** `to_names`, `for_device` and `scan` miss no emoji, and cut none in the places that the rule lists. `scan` gives each one once, in order, with its entry and its origin.
+- **Whole emoji.** `to_names`, `for_device` and `scan` miss no emoji, and cut none in the places where the rule says that it never ends. `scan` gives each one once, in order, with its entry and its origin.
 - **Lookups.** `find` and `named` return each row as it was given, and no entry, name, emoticon or origin comes from anywhere but the rows and their toned forms. A spelling that isn't listed is found by the rule, and never as some other emoji.
 - **Names and capitals.** The rules for what `to_names` writes and escapes, and for what `to_emoji` and `named` read, are proved. So is getting the exact text back from its names.
 - **Skin tones.** Toned names are read, written and escaped by the rules. A toned form that's spelled exactly is found with its entry, its tone and its version. That it's one whole emoji is checked each time a table is loaded.
