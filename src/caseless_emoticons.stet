@@ -7,7 +7,6 @@ import ./emoticons {
   next_depth,
 }
 import ./proofs/capitals { are_alike }
-import ./proofs/points { first_point, is_space_point }
 
 pub type CaselessEmoticons {
   pub readonly emoticons: read Emoticons,

@@ -105,8 +105,6 @@ fn check_name(caseless: CaselessEmoticons, alias: Str, name: Name) {
   lower = name.text.lower_ascii()
   var depth: Size = 0
   for start in 0..name.text.size {
-    invariant depth <= start
-
     // A mix that's misread is found where its first emoticon begins.
     invariant is_clear_up_to(emoticons, name, start, depth)
 
@@ -152,7 +150,8 @@ fn misread_with(emoticons: Emoticons, name: Name, start: Size, emoticon: Str) ->
   }
 
   typed = "{name.text[..start]}{emoticon}{name.text[end..]}"
-  prove is_mix_of(typed, name.text, name.exact_size)
+
+  // So changing those letters reaches every mix that has the emoticon there.
   prove every other: Text {
     if is_mix_of(other, name.text, name.exact_size) and other.bytes[start..].starts_with(emoticon) {
       differs_only_at(other, typed, letters)
@@ -196,7 +195,6 @@ fn first_misread(emoticons: Emoticons, typed: Str, letters: [Size], sequence: St
       changed.push(other)
     }
 
-    proof both_cases_are_tried(tried, changed, typed, letters, count)
     tried.append(changed)
   }
 

@@ -92,9 +92,6 @@ pub fn Names.new(rows: [Entry], take row_tones: Tones) -> Names {
 
   for at, entry in rows {
     invariant every earlier in rows[..at] { has_plain_name(earlier) }
-    invariant every sequence, _ in names.name_by_sequence {
-      any i in 0..at { rows[i].sequence == sequence }
-    }
 
     // An older device may need the name, so there has to be one.
     if entry.aliases.is_empty() { fail TableError.no_alias(entry.sequence) }

@@ -101,6 +101,7 @@ pub fn Tones.new(rows: [Entry]) -> Tones {
 
   var tones = Tones { bases: Set(), origin_by_form: Map() }
   for at, entry in rows {
+    // Adding an entry never takes a form from an earlier one.
     invariant every earlier in rows[..at] { earlier.tones is none or tones.gives(earlier) }
 
     version = entry.tones else continue

@@ -42,16 +42,9 @@ pub proof fn byte_is_kept_or_listed(
   if end > start {
     emoticon = text.bytes[start..end]
     utf8_match(text, emoticon, start)
-    capitals_are_no_space(text.bytes[..start], lower.bytes[..start])
     capitals_close_no_word(text.bytes[end..], lower.bytes[end..])
     prove could_stand_alone(text[start..end], lower, start, depth)
   }
-}
-
-proof fn capitals_are_no_space(text: [u8], other: [u8]) {
-  require are_alike(text, other)
-  claim if is_space_point(first_point(text)) { first_point(other) == first_point(text) }
-  claim if ends_in_space(text) { ends_in_space(other) }
 }
 
 proof fn capitals_close_no_word(text: [u8], other: [u8]) {

@@ -90,26 +90,6 @@ spec fn has_every_mix(mixes: [Text], typed: [u8], letters: [Size]) -> Bool {
   }
 }
 
-proof fn both_cases_are_tried(
-  tried: [Text],
-  changed: [Text],
-  typed: Str,
-  letters: [Size],
-  count: Size,
-) {
-  require count < letters.size, every mix in tried { are_alike(mix, typed) }
-  require has_every_mix(tried, typed, letters[..count])
-  require have_other_case(changed, tried, letters[count])
-  claim has_every_mix(tried + changed, typed, letters[..count + 1])
-
-  prove every other: Text {
-    if are_alike(other, typed) and has_mix_like(tried, other, letters[..count]) {
-      has_mix_like(tried, other, letters[..count + 1])
-        or has_mix_like(changed, other, letters[..count + 1])
-    }
-  }
-}
-
 pub proof fn name_is_not_misread(
   rows: [Entry],
   names: Names,
